@@ -37,7 +37,7 @@ pub fn Button.get(self, feature: Feature) -> Trait {
   }
 }
 
-pub fn Button.has(self, wanted: Trait) -> Bool { @get(wanted.feature) == wanted }
+pub fn Button.has(self, trait: Trait) -> Bool { @get(trait.feature) == trait }
 
 // The number that belongs on a divider between these two buttons.
 pub fn shared_count(a: Button, b: Button) -> Int {

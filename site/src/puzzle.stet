@@ -1,0 +1,56 @@
+// A puzzle, and what it means to solve one. Compartments are numbered from 0, in reading order.
+import ./button { Button, Trait, shared_count }
+
+// A numbered divider, between the compartments `first` and `second`.
+pub data Divider { first: Size, second: Size, count: Int }
+
+// The setter's word that the button in compartment `at` has this trait.
+pub data Anchor { at: Size, trait: Trait }
+
+// The tray has one compartment for each button in the handful.
+pub data Puzzle {
+  columns: Size,
+  handful: List<Button>,
+  dividers: List<Divider>,
+  anchors: List<Anchor>,
+}
+  where columns > 0
+    and dividers.all(it => it.first < it.second < handful.size)
+    and anchors.all(it => it.at < handful.size)
+
+pub fn Puzzle.size(self) -> Size { @handful.size }
+
+pub fn Puzzle.rows(self) -> Int { @size() / @columns }
+
+// These are the rules of the game. Every other claim about solving is stated in their terms.
+pub spec fn obeys_rules(puzzle: Puzzle, tray: [Button]) -> Bool {
+  tray.size == puzzle.handful.size
+    and (every button in tray { puzzle.handful.has(button) })
+    and (every button in puzzle.handful { tray.has(button) })
+    and (every later in 0..tray.size {
+      every earlier in 0..later { tray[earlier] != tray[later] }
+    })
+    and (every anchor in puzzle.anchors { tray[anchor.at].has(anchor.trait) })
+    and (every divider in puzzle.dividers {
+      shared_count(tray[divider.first], tray[divider.second]) == divider.count
+    })
+}
+
+pub fn Puzzle.is_solved_by(self, tray: [Button]) -> Bool {
+  claim result == obeys_rules(self, tray)
+
+  tray.size == @size()
+    and tray.all(button => @handful.has(button))
+    and @handful.all(button => tray.has(button))
+    and are_all_different(tray)
+    and @anchors.all(anchor => tray[anchor.at].has(anchor.trait))
+    and @dividers.all(it => shared_count(tray[it.first], tray[it.second]) == it.count)
+}
+
+fn are_all_different(buttons: [Button]) -> Bool {
+  for at, button in buttons {
+    if buttons[..at].has(button) { return false }
+  }
+
+  true
+}
