@@ -4,6 +4,11 @@ import ./button { Button, Trait, shared_count }
 // A numbered divider, between the compartments `first` and `second`.
 pub data Divider { first: Size, second: Size, count: Int }
 
+// The compartment on the other side, or none if this divider isn't one of the walls of `at`.
+pub fn Divider.across_from(self, at: Size) -> Size? {
+  if at == @first { @second } else if at == @second { @first } else { none }
+}
+
 // The setter's word that the button in compartment `at` has this trait.
 pub data Anchor { at: Size, trait: Trait }
 

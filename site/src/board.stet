@@ -1,0 +1,81 @@
+// What a player has done to a tray: the buttons that they've placed, and the notes that they've
+// made.
+import ./button { Button, Trait }
+
+// Says that the button in compartment `at` has this trait, or that it hasn't.
+pub data Note { at: Size, trait: Trait, is_present: Bool }
+
+pub fn Note.is_true_of(self, button: Button) -> Bool { button.has(@trait) == @is_present }
+
+pub type Board { pub readonly placed: List<Button?>, pub readonly notes: List<Note> }
+  // No button is ever in two compartments.
+  claim every later in 0..@placed.size {
+    every earlier in 0..later {
+      @placed[earlier] is none or @placed[earlier] != @placed[later]
+    }
+  }
+  claim every note in @notes { note.at < @placed.size }
+
+pub fn Board.new(size: Size) -> Board {
+  claim result.placed.size == size and result.is_blank()
+
+  Board { placed: List.filled(size, none), notes: [] }
+}
+
+pub fn Board.is_blank(self) -> Bool { @notes.is_empty() and @placed.all(it => it is none) }
+
+// Whether everything on the board is true of this tray.
+pub spec fn agrees(board: Board, tray: [Button]) -> Bool {
+  board.placed.size == tray.size
+    and (every at in 0..tray.size {
+      board.placed[at] is none or board.placed[at] == some(tray[at])
+    })
+    and (every note in board.notes { note.is_true_of(tray[note.at]) })
+}
+
+pub fn Board.home_of(self, button: Button) -> Size? { @placed.find(button) }
+
+// A button that's already in the tray changes places with whatever is at `at`. One from the spill
+// sends that back to the spill.
+pub fn Board.place(edit self, at: Size, button: Button) {
+  require at < @placed.size
+  claim @placed.size == old @placed.size and @notes == old @notes
+  claim @placed[at] == some(button)
+  claim every other, was in old @placed {
+    if other != at {
+      @placed[other] == if was == some(button) { old @placed[at] } else { was }
+    }
+  }
+
+  if @home_of(button) is some(home) { @placed.swap(home, at) } else { @placed[at] = button }
+}
+
+pub fn Board.put_back(edit self, at: Size) {
+  require at < @placed.size
+
+  @placed[at] = none
+}
+
+// Returns true for a trait that's noted as present, and false for one that's crossed out.
+pub fn Board.noted(self, at: Size, trait: Trait) -> Bool? {
+  @notes.first_where(note => note.at == at and note.trait == trait)?.is_present
+}
+
+// A note replaces any that it contradicts, so noting "red" rubs out "blue" and "not red".
+pub fn Board.write(edit self, note: Note) {
+  require note.at < @placed.size
+  claim @placed == old @placed and @notes.has(note)
+  claim every kept in @notes { kept == note or (old @notes).has(kept) }
+
+  @notes.retain(other => not replaces(note, other))
+  @notes.push(note)
+}
+
+fn replaces(note: Note, other: Note) -> Bool {
+  are_rivals = note.is_present and other.is_present and note.trait.feature == other.trait.feature
+  note.at == other.at and (note.trait == other.trait or are_rivals)
+}
+
+pub fn Board.rub_out(edit self, at: Size, trait: Trait) {
+  @notes.retain(note => note.at != at or note.trait != trait)
+}
