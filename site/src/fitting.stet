@@ -1,6 +1,6 @@
 // Which buttons still fit a compartment, going by what can be seen in the tray.
 import ./board { Board, agrees }
-import ./button { Button, shared_count }
+import ./button { Button }
 import ./puzzle { Divider, Puzzle, obeys_rules }
 
 // Whether the button has all that's anchored and noted in the compartment.
@@ -16,7 +16,7 @@ pub fn suits_neighbors(puzzle: Puzzle, board: Board, at: Size, button: Button) -
   puzzle.dividers.all(divider => {
     across = divider.across_from(at) else return true
     neighbor = board.placed[across] else return true
-    shared_count(button, neighbor) == divider.count
+    divider.suits(button, neighbor)
   })
 }
 

@@ -9,6 +9,8 @@ pub fn Divider.across_from(self, at: Size) -> Size? {
   if at == @first { @second } else if at == @second { @first } else { none }
 }
 
+pub fn Divider.suits(self, a: Button, b: Button) -> Bool { shared_count(a, b) == @count }
+
 // The setter's word that the button in compartment `at` has this trait.
 pub data Anchor { at: Size, trait: Trait }
 
@@ -27,18 +29,27 @@ pub fn Puzzle.size(self) -> Size { @handful.size }
 
 pub fn Puzzle.rows(self) -> Int { @size() / @columns }
 
+// Like `across_from`, but also none for a divider that isn't in this puzzle.
+pub fn Puzzle.across(self, at: Size, divider: Divider) -> Size? {
+  if @dividers.has(divider) { divider.across_from(at) } else { none }
+}
+
 // These are the rules of the game. Every other claim about solving is stated in their terms.
 pub spec fn obeys_rules(puzzle: Puzzle, tray: [Button]) -> Bool {
   tray.size == puzzle.handful.size
     and (every button in tray { puzzle.handful.has(button) })
     and (every button in puzzle.handful { tray.has(button) })
-    and (every later in 0..tray.size {
-      every earlier in 0..later { tray[earlier] != tray[later] }
-    })
+    and has_no_repeats(tray)
     and (every anchor in puzzle.anchors { tray[anchor.at].has(anchor.trait) })
     and (every divider in puzzle.dividers {
       shared_count(tray[divider.first], tray[divider.second]) == divider.count
     })
+}
+
+pub spec fn has_no_repeats(tray: [Button]) -> Bool {
+  every later in 0..tray.size {
+    every earlier in 0..later { tray[earlier] != tray[later] }
+  }
 }
 
 pub fn Puzzle.is_solved_by(self, tray: [Button]) -> Bool {
@@ -49,7 +60,7 @@ pub fn Puzzle.is_solved_by(self, tray: [Button]) -> Bool {
     and @handful.all(button => tray.has(button))
     and are_all_different(tray)
     and @anchors.all(anchor => tray[anchor.at].has(anchor.trait))
-    and @dividers.all(it => shared_count(tray[it.first], tray[it.second]) == it.count)
+    and @dividers.all(it => it.suits(tray[it.first], tray[it.second]))
 }
 
 fn are_all_different(buttons: [Button]) -> Bool {
