@@ -24,6 +24,18 @@ pub fn Board.new(size: Size) -> Board {
 
 pub fn Board.is_blank(self) -> Bool { @notes.is_empty() and @placed.all(it => it is none) }
 
+// The buttons in order, or none while a compartment is empty.
+pub fn Board.full_tray(self) -> List<Button>? {
+  claim (result is none) == @placed.any(it => it is none)
+  claim if result is some(tray) {
+    tray.size == @placed.size and every at, button in tray { @placed[at] == some(button) }
+  }
+
+  var tray = List<Button>()
+  for occupant in @placed { tray.push(try occupant) }
+  tray
+}
+
 // Whether everything on the board is true of this tray.
 pub spec fn agrees(board: Board, tray: [Button]) -> Bool {
   board.placed.size == tray.size
