@@ -1,0 +1,57 @@
+// Chooses what to tell a player who's stuck.
+import ./board { Board, Note, agrees }
+import ./button { Button }
+import ./deduction { Step }
+import ./route { follows, route_to_next_button }
+import ./solver { Solved }
+
+pub type Hint = wrong_button(at: Size, button: Button) | wrong_note(Note) | step(Step)
+
+pub fn Hint.at(self) -> Size {
+  match self {
+    :wrong_button(at, _) => at
+    :wrong_note(note) => note.at
+    :step(step) => step.at
+  }
+}
+
+// A mistake comes first, since anything that's deduced from one may be wrong too.
+pub fn next_hint(solved: Solved, board: Board) -> Hint? {
+  require board.placed.size == solved.puzzle.size()
+  claim if result is some(hint) { is_truthful(hint, board, solved.answer) }
+  claim if not agrees(board, solved.answer) { result is some(:wrong_button(_, _) | :wrong_note(_)) }
+
+  if first_mistake(board, solved.answer) is some(mistake) { return mistake }
+  step = try route_to_next_button(solved.puzzle, board).first()
+  if not follows(solved.puzzle, board, step) { panic("a hint doesn't follow from the tray") }
+  proof deduction.findings_are_true(solved.puzzle, board, solved.answer, step.at, step.reason)
+  Hint.step(step)
+}
+
+spec fn is_truthful(hint: Hint, board: Board, answer: [Button]) -> Bool {
+  hint.at() < answer.size and match hint {
+    :wrong_button(at, button) =>
+      at < board.placed.size and board.placed[at] == some(button) and button != answer[at]
+    :wrong_note(note) => board.notes.has(note) and not note.is_true_of(answer[note.at])
+    :step(step) => step.finding.is_true_of(answer[step.at])
+  }
+}
+
+fn first_mistake(board: Board, answer: [Button]) -> Hint? {
+  require board.placed.size == answer.size
+
+  for at, occupant in board.placed {
+    if occupant is some(button) and button != answer[at] { return :wrong_button(at, button) }
+  }
+
+  Hint.wrong_note(try board.notes.first_where(note => not note.is_true_of(answer[note.at])))
+}
+
+// Does what a hint advises.
+pub fn Hint.apply(self, edit board: Board) {
+  match self {
+    :wrong_button(at, _) => board.put_back(at)
+    :wrong_note(note) => board.rub_out(note.at, note.trait)
+    :step(step) => step.apply(edit board)
+  }
+}

@@ -1,0 +1,47 @@
+import ./button { Trait }
+import ./samples { berry, cherry, sample, tile }
+import ./setter { Level }
+
+fn sample_hint(board: Board) -> Hint? {
+  next_hint(solver.solve(sample, 0) else panic("the sample can be solved"), board)
+}
+
+test "a wrong button is pointed out first, then a wrong note, and then a step" {
+  var board = Board(4)
+  board.write(Note { at: 0, trait: :red, is_present: true })
+  board.write(Note { at: 2, trait: :large, is_present: false })
+  board.place(0, cherry)
+  board.place(3, berry)
+  expect sample_hint(board) == :wrong_button(3, berry)
+  board.place(3, tile)
+  expect sample_hint(board) == :wrong_note(Note { at: 2, trait: :large, is_present: false })
+  board.rub_out(2, :large)
+  expect sample_hint(board) is some(:step(_))
+}
+
+type Scribble = place(at: u8, button: u8) | note(at: u8, trait: Trait, is_present: Bool)
+
+test "hints finish any tray, whatever the player has done to it" (
+  level: Level,
+  seed: u16,
+  scribbles: List<Scribble>,
+) {
+  set_time_limit(3m)
+  solved = setter.set(level, seed)
+  size = level.size()
+  var board = Board(size)
+  for scribble in scribbles {
+    match scribble {
+      :place(at, button) => board.place(at % size, solved.puzzle.handful[button % size])
+      :note(at, trait, is_present) => board.write(Note { at: at % size, trait, is_present })
+    }
+  }
+
+  while next_hint(solved, board) is some(hint) {
+    before = copy board
+    hint.apply(edit board)
+    expect board != before
+  }
+
+  expect board.full_tray() == solved.answer
+}
