@@ -27,7 +27,7 @@ test "hints finish any tray, whatever the player has done to it" (
   scribbles: List<Scribble>,
 ) {
   set_time_limit(3m)
-  solved = setter.set(level, seed)
+  solved = setter.set(level, seed, budget: 1)
   size = level.size()
   var board = Board(size)
   for scribble in scribbles {

@@ -1,24 +1,53 @@
 // Sets a puzzle from a seed. It arranges a handful, numbers some dividers, and then anchors just
-// enough features for deduction to finish the tray.
+// enough features for deduction to finish the tray. Of several such drafts, it keeps the best.
 import random { Rng }
 import ./board { Board }
 import ./button { Button, Feature, shared_count, whole_tin }
 import ./counting { outline }
 import ./puzzle { Anchor, Divider, Puzzle }
+import ./route { route_to_next_button }
 import ./solver { Solved, solve, work_out }
 
-// `numbers` is how many dividers get one, and `reach` is how far a solver may have to look ahead.
-pub table Level | label: Str   | columns: Size | rows: Size | numbers: Size | reach: Int {
-  thimble       | "Thimble"    | 3             | 2          | 6             | 0
-  pincushion    | "Pincushion" | 3             | 3          | 10            | 0
-  workbasket    | "Workbasket" | 4             | 3          | 14            | 2
-  heirloom      | "Heirloom"   | 4             | 4          | 20            | 4
+// `numbers` is how many dividers get one, `reach` is the most buttons that a solver has to try
+// across a divider, and `patience` is how many notes in a row are a fair price for one button.
+pub table Level | label: Str | columns: Size | rows: Size | numbers: Size | reach: Int
+    | patience: Int {
+  thimble    | "Thimble"    | 3 | 2 | 6  | 0 | 3
+  pincushion | "Pincushion" | 3 | 3 | 10 | 0 | 5
+  workbasket | "Workbasket" | 4 | 3 | 14 | 2 | 6
+  heirloom   | "Heirloom"   | 4 | 4 | 20 | 3 | 8
 }
 
 pub fn Level.size(self) -> Size { @columns * @rows }
 
-pub fn set(level: Level, seed: Int) -> Solved {
+// Links and saved games hold only a level and a seed, so a change here changes their puzzles.
+// `budget` is how many compartments to draft. A large tray is seldom dull, so it needs fewer
+// drafts.
+pub fn set(level: Level, seed: Int, budget: Size = 96) -> Solved {
   var rng = random.stream(seed, Int(level))
+  drafts = List.filled_by(budget.ceil_div(level.size()), _ => draft(level, edit rng))
+  best = drafts.max_by(puzzle => appeal(puzzle, level.patience)) else panic("there are no drafts")
+  solve(best, level.reach) else panic("the setter stopped before its puzzle could be solved")
+}
+
+// A tray is dull if dimming gives every button away, and a slog if one takes too many notes.
+fn appeal(puzzle: Puzzle, patience: Int) -> Int {
+  var board = Board(puzzle.size()), total = 0
+  for turn in 0..puzzle.size() {
+    route = route_to_next_button(puzzle, board)
+    for step in route { step.apply(edit board) }
+    notes = route.size - 1
+    if notes > patience {
+      total -= notes - patience
+    } else if notes > 0 {
+      total += if turn == 0 { 3 } else { 2 }
+    }
+  }
+
+  total
+}
+
+fn draft(level: Level, edit rng: Rng) -> Puzzle {
   answer = arrange(level, edit rng)
   var puzzle = Puzzle {
     columns: level.columns,
@@ -30,7 +59,7 @@ pub fn set(level: Level, seed: Int) -> Solved {
 
   anchor_until_solvable(edit puzzle, answer, level.reach, edit rng)
   drop_spare_anchors(edit puzzle, level.reach)
-  solve(puzzle, level.reach) else panic("the setter stopped before its puzzle could be solved")
+  puzzle
 }
 
 const buttons_tried = 4
@@ -41,12 +70,17 @@ fn arrange(level: Level, edit rng: Rng) -> List<Button> {
   var tray = List<Button>()
   for at in 0..level.size() {
     neighbors = earlier_neighbors(level.columns, at).map(it => tray[it])
-    choices = rng.sample(whole_tin.filter(it => not tray.has(it)), buttons_tried)
+    choices = rng.sample(whole_tin.filter(it => can_join(tray, it, level)), buttons_tried)
     best = choices.max_by(choice => neighbors.sum(it => interest(shared_count(choice, it))))
     tray.push(best else panic("the tin ran out of buttons"))
   }
 
   tray
+}
+
+// No color may take much more than its quarter, so that a handful looks like a mixed tin.
+fn can_join(tray: [Button], button: Button, level: Level) -> Bool {
+  not tray.has(button) and tray.count(it => it.color == button.color) <= level.size() / 4
 }
 
 table interest(count: Int) -> Int {
@@ -84,6 +118,8 @@ fn anchor_until_solvable(edit puzzle: Puzzle, answer: [Button], reach: Int, edit
 
     // Spreading the anchors out keeps any one button from being given away.
     anchor = open.min_by(it => puzzle.anchors.count(other => other.at == it.at)) else return
+
+    // allow(slow-guard): a tray has only a few anchors.
     puzzle.anchors.push(anchor)
   }
 }

@@ -1,4 +1,5 @@
 import ./button { Trait }
+import ./fitting
 
 // Counts the solutions that begin with `tray`, by trying every button everywhere. It shares nothing
 // with the solver, and counts matches in its own way.
@@ -37,7 +38,7 @@ test "a search of every arrangement finds just one that works" {
 
 test "any seed gives a tray of the right size, with different buttons" (level: Level, seed: Int) {
   set_time_limit(2m)
-  puzzle = set(level, seed).puzzle
+  puzzle = set(level, seed, budget: 1).puzzle
   expect (puzzle.columns, puzzle.rows()) == (level.columns, level.rows)
   expect Set.of(puzzle.handful).size == level.size()
   expect Set.of(puzzle.dividers.map(it => (it.first, it.second))).size == level.numbers
@@ -55,4 +56,22 @@ test "no anchor can be left out" {
     leaner = Puzzle { ..puzzle, anchors: puzzle.anchors.filter(it => it != anchor) }
     expect solve(leaner, level.reach) is none
   }
+}
+
+test "dimming alone never finishes these trays" {
+  puzzle = set(each(Level.all), each(0..6)).puzzle
+  var board = Board(puzzle.size())
+  for _ in 0..puzzle.size() {
+    for at in 0..puzzle.size() {
+      if fitting.shortlist(puzzle, board, at) is [only] { board.place(at, only) }
+    }
+  }
+
+  expect board.full_tray() is none
+}
+
+test "a seed keeps its puzzle, since links and saved games rely on that" {
+  anchors = set(:heirloom, 20270108).puzzle.anchors
+  expect anchors.map(it => "{it.at} {it.trait.label}").join(", ")
+    == "3 three holes, 1 two holes, 9 round, 0 round, 7 green"
 }

@@ -22,7 +22,7 @@ pub fn leads(puzzle: Puzzle, board: Board, reach: Int) -> List<Lead> {
     for divider in puzzle.dividers {
       across = divider.across_from(at) else continue
       found.push(Lead { at, reason: :counting(divider) })
-      if 2 <= shortlist(puzzle, board, across).size <= reach {
+      if reach >= 2 and 2 <= shortlist(puzzle, board, across).size <= reach {
         found.push(Lead { at, reason: :pairing(divider) })
       }
     }
