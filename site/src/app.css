@@ -1,0 +1,23 @@
+.page {
+  display: grid;
+  align-content: start;
+  justify-content: center;
+  gap: 18px;
+  min-height: 100dvh;
+  padding: 16px 12px;
+  background: none;
+  color: var(--ink);
+}
+
+h1 { margin: 0; color: #1b3275; font: 700 2.1rem / 1 var(--font-heading); }
+h1 small { color: var(--ink); font-size: 0.56em; font-style: italic; font-weight: 400; }
+
+main {
+  display: grid;
+  grid-template-areas: "tray tin" "notepad guide";
+  grid-template-columns: repeat(2, max(var(--stage), min(46vw, 500px)));
+  gap: 24px clamp(12px, 3vw, 56px);
+}
+
+.tray-area { grid-area: tray; place-self: center; }
+.tin-area { grid-area: tin; place-self: center; }

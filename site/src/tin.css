@@ -1,0 +1,48 @@
+.tin {
+  position: relative;
+  width: var(--stage);
+  height: var(--stage);
+  padding: calc(var(--stage) * 0.052);
+  border-radius: 50%;
+  background: linear-gradient(140deg, #2c4c9c, #14265c);
+  box-shadow: inset 0 0 0 2px #f1d48a, inset 0 0 0 5px #b98c35, 0 6px 0 #0e1a42, var(--cast-shadow);
+  user-select: none;
+}
+
+/* A ring of gold beads is printed round the rim. */
+.tin::before {
+  content: "";
+  position: absolute;
+  inset: calc(var(--stage) * 0.024);
+  border: calc(var(--stage) * 0.009) dotted #e9c878;
+  border-radius: inherit;
+}
+
+.floor {
+  position: relative;
+  height: 100%;
+  border-radius: inherit;
+  background:
+    repeating-radial-gradient(circle, transparent 0 21.6%, rgb(120 95 40 / 0.14) 22%, rgb(255 255 255 / 0.5) 22.6%, transparent 23%),
+    conic-gradient(from 20deg, #efe6cd, #fbf6e6, #e6dabb, #f3ebd5, #fcf8ea, #e6dabb, #efe6cd);
+  box-shadow: 0 0 0 3px #d4ae5c, inset 5px 12px 22px rgb(60 40 0 / 0.4);
+}
+
+.spot {
+  position: absolute;
+  left: calc(50% + var(--x) * 100%);
+  top: calc(50% + var(--y) * 100%);
+  width: calc(var(--piece) * 100%);
+  aspect-ratio: 1;
+  translate: -50% -50%;
+}
+
+.piece {
+  display: block;
+  width: 100%;
+  height: 100%;
+  padding: 0;
+  border-radius: 50%;
+  background: none;
+  rotate: var(--tilt);
+}

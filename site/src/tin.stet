@@ -1,0 +1,40 @@
+// The open tin, with the spill of buttons in it.
+import ./button { Button }
+import ./pictures { ButtonPicture }
+import ./play
+import ./words { button_name }
+
+pub view Tin() {
+  handful = play.puzzle.handful
+  <div class="tin" role="group" aria-label="Spill" style.--piece={piece_width(handful.size)}>
+    <div class="floor">
+      for index, button in handful key button { <Piece button={button} index={index}/> }
+    </div>
+  </div>
+}
+
+view Piece(button: Button, index: Int) {
+  (x, y) = resting_place(index, play.puzzle.size())
+  <div class="spot" style.--x={x} style.--y={y} style.--index={index} style.--tilt="{tilt(index)}deg">
+    <button class="piece plain" aria-label={button_name(button)}>
+      <ButtonPicture button={button}/>
+    </button>
+  </div>
+}
+
+// The buttons lie as a sunflower's seeds do, which looks scattered but keeps them from overlapping.
+// Lengths are fractions of the tin's width, and places are measured from its center.
+const golden_angle = 2.39996
+
+fn spacing(count: Int) -> F64 { 0.5 / (F64(count).sqrt() + 0.9) }
+
+fn piece_width(count: Int) -> F64 { spacing(count) * 1.5 }
+
+fn resting_place(index: Int, count: Int) -> (F64, F64) {
+  radius = spacing(count) * (F64(index) + 0.5).sqrt()
+  angle = F64(index) * golden_angle
+  (radius * angle.cos(), radius * angle.sin())
+}
+
+// A square that's turned any further starts to look like a diamond.
+fn tilt(index: Int) -> Int { index * 29 % 41 - 20 }

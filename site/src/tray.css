@@ -1,0 +1,89 @@
+.tray {
+  --frame: clamp(18px, var(--stage) * 0.055, 30px);
+  --cell: min((var(--stage) - 2 * var(--frame)) / var(--columns), (var(--tray-height) - 2 * var(--frame)) / var(--rows));
+  position: relative;
+  padding: var(--frame);
+  border-radius: 16px;
+  background:
+    repeating-linear-gradient(1deg, rgb(90 45 10 / 0.07) 0 1px, transparent 1px 5px, rgb(255 230 190 / 0.06) 5px 7px, transparent 7px 13px),
+    linear-gradient(140deg, #c58f55, #a96f3a);
+  box-shadow: inset 0 2px 1px rgb(255 235 200 / 0.55), 0 6px 0 #7a4b22, var(--cast-shadow);
+  user-select: none;
+}
+
+.letters, .numerals {
+  position: absolute;
+  display: grid;
+  place-items: center;
+  color: #3d2008;
+  font: 700 calc(var(--frame) * 0.56) / 1 var(--font-heading);
+  text-shadow: 0 1px 0 rgb(255 230 190 / 0.45);
+}
+.letters { inset: 3px var(--frame) auto; height: var(--frame); grid-auto-flow: column; grid-auto-columns: 1fr; }
+.numerals { inset: var(--frame) auto var(--frame) 3px; width: var(--frame); grid-auto-rows: 1fr; }
+
+.compartments {
+  position: relative;
+  display: grid;
+  grid-template: repeat(var(--rows), var(--cell)) / repeat(var(--columns), var(--cell));
+}
+
+.compartment {
+  position: relative;
+  width: auto;
+  margin: calc(var(--cell) * 0.05);
+  padding: 0;
+  border-radius: calc(var(--cell) * 0.08);
+  background: var(--lining);
+  color: var(--ink);
+  box-shadow: inset 2px 5px 8px rgb(80 40 5 / 0.42), 0 1px 0 rgb(255 235 200 / 0.5);
+}
+
+/* Each feature has its own corner, so a glance across a divider compares like with like. */
+.corner-color { --across: -1; --down: -1; }
+.corner-shape { --across: 1; --down: -1; }
+.corner-size { --across: -1; --down: 1; }
+.corner-holes { --across: 1; --down: 1; }
+
+.anchor {
+  --spread: 0.2;
+  position: absolute;
+  inset: 0;
+  width: calc(var(--cell) * 0.33);
+  height: calc(var(--cell) * 0.33);
+  margin: auto;
+  padding: calc(var(--cell) * 0.045);
+  translate: calc(var(--across) * var(--spread) * var(--cell)) calc(var(--down) * var(--spread) * var(--cell));
+  rotate: calc(var(--across) * 4deg);
+  border-radius: 12%;
+  background: white;
+  box-shadow: 0 1px 3px rgb(60 30 0 / 0.55);
+}
+
+/* The head of the pin. */
+.anchor::before {
+  content: "";
+  position: absolute;
+  inset: -11% 39% auto;
+  height: 22%;
+  border-radius: 50%;
+  background: radial-gradient(circle at 35% 30%, #fff, #8d8d96 55%, #45454d);
+  box-shadow: 0 1px 1px rgb(0 0 0 / 0.4);
+}
+
+.count {
+  position: absolute;
+  left: calc(var(--x) * var(--cell));
+  top: calc(var(--y) * var(--cell));
+  translate: -50% -50%;
+  z-index: 2;
+  display: grid;
+  place-items: center;
+  width: 1.4em;
+  height: 1.4em;
+  border-radius: 0.42em;
+  background: #3b2412;
+  color: #fff3d9;
+  font: 700 clamp(14px, var(--cell) * 0.165, 22px) / 1 var(--font-sans);
+  box-shadow: 0 0 0 1.5px #e4bd78, 0 2px 4px rgb(40 20 0 / 0.5);
+}
