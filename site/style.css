@@ -28,3 +28,15 @@ body {
     repeating-linear-gradient(90deg, var(--check) 0 28px, transparent 28px 56px),
     #efeadb;
 }
+
+/* A card of paper that lies on the cloth. */
+.slip {
+  padding: 12px 16px;
+  border-radius: 6px;
+  background: var(--paper);
+  box-shadow: 0 1px 2px rgb(60 40 10 / 0.25), 2px 6px 14px rgb(60 40 10 / 0.16);
+}
+
+@media (prefers-reduced-motion: reduce) {
+  *, ::before, ::after { animation: none !important; transition: none !important; }
+}

@@ -1,3 +1,4 @@
+import ./guide { Guide }
 import ./pictures { Paints }
 import ./tin { Tin }
 import ./tray { Tray }
@@ -11,6 +12,7 @@ view Page() {
     <main>
       <div class="tray-area"><Tray/></div>
       <div class="tin-area"><Tin/></div>
+      <div class="guide-area"><Guide/></div>
     </main>
   </div>
 }

@@ -1,4 +1,47 @@
-// The game that's being played.
+// The game that's being played, and the moves that can be made in it.
+import ./board { Board }
+import ./button { Button }
+import ./fitting
 import ./setter
 
-pub live puzzle = setter.set(:thimble, 1).puzzle
+// A move takes two choices, a compartment and a button, in either order. This is the first of them.
+pub type Choice = nothing | compartment(at: Size) | button(Button)
+
+var solved = setter.set(:thimble, 1)
+pub var board = Board(6)
+pub var choice = Choice.nothing
+
+pub live puzzle = @solved.puzzle
+pub live chosen_compartment: Size? = if @choice is :compartment(at) { at } else { none }
+
+// Whether a button is shown as fitting a compartment.
+pub fn fits(at: Size, button: Button) -> Bool { fitting.fits(@puzzle, @board, at, button) }
+
+// The buttons in the spill that fit a compartment.
+pub fn buttons_for(at: Size) -> List<Button> {
+  fitting.spill(@puzzle, @board).filter(button => fits(at, button))
+}
+
+// The empty compartments that a button fits.
+pub fn homes_for(button: Button) -> List<Size> {
+  @puzzle.compartments().filter(at => @board.placed[at] is none and fits(at, button))
+}
+
+pub fn choose_compartment(at: Size) {
+  if @choice is :button(button) { place(at, button) } else { toggle(:compartment(at)) }
+}
+
+pub fn choose_button(button: Button) {
+  if @choice is :compartment(at) { place(at, button) } else { toggle(:button(button)) }
+}
+
+fn toggle(wanted: Choice) { @choice = if @choice == wanted { :nothing } else { wanted } }
+
+pub fn place(at: Size, button: Button) {
+  change(it => it.place(at, button))
+  @choice = :nothing
+}
+
+pub fn put_back(at: Size) { change(it => it.put_back(at)) }
+
+fn change(make_change: fn(edit Board)) { make_change(edit @board) }

@@ -27,6 +27,8 @@ pub data Puzzle {
 
 pub fn Puzzle.size(self) -> Size { @handful.size }
 
+pub fn Puzzle.compartments(self) -> List<Size> { List.filled_by(@size(), at => at) }
+
 pub fn Puzzle.rows(self) -> Int { @size() / @columns }
 
 // Like `across_from`, but also none for a divider that isn't in this puzzle.

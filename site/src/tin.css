@@ -45,4 +45,9 @@
   border-radius: 50%;
   background: none;
   rotate: var(--tilt);
+  transition: opacity 0.25s, filter 0.25s, scale 0.15s, rotate 0.15s;
 }
+.piece:hover { background: none; rotate: 0deg; }
+.piece.dimmed { opacity: 0.2; filter: saturate(0.5); }
+.piece.dimmed:is(:hover, :focus-visible) { opacity: 0.55; }
+.piece[aria-pressed="true"] { rotate: 0deg; background: #fff3b8; box-shadow: 0 0 0 6px #fff3b8, 0 0 0 9px #1b3275; }

@@ -16,9 +16,19 @@ pub view Tin() {
 view Piece(button: Button, index: Int) {
   (x, y) = resting_place(index, play.puzzle.size())
   <div class="spot" style.--x={x} style.--y={y} style.--index={index} style.--tilt="{tilt(index)}deg">
-    <button class="piece plain" aria-label={button_name(button)}>
-      <ButtonPicture button={button}/>
-    </button>
+    if play.board.home_of(button) is none {
+      is_dimmed = play.chosen_compartment is some(at) and not play.fits(at, button)
+      <button
+        class="piece plain"
+        class.dimmed={is_dimmed}
+        aria-label={button_name(button)}
+        aria-description={if is_dimmed { "doesn't fit" }}
+        aria-pressed={play.choice == :button(button)}
+        on.click={play.choose_button(button)}
+      >
+        <ButtonPicture button={button}/>
+      </button>
+    }
   </div>
 }
 

@@ -39,6 +39,18 @@
   box-shadow: inset 2px 5px 8px rgb(80 40 5 / 0.42), 0 1px 0 rgb(255 235 200 / 0.5);
 }
 
+.compartment { transition: background-color 0.15s, box-shadow 0.15s; }
+.compartment:hover { background: #faf1dc; }
+.compartment.welcoming { background: #fff3b8; box-shadow: inset 0 0 0 3px var(--gold); }
+.compartment[aria-pressed="true"] { background: #fffaea; box-shadow: 0 0 0 3px #1b3275, 0 0 0 5px #fffaea; }
+.compartment:focus-visible { outline: 3px dashed #1b3275; outline-offset: -8px; }
+
+.occupant { position: absolute; inset: 9%; animation: land 0.24s ease-in; }
+@keyframes land {
+  from { scale: 1.35; opacity: 0; }
+  75% { scale: 0.96; opacity: 1; }
+}
+
 /* Each feature has its own corner, so a glance across a divider compares like with like. */
 .corner-color { --across: -1; --down: -1; }
 .corner-shape { --across: 1; --down: -1; }
@@ -59,6 +71,9 @@
   background: white;
   box-shadow: 0 1px 3px rgb(60 30 0 / 0.55);
 }
+
+.anchor { transition: translate 0.2s, scale 0.2s; }
+.filled .anchor { --spread: 0.345; scale: 0.62; }
 
 /* The head of the pin. */
 .anchor::before {

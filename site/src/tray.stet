@@ -1,8 +1,8 @@
 // The tray, with its compartments and its numbered dividers.
-import ./pictures { TraitPicture }
+import ./pictures { ButtonPicture, TraitPicture }
 import ./play
 import ./puzzle { Divider }
-import ./words { column_name, place_name }
+import ./words { button_name, column_name, place_name }
 
 pub view Tray() {
   puzzle = play.puzzle
@@ -21,13 +21,37 @@ pub view Tray() {
 }
 
 view Compartment(at: Size) {
-  <button class="compartment plain" id="compartment-{at}" aria-label={place_name(play.puzzle, at)}>
+  occupant = play.board.placed[at]
+  <button
+    class="compartment plain"
+    class.filled={occupant is not none}
+    class.welcoming={play.choice is :button(button) and play.homes_for(button).has(at)}
+    id="compartment-{at}"
+    aria-label={describe(at)}
+    aria-pressed={play.chosen_compartment == at}
+    on.click={play.choose_compartment(at)}
+  >
+    if occupant is some(button) {
+      <span class="occupant" key={button}><ButtonPicture button={button}/></span>
+    }
     for anchor in play.puzzle.anchors if anchor.at == at key anchor.trait {
-      <span class="anchor corner-{anchor.trait.feature.name}" data-trait={anchor.trait.label}>
+      <span class="anchor corner-{anchor.trait.feature.name}" data-tip="Pinned: {anchor.trait.label}">
         <TraitPicture trait={anchor.trait}/>
       </span>
     }
   </button>
+}
+
+// All that a compartment shows, for a screen reader.
+fn describe(at: Size) -> Text {
+  puzzle = play.puzzle
+  occupant = play.board.placed[at].map(button => button_name(button)) else "empty"
+  pins = puzzle.anchors.filter(it => it.at == at).map(it => "pinned {it.trait.label}")
+  numbers = puzzle.dividers.filter_map(divider => {
+    "shares {divider.count} with {place_name(puzzle, try divider.across_from(at))}"
+  })
+
+  ([place_name(puzzle, at), occupant] + pins + numbers).join(", ")
 }
 
 view Number(divider: Divider) {

@@ -1,0 +1,38 @@
+// The card that says what's going on, and what to do next.
+import ./play
+import ./words { button_name, place_name }
+
+pub view Guide() {
+  <section class="guide slip" aria-label="Guide">
+    <div class="message" role="status">
+      <p class="prompt">{prompt()}</p>
+    </div>
+    <div class="actions">
+      if play.chosen_compartment is some(at) and play.board.placed[at] is not none {
+        <button on.click={play.put_back(at)}>"Put back"</button>
+      }
+    </div>
+  </section>
+}
+
+fn prompt() -> Text {
+  match play.choice {
+    :nothing => "Each number counts what two buttons share, out of color, shape, size and holes. Choose a compartment to see what fits."
+    :compartment(at) => about_compartment(at)
+    :button(button) => {
+      homes = play.homes_for(button).size
+      places = if homes == 0 { "no compartment" } else { homes.with_noun("compartment", "compartments") }
+      "The {button_name(button)} fits {places}."
+    }
+  }
+}
+
+fn about_compartment(at: Size) -> Text {
+  place = place_name(play.puzzle, at)
+  if play.board.placed[at] is some(button) { return "{place} holds the {button_name(button)}." }
+  match play.buttons_for(at).size {
+    0 => "Nothing in the tin fits {place}, so a note or a button must be wrong."
+    1 => "Just one button fits {place}. Choose it from the tin."
+    count => "{count} buttons fit {place}. Choose one, or note a feature."
+  }
+}

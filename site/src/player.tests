@@ -1,0 +1,44 @@
+// Steps and questions for the page tests. They play thimble 1, which is this:
+//
+//     A1 blue square   2   B1 blue flower   0   C1 red square
+//        large, 3             small, 3             large, 4
+//           0                    0                    3
+//     A2 green flower      B2 yellow square 1   C2 red flower
+//        small, 4             large, 2             large, 4
+//
+// A1 is pinned as large, and C1 and A2 as having four holes.
+import test_tabs { BrowserTab, css, open_tab }
+
+pub const blue_square = "large blue square button with three holes"
+pub const blue_flower = "small blue flower button with three holes"
+pub const red_square = "large red square button with four holes"
+pub const green_flower = "small green flower button with four holes"
+pub const yellow_square = "large yellow square button with two holes"
+pub const red_flower = "large red flower button with four holes"
+
+const places: List<Str> = ["A1", "B1", "C1", "A2", "B2", "C2"]
+
+pub fn open_game() -> BrowserTab { open_tab("/") }
+
+pub fn compartment(place: Str) -> Text {
+  css("#compartment-{places.find(place) else panic("there's no {place}")}")
+}
+
+pub fn put(tab: BrowserTab, button: Str, place: Str) {
+  tab.click(button)
+  tab.click(compartment(place))
+}
+
+pub fn described(tab: BrowserTab, place: Str) -> Text {
+  tab.attribute(compartment(place), "aria-label") else ""
+}
+
+pub fn occupant(tab: BrowserTab, place: Str) -> Text { described(tab, place).split_text(", ").list()[1] }
+
+// The buttons in the tin that aren't dimmed, in the order of the solved tray.
+pub fn lit(tab: BrowserTab) -> List<Text> {
+  buttons: List<Text> = [blue_square, blue_flower, red_square, green_flower, yellow_square, red_flower]
+  buttons.filter(name => tab.count(css(".piece[aria-label='{name}']:not(.dimmed)")) == 1)
+}
+
+pub fn prompt(tab: BrowserTab) -> Text { tab.texts(css(".prompt")).join(" ") }
