@@ -22,3 +22,4 @@ main {
 .tray-area { grid-area: tray; place-self: center; }
 .tin-area { grid-area: tin; place-self: center; }
 .guide-area { grid-area: guide; display: grid; min-height: 150px; }
+.notepad-area { grid-area: notepad; display: grid; }

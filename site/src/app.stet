@@ -1,4 +1,6 @@
+import widgets/tooltips { Tooltips }
 import ./guide { Guide }
+import ./notepad { Notepad }
 import ./pictures { Paints }
 import ./tin { Tin }
 import ./tray { Tray }
@@ -12,7 +14,9 @@ view Page() {
     <main>
       <div class="tray-area"><Tray/></div>
       <div class="tin-area"><Tin/></div>
+      <div class="notepad-area"><Notepad/></div>
       <div class="guide-area"><Guide/></div>
     </main>
+    <Tooltips/>
   </div>
 }

@@ -1,6 +1,6 @@
 // The game that's being played, and the moves that can be made in it.
-import ./board { Board }
-import ./button { Button }
+import ./board { Board, Note }
+import ./button { Button, Feature, Trait }
 import ./fitting
 import ./setter
 
@@ -43,5 +43,34 @@ pub fn place(at: Size, button: Button) {
 }
 
 pub fn put_back(at: Size) { change(it => it.put_back(at)) }
+
+// There's nothing to note about a feature that's pinned.
+pub fn can_note(feature: Feature) -> Bool {
+  @chosen_compartment is some(at) and @puzzle.anchored(at, feature) is none
+}
+
+// Goes from blank to yes, then to no, and then back to blank.
+pub fn cycle_note(trait: Trait) {
+  at = @chosen_compartment else return
+  mark(at, trait, match @board.noted(at, trait) {
+    none => true
+    some(true) => false
+    some(false) => none
+  })
+}
+
+// Goes straight to no, or from there to blank.
+pub fn cross_out(trait: Trait) {
+  at = @chosen_compartment else return
+  mark(at, trait, if @board.noted(at, trait) == false { none } else { false })
+}
+
+fn mark(at: Size, trait: Trait, answer: Bool?) {
+  if not can_note(trait.feature) { return }
+  match answer {
+    some(is_present) => change(it => it.write(Note { at, trait, is_present }))
+    none => change(it => it.rub_out(at, trait))
+  }
+}
 
 fn change(make_change: fn(edit Board)) { make_change(edit @board) }

@@ -1,5 +1,5 @@
 // A puzzle, and what it means to solve one. Compartments are numbered from 0, in reading order.
-import ./button { Button, Trait, shared_count }
+import ./button { Button, Feature, Trait, shared_count }
 
 // A numbered divider, between the compartments `first` and `second`.
 pub data Divider { first: Size, second: Size, count: Int }
@@ -30,6 +30,10 @@ pub fn Puzzle.size(self) -> Size { @handful.size }
 pub fn Puzzle.compartments(self) -> List<Size> { List.filled_by(@size(), at => at) }
 
 pub fn Puzzle.rows(self) -> Int { @size() / @columns }
+
+pub fn Puzzle.anchored(self, at: Size, feature: Feature) -> Trait? {
+  @anchors.first_where(it => it.at == at and it.trait.feature == feature)?.trait
+}
 
 // Like `across_from`, but also none for a divider that isn't in this puzzle.
 pub fn Puzzle.across(self, at: Size, divider: Divider) -> Size? {

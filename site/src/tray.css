@@ -51,41 +51,6 @@
   75% { scale: 0.96; opacity: 1; }
 }
 
-/* Each feature has its own corner, so a glance across a divider compares like with like. */
-.corner-color { --across: -1; --down: -1; }
-.corner-shape { --across: 1; --down: -1; }
-.corner-size { --across: -1; --down: 1; }
-.corner-holes { --across: 1; --down: 1; }
-
-.anchor {
-  --spread: 0.2;
-  position: absolute;
-  inset: 0;
-  width: calc(var(--cell) * 0.33);
-  height: calc(var(--cell) * 0.33);
-  margin: auto;
-  padding: calc(var(--cell) * 0.045);
-  translate: calc(var(--across) * var(--spread) * var(--cell)) calc(var(--down) * var(--spread) * var(--cell));
-  rotate: calc(var(--across) * 4deg);
-  border-radius: 12%;
-  background: white;
-  box-shadow: 0 1px 3px rgb(60 30 0 / 0.55);
-}
-
-.anchor { transition: translate 0.2s, scale 0.2s; }
-.filled .anchor { --spread: 0.345; scale: 0.62; }
-
-/* The head of the pin. */
-.anchor::before {
-  content: "";
-  position: absolute;
-  inset: -11% 39% auto;
-  height: 22%;
-  border-radius: 50%;
-  background: radial-gradient(circle at 35% 30%, #fff, #8d8d96 55%, #45454d);
-  box-shadow: 0 1px 1px rgb(0 0 0 / 0.4);
-}
-
 .count {
   position: absolute;
   left: calc(var(--x) * var(--cell));

@@ -1,8 +1,9 @@
 // The tray, with its compartments and its numbered dividers.
-import ./pictures { ButtonPicture, TraitPicture }
+import ./marks { Marks }
+import ./pictures { ButtonPicture }
 import ./play
 import ./puzzle { Divider }
-import ./words { button_name, column_name, place_name }
+import ./words { button_name, column_name, note_name, place_name }
 
 pub view Tray() {
   puzzle = play.puzzle
@@ -34,11 +35,7 @@ view Compartment(at: Size) {
     if occupant is some(button) {
       <span class="occupant" key={button}><ButtonPicture button={button}/></span>
     }
-    for anchor in play.puzzle.anchors if anchor.at == at key anchor.trait {
-      <span class="anchor corner-{anchor.trait.feature.name}" data-tip="Pinned: {anchor.trait.label}">
-        <TraitPicture trait={anchor.trait}/>
-      </span>
-    }
+    <Marks at={at}/>
   </button>
 }
 
@@ -47,11 +44,12 @@ fn describe(at: Size) -> Text {
   puzzle = play.puzzle
   occupant = play.board.placed[at].map(button => button_name(button)) else "empty"
   pins = puzzle.anchors.filter(it => it.at == at).map(it => "pinned {it.trait.label}")
+  notes = play.board.notes.filter(it => it.at == at).map(it => "noted {note_name(it.trait, it.is_present)}")
   numbers = puzzle.dividers.filter_map(divider => {
     "shares {divider.count} with {place_name(puzzle, try divider.across_from(at))}"
   })
 
-  ([place_name(puzzle, at), occupant] + pins + numbers).join(", ")
+  ([place_name(puzzle, at), occupant] + pins + notes + numbers).join(", ")
 }
 
 view Number(divider: Divider) {

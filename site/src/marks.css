@@ -1,0 +1,52 @@
+.marks { --spread: 0.2; }
+.pushed-aside { --spread: 0.345; }
+
+/* Each feature has its own corner, so a glance across a divider compares like with like. */
+.corner-color { --across: -1; --down: -1; }
+.corner-shape { --across: 1; --down: -1; }
+.corner-size { --across: -1; --down: 1; }
+.corner-holes { --across: 1; --down: 1; }
+
+.corner {
+  position: absolute;
+  inset: 0;
+  display: grid;
+  grid-template: 100% / 100%;
+  width: calc(var(--cell) * 0.33);
+  height: calc(var(--cell) * 0.33);
+  margin: auto;
+  translate: calc(var(--across) * var(--spread) * var(--cell)) calc(var(--down) * var(--spread) * var(--cell));
+  transition: translate 0.2s, scale 0.2s;
+}
+.pushed-aside .corner { scale: 0.62; }
+
+.anchor {
+  position: relative;
+  padding: 14%;
+  rotate: calc(var(--across) * 4deg);
+  border-radius: 12%;
+  background: white;
+  box-shadow: 0 1px 3px rgb(60 30 0 / 0.55);
+}
+
+/* The head of the pin. */
+.anchor::before {
+  content: "";
+  position: absolute;
+  inset: -11% 39% auto;
+  height: 22%;
+  border-radius: 50%;
+  background: radial-gradient(circle at 35% 30%, #fff, #8d8d96 55%, #45454d);
+  box-shadow: 0 1px 1px rgb(0 0 0 / 0.4);
+}
+
+.note { position: relative; margin: 10%; aspect-ratio: 1; color: var(--pencil); animation: jot 0.18s; }
+.crossed::after { content: ""; position: absolute; inset: -8%; background: var(--slash); }
+@keyframes jot { from { scale: 0.4; opacity: 0; } }
+
+.crossings { display: grid; grid-template-columns: 76%; place-content: center; }
+.crossings.several { grid-template-columns: 58% 58%; }
+.crossings .note { margin: 4%; }
+
+.uncovered { display: grid; border-radius: 12%; background: var(--lining); }
+.clashing { outline: calc(var(--cell) * 0.035) solid var(--wrong); }

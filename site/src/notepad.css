@@ -1,0 +1,34 @@
+.notepad { display: grid; grid-template-rows: auto 1fr; gap: 6px; }
+header { display: flex; align-items: baseline; justify-content: space-between; gap: 8px; }
+h2 { margin: 0; font: 700 1.08rem / 1.3 var(--font-heading); }
+small { color: var(--pencil); font-size: 0.8rem; }
+
+/* The four features are laid out as they are in a compartment's corners. */
+.features { display: grid; grid-template-columns: 1fr 1fr; gap: 6px 14px; }
+.feature { display: grid; grid-auto-flow: column; grid-auto-columns: 1fr; gap: 3px; }
+
+.chip {
+  position: relative;
+  display: grid;
+  place-content: center;
+  justify-items: center;
+  gap: 2px;
+  min-width: 0;
+  min-height: 46px;
+  padding: 3px 0;
+  border-radius: 7px;
+  background: #f4edda;
+  color: var(--ink);
+  font-size: 0.72rem;
+  line-height: 1;
+  white-space: nowrap;
+  touch-action: manipulation;
+}
+.chip:enabled:hover { background: #ece1c2; }
+.chip:disabled { opacity: 0.5; }
+.glyph { position: relative; width: 24px; height: 24px; }
+
+.chip.mark-yes, .chip.mark-yes:enabled:hover { background: #e2ebff; box-shadow: inset 0 0 0 2px #1b3275; font-weight: 700; }
+.chip.mark-pinned { opacity: 1; background: white; box-shadow: 0 1px 3px rgb(60 30 0 / 0.55); font-weight: 700; }
+.mark-no { text-decoration: line-through; }
+.mark-no .glyph::after { content: ""; position: absolute; inset: -2px; background: var(--slash); }

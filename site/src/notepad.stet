@@ -1,0 +1,53 @@
+// The pad on which a player notes features of the chosen compartment.
+import ./button { Feature, Trait }
+import ./pictures { TraitPicture }
+import ./play
+import ./words { place_name }
+
+pub view Notepad() {
+  <section class="notepad slip" aria-label="Notes">
+    <header>
+      if play.chosen_compartment is some(at) {
+        <h2>"Notes for {place_name(play.puzzle, at)}"</h2>
+        <small>"Once for yes, twice for no"</small>
+      } else {
+        <h2>"Notes"</h2>
+        <small>"Choose a compartment first"</small>
+      }
+    </header>
+    <div class="features">
+      for feature in Feature.all {
+        <div class="feature" role="group" aria-label={feature.name}>
+          for trait in feature.traits() { <Chip trait={trait}/> }
+        </div>
+      }
+    </div>
+  </section>
+}
+
+view Chip(trait: Trait) {
+  <button
+    class="chip plain mark-{mark_of(trait).name}"
+    disabled={not play.can_note(trait.feature)}
+    aria-description={mark_of(trait).label}
+    on.click={play.cycle_note(trait)}
+    on.contextmenu.prevent={play.cross_out(trait)}
+  >
+    <span class="glyph"><TraitPicture trait={trait}/></span>
+    {trait.label}
+  </button>
+}
+
+table Mark | label: Str? {
+  blank    | none
+  pinned   | "pinned"
+  yes      | "noted"
+  no       | "crossed out"
+}
+
+fn mark_of(trait: Trait) -> Mark {
+  at = play.chosen_compartment else return :blank
+  if play.puzzle.anchored(at, trait.feature) == trait { return :pinned }
+  is_present = play.board.noted(at, trait) else return :blank
+  if is_present { :yes } else { :no }
+}
