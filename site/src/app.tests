@@ -1,7 +1,7 @@
-import test_tabs { css }
+import test_tabs { css, wait }
 import ./player {
-  blue_flower, blue_square, compartment, described, green_flower, lit, occupant, open_game, prompt,
-  put, red_flower, red_square, yellow_square,
+  blue_flower, blue_square, compartment, described, green_flower, lit, nearly_solve, occupant,
+  open_game, prompt, put, red_flower, red_square, yellow_square,
 }
 
 with test_tabs
@@ -68,4 +68,54 @@ test "a button that's picked up lights the compartments that it fits" {
   expect prompt(tab) == "The {blue_flower} fits 2 compartments."
   expect tab.count(css(".welcoming")) == 2
   expect tab.count(css("#compartment-1.welcoming, #compartment-4.welcoming")) == 2
+}
+
+test "a number says whether it's met, and what its buttons really share" {
+  tab = open_game()
+  put(tab, red_square, "C1")
+  expect tab.attribute(css(".count-open", text: "3"), "data-tip")
+    == "C1 and C2 must share exactly 3 features."
+  put(tab, red_flower, "C2")
+  expect tab.attribute(css(".count-met"), "data-tip") == "C1 and C2 share color, size and holes."
+  expect tab.count(css(".complaint")) == 0
+
+  put(tab, green_flower, "C2")
+  expect tab.texts(css(".count-broken")) == ["3"] and tab.count(css(".count-met")) == 0
+  expect tab.texts(css(".complaint"))
+    == ["C1 and C2 must share exactly 3 features, but they share holes."]
+}
+
+test "a button that goes against a pin is pointed out, with a count of the other breaches" {
+  tab = open_game()
+  put(tab, blue_flower, "A1")
+  expect tab.texts(css(".complaint")) == ["A1 needs a button that is large."]
+  expect tab.count(css("#compartment-0 .anchor.clashing")) == 1
+  put(tab, green_flower, "A2")
+  expect tab.texts(css(".complaint")) == ["A1 needs a button that is large. (1 more to mend)"]
+}
+
+test "the last button sews up the tray" {
+  tab = open_game()
+  nearly_solve(tab)
+  expect not tab.is_visible("All sewn up") and tab.count(css(".thread")) == 0
+  put(tab, red_flower, "C2")
+  wait(2s)
+  expect tab.is_visible("All sewn up") and tab.count(css(".thread")) == 6
+  expect tab.count(css(".count-met")) == 6 and tab.is_disabled(compartment("A1"))
+}
+
+test "a tray that's full but wrong isn't won" {
+  tab = open_game()
+  for (button, place) in [
+    (blue_square, "A1"),
+    (blue_flower, "B1"),
+    (red_flower, "C1"),
+    (green_flower, "A2"),
+    (yellow_square, "B2"),
+    (red_square, "C2"),
+  ] {
+    put(tab, button, place)
+  }
+
+  expect tab.count(css(".lid")) == 0 and tab.texts(css(".count-broken")) == ["0", "1"]
 }

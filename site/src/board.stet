@@ -45,6 +45,8 @@ pub spec fn agrees(board: Board, tray: [Button]) -> Bool {
     and (every note in board.notes { note.is_true_of(tray[note.at]) })
 }
 
+pub fn Board.occupant(self, at: Size) -> Button? { try @placed.get(at) }
+
 pub fn Board.home_of(self, button: Button) -> Size? { @placed.find(button) }
 
 // A button that's already in the tray changes places with whatever is at `at`. One from the spill

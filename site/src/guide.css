@@ -2,3 +2,5 @@
 .message { display: grid; gap: 4px; }
 .message p { margin: 0; font: 1.08rem / 1.3 var(--font-heading); }
 .actions { display: flex; flex-wrap: wrap; gap: 6px; }
+.complaint { color: var(--wrong); }
+.complaint small { color: inherit; white-space: nowrap; }

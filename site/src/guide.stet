@@ -1,11 +1,19 @@
 // The card that says what's going on, and what to do next.
 import ./play
-import ./words { button_name, place_name }
+import ./words { button_name, complaints, place_name }
 
 pub view Guide() {
+  live problems = complaints(play.puzzle, play.board)
+
   <section class="guide slip" aria-label="Guide">
     <div class="message" role="status">
-      <p class="prompt">{prompt()}</p>
+      if @problems.first() is some(first) {
+        <p class="complaint">
+          {first}
+          if @problems.size > 1 { <small>" ({@problems.size - 1} more to mend)"</small> }
+        </p>
+      }
+      if @problems.is_empty() or play.choice != :nothing { <p class="prompt">{prompt()}</p> }
     </div>
     <div class="actions">
       if play.chosen_compartment is some(at) and play.board.placed[at] is not none {
@@ -16,12 +24,21 @@ pub view Guide() {
 }
 
 fn prompt() -> Text {
+  if play.is_won {
+    return "Every number adds up, and no other arrangement would do."
+  }
+
   match play.choice {
     :nothing => "Each number counts what two buttons share, out of color, shape, size and holes. Choose a compartment to see what fits."
     :compartment(at) => about_compartment(at)
     :button(button) => {
       homes = play.homes_for(button).size
-      places = if homes == 0 { "no compartment" } else { homes.with_noun("compartment", "compartments") }
+      places = if homes == 0 {
+        "no compartment"
+      } else {
+        homes.with_noun("compartment", "compartments")
+      }
+
       "The {button_name(button)} fits {places}."
     }
   }

@@ -14,21 +14,30 @@ pub view Marks(at: Size) {
 view Corner(at: Size, feature: Feature) {
   occupant = play.board.placed[at]
   notes = play.board.notes.filter(note => note.at == at and note.trait.feature == feature)
+
   <span class="corner corner-{feature.name}">
     if play.puzzle.anchored(at, feature) is some(trait) {
-      <span class="anchor" class.clashing={occupant?.has(trait) == false} data-tip="Pinned: {trait.label}">
+      <span
+        class="anchor"
+        class.clashing={occupant?.has(trait) == false}
+        data-tip="Pinned: {trait.label}"
+      >
         <TraitPicture trait={trait}/>
       </span>
     } else if occupant is some(button) {
       // A button covers the notes that it agrees with.
       if notes.first_where(note => not note.is_true_of(button)) is some(note) {
-        <span class="uncovered clashing"><Pencil trait={note.trait} is_present={note.is_present}/></span>
+        <span class="uncovered clashing">
+          <Pencil trait={note.trait} is_present={note.is_present}/>
+        </span>
       }
     } else if outline(play.puzzle, play.board, at).settled(feature) is some(trait) {
       <Pencil trait={trait} is_present={true}/>
     } else {
       <span class="crossings" class.several={notes.size > 1}>
-        for note in notes key note.trait { <Pencil trait={note.trait} is_present={note.is_present}/> }
+        for note in notes key note.trait {
+          <Pencil trait={note.trait} is_present={note.is_present}/>
+        }
       </span>
     }
   </span>

@@ -20,6 +20,18 @@
 .hollow { fill: url(#hollow); }
 .hole { fill: #24130c; stroke: rgb(255 255 255 / 0.45); stroke-width: 1.2; }
 
+.thread {
+  fill: none;
+  stroke: #fffaf0;
+  stroke-width: 4.5;
+  stroke-linecap: round;
+  stroke-linejoin: round;
+  stroke-dasharray: 1 2;
+  filter: drop-shadow(0 1px 0.6px rgb(0 0 0 / 0.6));
+  animation: sew 0.4s calc(var(--index, 0) * 90ms + 0.2s) backwards;
+}
+@keyframes sew { from { stroke-dashoffset: 1.1; opacity: 0; } }
+
 .molding { fill: none; }
 .color-yellow .molding { stroke: var(--edge); stroke-opacity: 0.5; stroke-width: 6; stroke-dasharray: 0.7 2.425; }
 .color-green .molding { stroke: #e2f7ea; stroke-width: 3.4; stroke-dasharray: 0 8.333; stroke-linecap: round; }

@@ -21,14 +21,21 @@ pub view Paints() {
 }
 
 // Each color has its own molding on the rim, for people who can't tell the colors apart.
-pub view ButtonPicture(button: Button) {
-  <svg class="button-picture color-{button.color.name} size-{button.size.name}" viewBox="-50 -50 100 100" aria-hidden="true">
+pub view ButtonPicture(button: Button, is_sewn: Bool = false) {
+  <svg
+    class="button-picture color-{button.color.name} size-{button.size.name}"
+    viewBox="-50 -50 100 100"
+    aria-hidden="true"
+  >
     <path class="body" d={edge(button.shape)}/>
     <path class="gloss" d={edge(button.shape)}/>
     <circle class="molding" r="33.5" pathLength="100"/>
     <circle class="dish" r="26"/>
     <circle class="hollow" r="26"/>
     for i, (x, y) in holes(button.holes) key i { <circle class="hole" cx={x} cy={y} r="6"/> }
+    if is_sewn {
+      <path class="thread" d={stitches(button.holes)} pathLength="1"/>
+    }
   </svg>
 }
 
@@ -42,7 +49,9 @@ pub view TraitPicture(trait: Trait) {
       }
       :shape => <path class="outline" d={edge(trait)} transform="scale(0.84)"/>
       :size => <path class="outline" d={if trait == :small { letter_s } else { letter_l }}/>
-      :holes => for i, (x, y) in holes(trait) key i { <circle class="dot" cx={x * 2.0} cy={y * 2.0} r="14"/> }
+      :holes => for i, (x, y) in holes(trait) key i {
+        <circle class="dot" cx={x * 2.0} cy={y * 2.0} r="14"/>
+      }
     }
   </svg>
 }
@@ -53,11 +62,17 @@ const letter_l = "M-20-38V38H26"
 table edge(shape: Trait) -> Str {
   :square => "M-28-41H28Q41-41 41-28V28Q41 41 28 41H-28Q-41 41-41 28V-28Q-41-41-28-41Z"
   :flower => "M-18-31A18 18 0 0 1 18-31A18 18 0 0 1 36 0A18 18 0 0 1 18 31A18 18 0 0 1-18 31A18 18 0 0 1-36 0A18 18 0 0 1-18-31Z"
-  else => "M-45 0A45 45 0 0 1 45 0A45 45 0 0 1-45 0Z"
+  else    => "M-45 0A45 45 0 0 1 45 0A45 45 0 0 1-45 0Z"
 }
 
 table holes(count: Trait) -> List<(F64, F64)> {
-  :two_holes => [(-11.5, 0.0), (11.5, 0.0)]
+  :two_holes   => [(-11.5, 0.0), (11.5, 0.0)]
   :three_holes => [(0.0, -12.5), (11.0, 6.5), (-11.0, 6.5)]
-  else => [(-9.5, -9.5), (9.5, 9.5), (9.5, -9.5), (-9.5, 9.5)]
+  else         => [(-9.5, -9.5), (9.5, 9.5), (9.5, -9.5), (-9.5, 9.5)]
+}
+
+table stitches(count: Trait) -> Str {
+  :two_holes   => "M-11.5 0H11.5"
+  :three_holes => "M0-12.5L11 6.5H-11Z"
+  else         => "M-9.5-9.5L9.5 9.5M9.5-9.5L-9.5 9.5"
 }

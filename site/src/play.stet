@@ -1,6 +1,7 @@
 // The game that's being played, and the moves that can be made in it.
 import ./board { Board, Note }
 import ./button { Button, Feature, Trait }
+import ./checking
 import ./fitting
 import ./setter
 
@@ -12,6 +13,7 @@ pub var board = Board(6)
 pub var choice = Choice.nothing
 
 pub live puzzle = @solved.puzzle
+pub live is_won = checking.is_won(@solved, @board)
 pub live chosen_compartment: Size? = if @choice is :compartment(at) { at } else { none }
 
 // Whether a button is shown as fitting a compartment.
@@ -35,7 +37,9 @@ pub fn choose_button(button: Button) {
   if @choice is :compartment(at) { place(at, button) } else { toggle(:button(button)) }
 }
 
-fn toggle(wanted: Choice) { @choice = if @choice == wanted { :nothing } else { wanted } }
+fn toggle(wanted: Choice) {
+  @choice = if @choice == wanted { :nothing } else { wanted }
+}
 
 pub fn place(at: Size, button: Button) {
   change(it => it.place(at, button))

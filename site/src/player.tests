@@ -16,6 +16,15 @@ pub const green_flower = "small green flower button with four holes"
 pub const yellow_square = "large yellow square button with two holes"
 pub const red_flower = "large red flower button with four holes"
 
+pub const answer: List<Text> = [
+  blue_square,
+  blue_flower,
+  red_square,
+  green_flower,
+  yellow_square,
+  red_flower,
+]
+
 const places: List<Str> = ["A1", "B1", "C1", "A2", "B2", "C2"]
 
 pub fn open_game() -> BrowserTab { open_tab("/") }
@@ -29,16 +38,22 @@ pub fn put(tab: BrowserTab, button: Str, place: Str) {
   tab.click(compartment(place))
 }
 
+// Puts all but the last button where it belongs.
+pub fn nearly_solve(tab: BrowserTab) {
+  for at, button in answer[..5] { put(tab, button, places[at]) }
+}
+
 pub fn described(tab: BrowserTab, place: Str) -> Text {
   tab.attribute(compartment(place), "aria-label") else ""
 }
 
-pub fn occupant(tab: BrowserTab, place: Str) -> Text { described(tab, place).split_text(", ").list()[1] }
+pub fn occupant(tab: BrowserTab, place: Str) -> Text {
+  described(tab, place).split_text(", ").list()[1]
+}
 
 // The buttons in the tin that aren't dimmed, in the order of the solved tray.
 pub fn lit(tab: BrowserTab) -> List<Text> {
-  buttons: List<Text> = [blue_square, blue_flower, red_square, green_flower, yellow_square, red_flower]
-  buttons.filter(name => tab.count(css(".piece[aria-label='{name}']:not(.dimmed)")) == 1)
+  answer.filter(name => tab.count(css(".piece[aria-label='{name}']:not(.dimmed)")) == 1)
 }
 
 pub fn prompt(tab: BrowserTab) -> Text { tab.texts(css(".prompt")).join(" ") }

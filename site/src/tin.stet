@@ -1,21 +1,31 @@
 // The open tin, with the spill of buttons in it.
 import ./button { Button }
+import ./lid { Lid }
 import ./pictures { ButtonPicture }
 import ./play
 import ./words { button_name }
 
 pub view Tin() {
   handful = play.puzzle.handful
+
   <div class="tin" role="group" aria-label="Spill" style.--piece={piece_width(handful.size)}>
     <div class="floor">
       for index, button in handful key button { <Piece button={button} index={index}/> }
     </div>
+    if play.is_won { <Lid/> }
   </div>
 }
 
 view Piece(button: Button, index: Int) {
   (x, y) = resting_place(index, play.puzzle.size())
-  <div class="spot" style.--x={x} style.--y={y} style.--index={index} style.--tilt="{tilt(index)}deg">
+
+  <div
+    class="spot"
+    style.--x={x}
+    style.--y={y}
+    style.--index={index}
+    style.--tilt="{tilt(index)}deg"
+  >
     if play.board.home_of(button) is none {
       is_dimmed = play.chosen_compartment is some(at) and not play.fits(at, button)
       <button

@@ -40,6 +40,7 @@
 }
 
 .compartment { transition: background-color 0.15s, box-shadow 0.15s; }
+.compartment:disabled { opacity: 1; cursor: default; }
 .compartment:hover { background: #faf1dc; }
 .compartment.welcoming { background: #fff3b8; box-shadow: inset 0 0 0 3px var(--gold); }
 .compartment[aria-pressed="true"] { background: #fffaea; box-shadow: 0 0 0 3px #1b3275, 0 0 0 5px #fffaea; }
@@ -67,3 +68,6 @@
   font: 700 clamp(14px, var(--cell) * 0.165, 22px) / 1 var(--font-sans);
   box-shadow: 0 0 0 1.5px #e4bd78, 0 2px 4px rgb(40 20 0 / 0.5);
 }
+.count-met { background: var(--right); }
+.count-broken { background: var(--wrong); border-radius: 2px; rotate: -12deg; box-shadow: 0 0 0 2.5px white, 0 2px 6px rgb(40 20 0 / 0.6); animation: shudder 0.35s; }
+@keyframes shudder { 25% { rotate: 14deg; scale: 1.25; } 60% { rotate: -22deg; } }

@@ -1,13 +1,21 @@
 // The tray, with its compartments and its numbered dividers.
+import ./checking { standing }
 import ./marks { Marks }
 import ./pictures { ButtonPicture }
 import ./play
 import ./puzzle { Divider }
-import ./words { button_name, column_name, note_name, place_name }
+import ./words { about_divider, button_name, column_name, note_name, place_name }
 
 pub view Tray() {
   puzzle = play.puzzle
-  <div class="tray" role="group" aria-label="Tray" style.--columns={puzzle.columns} style.--rows={puzzle.rows()}>
+
+  <div
+    class="tray"
+    role="group"
+    aria-label="Tray"
+    style.--columns={puzzle.columns}
+    style.--rows={puzzle.rows()}
+  >
     <div class="letters" aria-hidden="true">
       for column in 0..puzzle.columns { <span>{column_name(column)}</span> }
     </div>
@@ -16,13 +24,16 @@ pub view Tray() {
     </div>
     <div class="compartments">
       for at in 0..puzzle.size() { <Compartment at={at}/> }
-      for divider in puzzle.dividers key (divider.first, divider.second) { <Number divider={divider}/> }
+      for divider in puzzle.dividers key (divider.first, divider.second) {
+        <Number divider={divider}/>
+      }
     </div>
   </div>
 }
 
 view Compartment(at: Size) {
   occupant = play.board.placed[at]
+
   <button
     class="compartment plain"
     class.filled={occupant is not none}
@@ -30,12 +41,15 @@ view Compartment(at: Size) {
     id="compartment-{at}"
     aria-label={describe(at)}
     aria-pressed={play.chosen_compartment == at}
+    disabled={play.is_won}
     on.click={play.choose_compartment(at)}
   >
     if occupant is some(button) {
-      <span class="occupant" key={button}><ButtonPicture button={button}/></span>
+      <span class="occupant" key={button} style.--index={at}>
+        <ButtonPicture button={button} is_sewn={play.is_won}/>
+      </span>
     }
-    <Marks at={at}/>
+    if not play.is_won { <Marks at={at}/> }
   </button>
 }
 
@@ -44,7 +58,9 @@ fn describe(at: Size) -> Text {
   puzzle = play.puzzle
   occupant = play.board.placed[at].map(button => button_name(button)) else "empty"
   pins = puzzle.anchors.filter(it => it.at == at).map(it => "pinned {it.trait.label}")
-  notes = play.board.notes.filter(it => it.at == at).map(it => "noted {note_name(it.trait, it.is_present)}")
+  notes = play.board.notes
+    .filter(it => it.at == at)
+    .map(it => "noted {note_name(it.trait, it.is_present)}")
   numbers = puzzle.dividers.filter_map(divider => {
     "shares {divider.count} with {place_name(puzzle, try divider.across_from(at))}"
   })
@@ -57,5 +73,13 @@ view Number(divider: Divider) {
   columns = play.puzzle.columns
   x = F64(divider.first % columns + divider.second % columns + 1) / 2.0
   y = F64(divider.first / columns + divider.second / columns + 1) / 2.0
-  <span class="count" style.--x={x} style.--y={y}>"{divider.count}"</span>
+
+  <span
+    class="count count-{standing(play.board, divider).name}"
+    style.--x={x}
+    style.--y={y}
+    data-tip={about_divider(play.puzzle, play.board, divider)}
+  >
+    "{divider.count}"
+  </span>
 }

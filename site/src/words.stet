@@ -1,6 +1,8 @@
 // What the page calls things.
-import ./button { Button, Trait }
-import ./puzzle { Puzzle }
+import ./board { Board }
+import ./button { Button, Feature, Trait }
+import ./checking { is_broken, matches_across, standing }
+import ./puzzle { Divider, Puzzle }
 
 pub fn column_name(column: Int) -> Text { "{Char(u8('A' + column))}" }
 
@@ -16,4 +18,46 @@ pub fn button_name(button: Button) -> Text {
 
 pub fn note_name(trait: Trait, is_present: Bool) -> Text {
   if is_present { trait.label } else { "not {trait.label}" }
+}
+
+// Such as "is red", "isn't a flower" or "has two holes".
+pub fn predicate(trait: Trait, is_present: Bool) -> Text {
+  if trait.feature == :holes {
+    return "{if is_present { "has" } else { "doesn't have" }} {trait.label}"
+  }
+
+  "{if is_present { "is" } else { "isn't" }} {if trait == :flower { "a flower" } else { trait.label }}"
+}
+
+// Such as "color, shape and size".
+pub fn listed(items: [Text]) -> Text {
+  last = items.last() else return "nothing"
+  if items.size == 1 { last } else { "{items[..items.size - 1].join(", ")} and {last}" }
+}
+
+pub fn feature_list(features: [Feature]) -> Text { listed(features.map(it => "{it.name}")) }
+
+pub fn both_sides(puzzle: Puzzle, divider: Divider) -> Text {
+  "{place_name(puzzle, divider.first)} and {place_name(puzzle, divider.second)}"
+}
+
+pub fn about_divider(puzzle: Puzzle, board: Board, divider: Divider) -> Text {
+  sides = both_sides(puzzle, divider)
+  wanted = if divider.count == 0 {
+    "nothing"
+  } else {
+    "exactly {divider.count.with_noun("feature", "features")}"
+  }
+
+  matches = matches_across(board, divider) else return "{sides} must share {wanted}."
+  if matches.size == divider.count { return "{sides} share {feature_list(matches)}." }
+  "{sides} must share {wanted}, but they share {feature_list(matches)}."
+}
+
+// A sentence for each clue that the placed buttons break.
+pub fn complaints(puzzle: Puzzle, board: Board) -> List<Text> {
+  pins = puzzle.anchors.filter(anchor => is_broken(board, anchor))
+  numbers = puzzle.dividers.filter(divider => standing(board, divider) == :broken)
+  pins.map(it => "{place_name(puzzle, it.at)} needs a button that {predicate(it.trait, true)}.")
+    + numbers.map(divider => about_divider(puzzle, board, divider))
 }
