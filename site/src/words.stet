@@ -41,14 +41,13 @@ pub fn both_sides(puzzle: Puzzle, divider: Divider) -> Text {
   "{place_name(puzzle, divider.first)} and {place_name(puzzle, divider.second)}"
 }
 
+pub fn shared_amount(count: Int) -> Text {
+  if count == 0 { "nothing" } else { "exactly {count.with_noun("feature", "features")}" }
+}
+
 pub fn about_divider(puzzle: Puzzle, board: Board, divider: Divider) -> Text {
   sides = both_sides(puzzle, divider)
-  wanted = if divider.count == 0 {
-    "nothing"
-  } else {
-    "exactly {divider.count.with_noun("feature", "features")}"
-  }
-
+  wanted = shared_amount(divider.count)
   matches = matches_across(board, divider) else return "{sides} must share {wanted}."
   if matches.size == divider.count { return "{sides} share {feature_list(matches)}." }
   "{sides} must share {wanted}, but they share {feature_list(matches)}."

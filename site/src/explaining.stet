@@ -1,0 +1,142 @@
+// Puts a hint into words: first a nudge that says where to look, and then the whole reasoning.
+import ./board { Board }
+import ./button { Button, Feature }
+import ./counting { must_differ, must_match, outline }
+import ./deduction { Finding, Step, with_a_partner }
+import ./fitting { shortlist }
+import ./hint { Hint }
+import ./puzzle { Divider, Puzzle }
+import ./words {
+  both_sides, button_name, feature_list, listed, note_name, place_name, predicate, shared_amount,
+}
+
+pub fn nudge(puzzle: Puzzle, hint: Hint) -> Text {
+  place = place_name(puzzle, hint.at())
+  :step(step) = hint else return "Something in {place} isn't right."
+  subject = match step.finding {
+    :feature(trait, _) => "the {trait.feature.name} of {place}"
+    :button(_) => "which button goes in {place}"
+  }
+
+  match step.reason {
+    :spill => "Think about {subject}, and look at what still fits there."
+    :counting(divider) =>
+      "Think about {subject}, and the {divider.count} between {both_sides(puzzle, divider)}."
+    :last_home => "One of the buttons that fit {place} has nowhere else to go."
+    :pairing(divider) => "Think about {subject}. Which pairs could make the {divider.count} between {both_sides(puzzle, divider)}?"
+  }
+}
+
+pub fn explain(puzzle: Puzzle, board: Board, hint: Hint) -> Text {
+  place = place_name(puzzle, hint.at())
+  match hint {
+    :wrong_button(_, button) => "The {button_name(button)} doesn't belong in {place}."
+    :wrong_note(note) =>
+      "Your note “{note_name(note.trait, note.is_present)}” in {place} is mistaken."
+    :step(step) => "{grounds(puzzle, board, step)} {conclusion(place, step.finding)}"
+  }
+}
+
+fn conclusion(place: Str, finding: Finding) -> Text {
+  match finding {
+    :feature(trait, is_present) => "So {place} {predicate(trait, is_present)}."
+    :button(button) => "So {place} takes the {button_name(button)}."
+  }
+}
+
+fn grounds(puzzle: Puzzle, board: Board, step: Step) -> Text {
+  match step.reason {
+    :spill => from_spill(puzzle, board, step)
+    :counting(divider) => from_counting(puzzle, board, step, divider)
+    :last_home => "Every button has to go somewhere, and the tagged one fits no other compartment."
+    :pairing(divider) => from_pairing(puzzle, board, step, divider)
+  }
+}
+
+fn from_spill(puzzle: Puzzle, board: Board, step: Step) -> Text {
+  place = place_name(puzzle, step.at)
+  clues = clues_at(puzzle, board, step.at)
+  count = shortlist(puzzle, board, step.at).size
+  opening = match (clues.is_empty(), count) {
+    (true, 1) => "Just one button is left"
+    (true, _) => "There are {count} buttons in the tin"
+    (false, 1) => "Going by {listed(clues)}, just one button fits {place}"
+    (false, _) => "Going by {listed(clues)}, {count} buttons fit {place}"
+  }
+
+  "{opening}{in_common(step.finding)}."
+}
+
+// The things that narrow down a compartment's buttons.
+fn clues_at(puzzle: Puzzle, board: Board, at: Size) -> List<Text> {
+  var clues = List<Text>()
+  if puzzle.anchors.any(it => it.at == at) { clues.push("what's pinned") }
+  if board.notes.any(it => it.at == at) { clues.push("your notes") }
+  for divider in puzzle.dividers {
+    across = divider.across_from(at) else continue
+    if board.placed[across] is not none {
+      clues.push("the {divider.count} with {place_name(puzzle, across)}")
+    }
+  }
+
+  clues
+}
+
+fn in_common(finding: Finding) -> Text {
+  :feature(trait, is_present) = finding else return ""
+  ", and {if is_present { "each" } else { "none" }} of them {predicate(trait, true)}"
+}
+
+fn from_counting(puzzle: Puzzle, board: Board, step: Step, divider: Divider) -> Text {
+  :feature(trait, is_present) = step.finding else panic("counting finds only features")
+  across = other_side(step, divider)
+  (here, there) = (outline(puzzle, board, step.at), outline(puzzle, board, across))
+  is_across = there.is_sure_of(trait)
+  sides = both_sides(puzzle, divider)
+  others = Feature.all.filter(it => it != trait.feature)
+
+  rule = if divider.count == 0 {
+    "The 0 means that {sides} share nothing."
+  } else if is_across != is_present {
+    matching = others.filter(it => must_match(here, there, it))
+    "{sides} already match in {feature_list(matching)}, which uses up their {divider.count}."
+  } else {
+    differing = others.filter(it => must_differ(here, there, it))
+    "{sides} differ in {feature_list(differing)}, so their {divider.count} needs all else to match."
+  }
+
+  "{rule} {place_name(puzzle, across)} {predicate(trait, is_across)}."
+}
+
+fn from_pairing(puzzle: Puzzle, board: Board, step: Step, divider: Divider) -> Text {
+  across = other_side(step, divider)
+  (place, other) = (place_name(puzzle, step.at), place_name(puzzle, across))
+  partners = shortlist(puzzle, board, across).size
+  count = with_a_partner(puzzle, board, step.at, divider).size
+  survivors = if count == 1 { "one shares" } else { "{count} share" }
+  "{other} has {partners} candidates. Of the buttons that fit {place}, just {survivors} "
+    + "{shared_amount(divider.count)} with such a candidate{in_common(step.finding)}."
+}
+
+fn other_side(step: Step, divider: Divider) -> Size {
+  divider.across_from(step.at) else panic("a step uses only its own compartment's dividers")
+}
+
+// A button in the spill that an explanation speaks of, and the compartment that it might go in.
+pub data Tag { button: Button, at: Size }
+
+pub fn tags(puzzle: Puzzle, board: Board, hint: Hint) -> List<Tag> {
+  :step(step) = hint else return []
+  match (step.reason, step.finding) {
+    (:pairing(divider), _) => {
+      across = other_side(step, divider)
+      tag_all(with_a_partner(puzzle, board, step.at, divider), step.at)
+        + tag_all(shortlist(puzzle, board, across), across)
+    }
+    (_, :button(button)) => tag_all([button], step.at)
+    (:spill, _) => tag_all(shortlist(puzzle, board, step.at), step.at)
+    else => []
+  }
+}
+
+fn tag_all(buttons: [Button], at: Size) -> List<Tag> { buttons.map(button => Tag { button, at }) }
