@@ -15,6 +15,10 @@ pub type Reason =
   // Try the buttons that fit here against those that fit across this divider.
   | pairing(Divider)
 
+pub fn Reason.divider(self) -> Divider? {
+  if self is :counting(divider) | :pairing(divider) { divider } else { none }
+}
+
 pub type Finding = feature(trait: Trait, is_present: Bool) | button(Button)
 
 pub fn Finding.is_true_of(self, button: Button) -> Bool {

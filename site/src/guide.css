@@ -4,3 +4,5 @@
 .actions { display: flex; flex-wrap: wrap; gap: 6px; }
 .complaint { color: var(--wrong); }
 .complaint small { color: inherit; white-space: nowrap; }
+.guide.hinting { background: #fff5cf; }
+.actions .primary { min-width: 7.5em; }

@@ -1,26 +1,54 @@
 // The card that says what's going on, and what to do next.
+import icons { Icon }
+import ./advice
+import ./explaining { explain, nudge }
 import ./play
 import ./words { button_name, complaints, place_name }
 
 pub view Guide() {
-  live problems = complaints(play.puzzle, play.board)
-
-  <section class="guide slip" aria-label="Guide">
+  <section class="guide slip" class.hinting={advice.hint is not none} aria-label="Guide">
     <div class="message" role="status">
-      if @problems.first() is some(first) {
-        <p class="complaint">
-          {first}
-          if @problems.size > 1 { <small>" ({@problems.size - 1} more to mend)"</small> }
+      if advice.hint is some(hint) {
+        <p class="hint">
+          if advice.stage == :nudged { {nudge(play.puzzle, hint)} } else { {explain(play.puzzle, play.board, hint)} }
         </p>
+      } else {
+        <Situation/>
       }
-      if @problems.is_empty() or play.choice != :nothing { <p class="prompt">{prompt()}</p> }
     </div>
     <div class="actions">
-      if play.chosen_compartment is some(at) and play.board.placed[at] is not none {
+      <button class="primary" disabled={play.is_won} on.click={advice.go_on()}>
+        <Icon name={icons.lightbulb}/>
+        {hint_button_label()}
+      </button>
+      if advice.hint is not none {
+        <button class="ghost" on.click={advice.dismiss()}>"Hide hint"</button>
+      } else if play.chosen_compartment is some(at) and play.board.placed[at] is not none {
         <button on.click={play.put_back(at)}>"Put back"</button>
       }
     </div>
   </section>
+}
+
+fn hint_button_label() -> Text {
+  hint = advice.hint else return "Hint"
+  if advice.stage == :nudged { return "Explain" }
+  match hint {
+    :wrong_button(_, _) => "Put it back"
+    :wrong_note(_) => "Rub it out"
+    :step(step) => if step.finding is :button(_) { "Place it" } else { "Note it" }
+  }
+}
+
+view Situation() {
+  problems = complaints(play.puzzle, play.board)
+  if problems.first() is some(first) {
+    <p class="complaint">
+      {first}
+      if problems.size > 1 { <small>" ({problems.size - 1} more to mend)"</small> }
+    </p>
+  }
+  if problems.is_empty() or play.choice != :nothing { <p class="prompt">{prompt()}</p> }
 }
 
 fn prompt() -> Text {

@@ -1,9 +1,14 @@
 // The lid, which goes back on the tin once the tray is solved.
+import ./play
 
 pub view Lid() {
   <section class="lid" aria-label="Solved">
     <p class="flourish" aria-hidden="true">"✿ ✿ ✿"</p>
     <h2>"All sewn up"</h2>
-    <p class="tally">"Every button is in its place."</p>
+    <p class="tally">"{play.puzzle.size()} buttons, {hint_tally(play.hints_taken)}"</p>
   </section>
+}
+
+fn hint_tally(count: Int) -> Text {
+  if count == 0 { "without a hint" } else { "with {count.with_noun("hint", "hints")}" }
 }

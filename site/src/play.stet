@@ -3,13 +3,15 @@ import ./board { Board, Note }
 import ./button { Button, Feature, Trait }
 import ./checking
 import ./fitting
+import ./hint { Hint }
 import ./setter
 
 // A move takes two choices, a compartment and a button, in either order. This is the first of them.
 pub type Choice = nothing | compartment(at: Size) | button(Button)
 
-var solved = setter.set(:thimble, 1)
+pub var solved = setter.set(:thimble, 1)
 pub var board = Board(6)
+pub var hints_taken = 0
 pub var choice = Choice.nothing
 
 pub live puzzle = @solved.puzzle
@@ -36,6 +38,8 @@ pub fn choose_compartment(at: Size) {
 pub fn choose_button(button: Button) {
   if @choice is :compartment(at) { place(at, button) } else { toggle(:button(button)) }
 }
+
+pub fn go_to(at: Size) { @choice = :compartment(at) }
 
 fn toggle(wanted: Choice) {
   @choice = if @choice == wanted { :nothing } else { wanted }
@@ -75,6 +79,13 @@ fn mark(at: Size, trait: Trait, answer: Bool?) {
     some(is_present) => change(it => it.write(Note { at, trait, is_present }))
     none => change(it => it.rub_out(at, trait))
   }
+}
+
+pub fn count_hint() { @hints_taken += 1 }
+
+pub fn follow(hint: Hint) {
+  change(it => hint.apply(edit it))
+  if @board.placed[hint.at()] is none { go_to(hint.at()) } else { @choice = :nothing }
 }
 
 fn change(make_change: fn(edit Board)) { make_change(edit @board) }

@@ -1,9 +1,10 @@
 // The open tin, with the spill of buttons in it.
+import ./advice
 import ./button { Button }
 import ./lid { Lid }
 import ./pictures { ButtonPicture }
 import ./play
-import ./words { button_name }
+import ./words { button_name, place_name }
 
 pub view Tin() {
   handful = play.puzzle.handful
@@ -27,7 +28,7 @@ view Piece(button: Button, index: Int) {
     style.--tilt="{tilt(index)}deg"
   >
     if play.board.home_of(button) is none {
-      is_dimmed = play.chosen_compartment is some(at) and not play.fits(at, button)
+      is_dimmed = is_ruled_out(button)
       <button
         class="piece plain"
         class.dimmed={is_dimmed}
@@ -38,8 +39,19 @@ view Piece(button: Button, index: Int) {
       >
         <ButtonPicture button={button}/>
       </button>
+      <span class="tags">
+        for tag in advice.tags if tag.button == button key tag.at {
+          <span class="tag" class.across={tag.at != advice.hint?.at()}>{place_name(play.puzzle, tag.at)}</span>
+        }
+      </span>
     }
   </div>
+}
+
+fn is_ruled_out(button: Button) -> Bool {
+  at = play.chosen_compartment else return false
+  is_explaining = not advice.tags.is_empty() and advice.hint?.at() == at
+  if is_explaining { advice.tags.all(tag => tag.button != button) } else { not play.fits(at, button) }
 }
 
 // The buttons lie as a sunflower's seeds do, which looks scattered but keeps them from overlapping.

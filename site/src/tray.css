@@ -43,7 +43,9 @@
 .compartment:disabled { opacity: 1; cursor: default; }
 .compartment:hover { background: #faf1dc; }
 .compartment.welcoming { background: #fff3b8; box-shadow: inset 0 0 0 3px var(--gold); }
-.compartment[aria-pressed="true"] { background: #fffaea; box-shadow: 0 0 0 3px #1b3275, 0 0 0 5px #fffaea; }
+.compartment.hinted { background: #ffeda3; }
+.compartment[aria-pressed="true"]:not(.hinted) { background: #fffaea; }
+.compartment[aria-pressed="true"] { box-shadow: 0 0 0 3px #1b3275, 0 0 0 5px #fffaea; }
 .compartment:focus-visible { outline: 3px dashed #1b3275; outline-offset: -8px; }
 
 .occupant { position: absolute; inset: 9%; animation: land 0.24s ease-in; }
@@ -71,3 +73,4 @@
 .count-met { background: var(--right); }
 .count-broken { background: var(--wrong); border-radius: 2px; rotate: -12deg; box-shadow: 0 0 0 2.5px white, 0 2px 6px rgb(40 20 0 / 0.6); animation: shudder 0.35s; }
 @keyframes shudder { 25% { rotate: 14deg; scale: 1.25; } 60% { rotate: -22deg; } }
+.count.hinted { background: var(--gold); color: var(--ink); scale: 1.25; box-shadow: 0 0 0 2px var(--ink), 0 0 14px 5px #ffe58a; }

@@ -1,4 +1,5 @@
 // The tray, with its compartments and its numbered dividers.
+import ./advice
 import ./checking { standing }
 import ./marks { Marks }
 import ./pictures { ButtonPicture }
@@ -38,6 +39,7 @@ view Compartment(at: Size) {
     class="compartment plain"
     class.filled={occupant is not none}
     class.welcoming={play.choice is :button(button) and play.homes_for(button).has(at)}
+    class.hinted={advice.hint?.at() == at or advice.divider?.across_from(at) is some(_)}
     id="compartment-{at}"
     aria-label={describe(at)}
     aria-pressed={play.chosen_compartment == at}
@@ -76,6 +78,7 @@ view Number(divider: Divider) {
 
   <span
     class="count count-{standing(play.board, divider).name}"
+    class.hinted={advice.divider == divider}
     style.--x={x}
     style.--y={y}
     data-tip={about_divider(play.puzzle, play.board, divider)}

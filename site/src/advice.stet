@@ -1,0 +1,68 @@
+// The hint that's showing. It's worked out for one board, and goes as soon as that changes.
+import ./board { Board }
+import ./explaining
+import ./hint { Hint, next_hint }
+import ./play
+import ./puzzle { Divider, Puzzle }
+
+pub type Stage = hidden | nudged | explained
+
+data Given { puzzle: Puzzle, board: Board, hint: Hint, stage: Stage }
+
+var latest: Given? = none
+
+live current: Given? = if @latest is some(it)
+    and it.puzzle == play.puzzle
+    and it.board == play.board {
+  it
+} else {
+  none
+}
+
+pub live stage: Stage = @current?.stage else :hidden
+pub live hint: Hint? = if @stage == :hidden { none } else { @current?.hint }
+
+pub live tags: List<explaining.Tag> = if @stage == :explained and @hint is some(hint) {
+  explaining.tags(play.puzzle, play.board, hint)
+} else {
+  []
+}
+
+// The divider that the hint is about.
+pub live divider: Divider? = match @hint {
+  some(:step(step)) => step.reason.divider()
+  else => none
+}
+
+// Gives a nudge, then the explanation, and then makes the move.
+pub fn go_on() {
+  given = @current else return begin()
+  match given.stage {
+    :hidden => show(given, :nudged)
+    :nudged => show(given, :explained)
+    :explained => play.follow(given.hint)
+  }
+}
+
+fn begin() {
+  next = next_hint(play.solved, play.board) else return
+  play.count_hint()
+  show(Given { puzzle: play.puzzle, board: play.board, hint: next, stage: :hidden }, :nudged)
+}
+
+fn show(given: Given, stage: Stage) {
+  @latest = Given { ..given, stage }
+  play.go_to(given.hint.at())
+}
+
+// The hint is kept, so that asking for it again doesn't count twice.
+pub fn dismiss() {
+  if edit @latest is some(given) { given.stage = :hidden }
+}
+
+// Without this, a hint would come back by itself if the board returned to how it had been.
+task dismiss_after_a_move {
+  restart on play.board, play.puzzle
+
+  if @current is none { dismiss() }
+}

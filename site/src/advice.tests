@@ -1,0 +1,75 @@
+import test_tabs { BrowserTab, css, wait }
+import ./player {
+  blue_square, compartment, described, lit, nearly_solve, occupant, open_game, put, red_flower,
+  yellow_square,
+}
+
+with test_tabs
+
+fn hint_text(tab: BrowserTab) -> Text { tab.texts(css(".hint")).join(" ") }
+
+test "a hint nudges, then explains, and then makes its one note" {
+  tab = open_game()
+  tab.click("Hint")
+  expect hint_text(tab) == "Think about the size of A2, and the 0 between A1 and A2."
+  expect tab.texts(css(".count.hinted")) == ["0"]
+  expect tab.count(css("#compartment-0.hinted, #compartment-3.hinted"))
+    == tab.count(css(".compartment.hinted"))
+    == 2
+  tab.click("Explain")
+  expect hint_text(tab)
+    == "The 0 means that A1 and A2 share nothing. A1 is large. So A2 isn't large."
+  tab.click("Note it")
+  expect described(tab, "A2").contains("noted not large") and tab.count(css(".note")) == 1
+  expect hint_text(tab) == ""
+}
+
+test "a hint goes when the player makes a move of their own" {
+  tab = open_game()
+  tab.click("Hint")
+  tab.click("Explain")
+  tab.click("small")
+  expect hint_text(tab) == ""
+  tab.click("Hint")
+  tab.click("Explain")
+  expect hint_text(tab).ends_with("So A2 takes the small green flower button with four holes.")
+  expect tab.texts(css(".tag")) == ["A2"] and lit(tab).size == 1
+}
+
+test "a hint finds a wrong button and a wrong note, even if they break no clue yet" {
+  tab = open_game()
+  put(tab, yellow_square, "A1")
+  tab.click(compartment("B2"))
+  tab.click("blue")
+  tab.click("Hint")
+  expect hint_text(tab) == "Something in A1 isn't right."
+  tab.click("Explain")
+  tab.click("Put it back")
+  expect occupant(tab, "A1") == "empty"
+  tab.click("Hint")
+  tab.click("Explain")
+  expect hint_text(tab) == "Your note “blue” in B2 is mistaken."
+  tab.click("Rub it out")
+  expect tab.count(css(".note")) == 0
+}
+
+test "hints alone finish the tray" {
+  tab = open_game()
+  for _ in 0..60 {
+    if tab.count(css(".lid")) == 0 { tab.click(css(".actions .primary")) }
+  }
+
+  expect occupant(tab, "A1") == blue_square and tab.is_disabled("Hint")
+}
+
+test "a hint that's hidden and asked for again counts once" {
+  tab = open_game()
+  nearly_solve(tab)
+  tab.click("Hint")
+  tab.click("Hide hint")
+  expect hint_text(tab) == ""
+  tab.click("Hint")
+  tab.click(red_flower)
+  wait(2s)
+  expect tab.texts(css(".tally")) == ["6 buttons, with 1 hint"]
+}
