@@ -9,9 +9,6 @@
   color: var(--ink);
 }
 
-h1 { margin: 0; color: #1b3275; font: 700 2.1rem / 1 var(--font-heading); }
-h1 small { color: var(--ink); font-size: 0.56em; font-style: italic; font-weight: 400; }
-
 main {
   display: grid;
   grid-template-areas: "tray tin" "notepad guide";

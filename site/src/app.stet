@@ -1,17 +1,17 @@
 import widgets/tooltips { Tooltips }
 import ./guide { Guide }
+import ./masthead { Masthead }
 import ./notepad { Notepad }
 import ./pictures { Paints }
+import ./play
 import ./tin { Tin }
 import ./tray { Tray }
 
 view Page() {
   <div class="page light">
     <Paints/>
-    <header>
-      <h1>"Buttons " <small>"From the Biscuit Tin"</small></h1>
-    </header>
-    <main>
+    <Masthead/>
+    <main key={play.deal}>
       <div class="tray-area"><Tray/></div>
       <div class="tin-area"><Tin/></div>
       <div class="notepad-area"><Notepad/></div>

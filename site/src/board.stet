@@ -1,9 +1,11 @@
 // What a player has done to a tray: the buttons that they've placed, and the notes that they've
 // made.
+import json { Json }
 import ./button { Button, Trait }
 
 // Says that the button in compartment `at` has this trait, or that it hasn't.
 pub data Note { at: Size, trait: Trait, is_present: Bool }
+pub Note is Json
 
 pub fn Note.is_true_of(self, button: Button) -> Bool { button.has(@trait) == @is_present }
 
@@ -15,6 +17,8 @@ pub type Board { pub readonly placed: List<Button?>, pub readonly notes: List<No
     }
   }
   claim every note in @notes { note.at < @placed.size }
+
+pub Board is Json
 
 pub fn Board.new(size: Size) -> Board {
   claim result.placed.size == size and result.is_blank()

@@ -1,4 +1,5 @@
 // Buttons, and the features that tell them apart.
+import json { Json }
 
 pub type Feature = color | shape | size | holes
 
@@ -18,6 +19,8 @@ pub table Trait | feature: Feature | label: Str {
   four_holes    | :holes           | "four holes"
 }
 
+pub Trait is Json
+
 pub fn Feature.traits(self) -> List<Trait> { Trait.all.filter(it => it.feature == self) }
 
 pub data Button { color: Trait, shape: Trait, size: Trait, holes: Trait }
@@ -25,6 +28,8 @@ pub data Button { color: Trait, shape: Trait, size: Trait, holes: Trait }
     and shape.feature == :shape
     and size.feature == :size
     and holes.feature == :holes
+
+pub Button is Json
 
 pub fn Button.get(self, feature: Feature) -> Trait {
   claim result.feature == feature

@@ -10,7 +10,11 @@ pub view Guide() {
     <div class="message" role="status">
       if advice.hint is some(hint) {
         <p class="hint">
-          if advice.stage == :nudged { {nudge(play.puzzle, hint)} } else { {explain(play.puzzle, play.board, hint)} }
+          if advice.stage == :nudged {
+            {nudge(play.puzzle, hint)}
+          } else {
+            {explain(play.puzzle, play.board, hint)}
+          }
         </p>
       } else {
         <Situation/>
@@ -42,6 +46,7 @@ fn hint_button_label() -> Text {
 
 view Situation() {
   problems = complaints(play.puzzle, play.board)
+
   if problems.first() is some(first) {
     <p class="complaint">
       {first}

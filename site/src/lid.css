@@ -27,3 +27,7 @@ h2 { margin: 0; color: inherit; font: italic 700 calc(var(--stage) * 0.115) / 1 
 p { margin: 0; }
 .flourish { font-size: calc(var(--stage) * 0.05); line-height: 1; }
 .tally { color: #fff6dc; font: max(1rem, var(--stage) * 0.04) / 1.3 var(--font-heading); }
+button { border: 0; background: linear-gradient(#f9e7b0, #e2bd66); color: #2b1d05; font-weight: 700; }
+button:hover { background: #fdf0c6; }
+a { color: inherit; font: 1.05rem var(--font-heading); text-decoration: underline; }
+:is(a, button):focus-visible { outline-color: white; }

@@ -1,11 +1,17 @@
 // The lid, which goes back on the tin once the tray is solved.
+import ./deals
 import ./play
+import ./setter { Level }
 
 pub view Lid() {
   <section class="lid" aria-label="Solved">
     <p class="flourish" aria-hidden="true">"✿ ✿ ✿"</p>
     <h2>"All sewn up"</h2>
     <p class="tally">"{play.puzzle.size()} buttons, {hint_tally(play.hints_taken)}"</p>
+    <button on.click={deals.deal_again(play.deal)}>"Another handful"</button>
+    if Level.all.get(Int(play.deal.level) + 1) is some(larger) {
+      <a href={deals.link(play.shelf.resume(larger, deals.today))}>"Try the {larger.label}"</a>
+    }
   </section>
 }
 

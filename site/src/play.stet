@@ -1,19 +1,38 @@
 // The game that's being played, and the moves that can be made in it.
+import storage
 import ./board { Board, Note }
 import ./button { Button, Feature, Trait }
 import ./checking
+import ./deals
 import ./fitting
 import ./hint { Hint }
 import ./setter
+import ./shelf { Deal, Game, Shelf }
 
 // A move takes two choices, a compartment and a button, in either order. This is the first of them.
 pub type Choice = nothing | compartment(at: Size) | button(Button)
 
-pub var solved = setter.set(:thimble, 1)
-pub var board = Board(6)
-pub var hints_taken = 0
-pub var choice = Choice.nothing
+live saved = storage.slot("games", Shelf {})
+pub live shelf = @saved.value
 
+// An address that names no handful goes on from the last visit.
+var opening_deal = @shelf.resume(@shelf.latest_level(), deals.today)
+
+pub live deal = deals.in_address() else @opening_deal
+pub live solved = setter.set(@deal.level, @deal.seed)
+live game = @shelf.game(@deal, @puzzle)
+
+// The choice is kept with its deal, since it means nothing in another tray.
+var latest_choice: (Deal, Choice)? = none
+
+pub live choice: Choice = if @latest_choice is some((deal, choice)) and deal == @deal {
+  choice
+} else {
+  :nothing
+}
+
+pub live board = @game.board
+pub live hints_taken = @game.hints_taken
 pub live puzzle = @solved.puzzle
 pub live is_won = checking.is_won(@solved, @board)
 pub live chosen_compartment: Size? = if @choice is :compartment(at) { at } else { none }
@@ -39,15 +58,17 @@ pub fn choose_button(button: Button) {
   if @choice is :compartment(at) { place(at, button) } else { toggle(:button(button)) }
 }
 
-pub fn go_to(at: Size) { @choice = :compartment(at) }
+pub fn go_to(at: Size) { choose(:compartment(at)) }
+
+fn choose(wanted: Choice) { @latest_choice = (@deal, wanted) }
 
 fn toggle(wanted: Choice) {
-  @choice = if @choice == wanted { :nothing } else { wanted }
+  choose(if @choice == wanted { :nothing } else { wanted })
 }
 
 pub fn place(at: Size, button: Button) {
   change(it => it.place(at, button))
-  @choice = :nothing
+  choose(:nothing)
 }
 
 pub fn put_back(at: Size) { change(it => it.put_back(at)) }
@@ -81,11 +102,17 @@ fn mark(at: Size, trait: Trait, answer: Bool?) {
   }
 }
 
-pub fn count_hint() { @hints_taken += 1 }
+pub fn count_hint() { save(Game { ..@game, hints_taken: @hints_taken + 1 }) }
 
 pub fn follow(hint: Hint) {
   change(it => hint.apply(edit it))
-  if @board.placed[hint.at()] is none { go_to(hint.at()) } else { @choice = :nothing }
+  if @board.placed[hint.at()] is none { go_to(hint.at()) } else { choose(:nothing) }
 }
 
-fn change(make_change: fn(edit Board)) { make_change(edit @board) }
+fn change(make_change: fn(edit Board)) {
+  var changed = @board
+  make_change(edit changed)
+  save(Game { ..@game, board: changed, is_won: checking.is_won(@solved, changed) })
+}
+
+fn save(changed: Game) { @saved.change(it => it.keep(changed)) }

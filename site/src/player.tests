@@ -27,7 +27,7 @@ pub const answer: List<Text> = [
 
 const places: List<Str> = ["A1", "B1", "C1", "A2", "B2", "C2"]
 
-pub fn open_game() -> BrowserTab { open_tab("/") }
+pub fn open_game() -> BrowserTab { open_tab("/?tray=thimble&handful=1") }
 
 pub fn compartment(place: Str) -> Text {
   css("#compartment-{places.find(place) else panic("there's no {place}")}")

@@ -1,5 +1,6 @@
 // Sets a puzzle from a seed. It arranges a handful, numbers some dividers, and then anchors just
 // enough features for deduction to finish the tray. Of several such drafts, it keeps the best.
+import json { Json }
 import random { Rng }
 import ./board { Board }
 import ./button { Button, Feature, shared_count, whole_tin }
@@ -17,6 +18,8 @@ pub table Level | label: Str | columns: Size | rows: Size | numbers: Size | reac
   workbasket | "Workbasket" | 4 | 3 | 14 | 2 | 6
   heirloom   | "Heirloom"   | 4 | 4 | 20 | 3 | 8
 }
+
+pub Level is Json
 
 pub fn Level.size(self) -> Size { @columns * @rows }
 

@@ -35,7 +35,9 @@
   width: calc(var(--piece) * 100%);
   aspect-ratio: 1;
   translate: -50% -50%;
+  animation: tumble 0.55s calc(var(--index) * 25ms) cubic-bezier(0.2, 0.9, 0.3, 1.1) backwards;
 }
+@keyframes tumble { from { left: 50%; top: 50%; rotate: -200deg; scale: 0.5; opacity: 0; } }
 
 .piece {
   display: block;

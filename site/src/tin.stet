@@ -41,7 +41,9 @@ view Piece(button: Button, index: Int) {
       </button>
       <span class="tags">
         for tag in advice.tags if tag.button == button key tag.at {
-          <span class="tag" class.across={tag.at != advice.hint?.at()}>{place_name(play.puzzle, tag.at)}</span>
+          <span class="tag" class.across={tag.at != advice.hint?.at()}>
+            {place_name(play.puzzle, tag.at)}
+          </span>
         }
       </span>
     }
@@ -51,7 +53,11 @@ view Piece(button: Button, index: Int) {
 fn is_ruled_out(button: Button) -> Bool {
   at = play.chosen_compartment else return false
   is_explaining = not advice.tags.is_empty() and advice.hint?.at() == at
-  if is_explaining { advice.tags.all(tag => tag.button != button) } else { not play.fits(at, button) }
+  if is_explaining {
+    advice.tags.all(tag => tag.button != button)
+  } else {
+    not play.fits(at, button)
+  }
 }
 
 // The buttons lie as a sunflower's seeds do, which looks scattered but keeps them from overlapping.

@@ -1,6 +1,7 @@
 // The tray, with its compartments and its numbered dividers.
 import ./advice
 import ./checking { standing }
+import ./deals
 import ./marks { Marks }
 import ./pictures { ButtonPicture }
 import ./play
@@ -23,6 +24,7 @@ pub view Tray() {
     <div class="numerals" aria-hidden="true">
       for row in 1..=puzzle.rows() { <span>"{row}"</span> }
     </div>
+    <p class="plate">{deals.name(play.deal)}</p>
     <div class="compartments">
       for at in 0..puzzle.size() { <Compartment at={at}/> }
       for divider in puzzle.dividers key (divider.first, divider.second) {
@@ -39,7 +41,7 @@ view Compartment(at: Size) {
     class="compartment plain"
     class.filled={occupant is not none}
     class.welcoming={play.choice is :button(button) and play.homes_for(button).has(at)}
-    class.hinted={advice.hint?.at() == at or advice.divider?.across_from(at) is some(_)}
+    class.hinted={advice.hint?.at() == at or advice.divider?.across_from(at) is not none}
     id="compartment-{at}"
     aria-label={describe(at)}
     aria-pressed={play.chosen_compartment == at}

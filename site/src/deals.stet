@@ -1,0 +1,40 @@
+// Which handful is on the table. The address says that, so any handful can be sent to a friend.
+import locale
+import router
+import ./setter { Level }
+import ./shelf { Deal, Seed }
+
+// Today's seed is the date's digits, so everyone gets the same handful.
+pub var today = seed_for_today()
+
+fn seed_for_today() -> Seed {
+  date = locale.local_date(Clock.now()) else return 0
+  Seed.of(date.year * 10_000 + date.month * 100 + date.day) else 0
+}
+
+task watch_for_midnight {
+  loop {
+    await sleep(1m)
+    @today = seed_for_today()
+  }
+}
+
+pub fn in_address() -> Deal? {
+  level = try Level.from_name(try router.query("tray"))
+  seed = try Seed.of(try (try router.query("handful")).to_int())
+  Deal { level, seed }
+}
+
+pub fn link(deal: Deal) -> Href { "?tray={deal.level.name}&handful={deal.seed}" }
+
+const random_seeds = 100_000
+
+// Goes to another handful at the same level.
+pub fn deal_again(current: Deal) {
+  seed = (current.seed + 1 + Random.below(random_seeds - 1)) % random_seeds
+  router.push(link(Deal { ..current, seed }))
+}
+
+pub fn name(deal: Deal) -> Text {
+  if deal.seed == @today { "Today's handful" } else { "Handful No. {deal.seed}" }
+}

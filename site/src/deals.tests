@@ -1,0 +1,88 @@
+import test_tabs { BrowserTab, css, open_tab, wait }
+import ./player {
+  blue_square, compartment, described, nearly_solve, occupant, open_game, prompt, put, red_flower,
+  yellow_square,
+}
+
+with test_tabs
+
+fn plate(tab: BrowserTab) -> Text { tab.texts(css(".plate")).join(" ") }
+
+test "a first visit, or an address that makes no sense, opens today's smallest tray" {
+  tab = open_tab(each("/", "/?tray=vat&handful=3", "/?tray=heirloom&handful=-1", "/?tray=heirloom"))
+  expect plate(tab) == "Today's handful" and tab.count(css(".compartment")) == 6
+}
+
+test "each level has the tray that its link describes" {
+  tab = open_game()
+  for (level, size, numbers) in [
+    ("pincushion", 9, 10), ("workbasket", 12, 14), ("heirloom", 16, 20),
+  ] {
+    tab.click(css("#level-{level}"))
+    expect tab.has_text(css("nav [aria-current]"), "{size} buttons")
+    expect (tab.count(css(".compartment")), tab.count(css(".piece"))) == (size, size)
+    expect tab.count(css(".count")) == numbers
+  }
+}
+
+test "buttons and notes outlast a reload, and a visit to the bare address" {
+  tab = open_game()
+  put(tab, blue_square, "A1")
+  tab.click(compartment("B2"))
+  tab.click("yellow")
+  if each(true, false) { tab.reload() } else { tab.visit("/") }
+  expect plate(tab) == "Handful No. 1" and occupant(tab, "A1") == blue_square
+  expect described(tab, "B2").contains("noted yellow")
+}
+
+test "a new handful starts clean, and Back returns to the old one" {
+  tab = open_game()
+  put(tab, blue_square, "A1")
+  tab.click(yellow_square)
+  tab.click("New handful")
+  expect plate(tab) != "Handful No. 1" and tab.count(css(".piece")) == 6
+  expect prompt(tab).starts_with("Each number counts")
+  tab.back()
+  expect occupant(tab, "A1") == blue_square
+}
+
+test "a compartment that was chosen in a large tray isn't chosen in a small one" {
+  tab = open_tab("/?tray=heirloom&handful=1")
+  tab.click(css("#compartment-15"))
+  tab.click("Hint")
+  tab.click(css("#level-thimble"))
+  expect tab.is_disabled("red") and tab.count(css(".hinted")) == 0
+}
+
+test "only today's handful earns its level a tick, which goes the next day" {
+  tab = open_game()
+  nearly_solve(tab)
+  put(tab, red_flower, "C2")
+  expect tab.count(css(".done")) == 0
+  tab.click("Today")
+  while tab.count(css(".lid")) == 0 { tab.click(css(".actions .primary")) }
+  expect tab.count(css("#level-thimble .done")) == tab.count(css(".done")) == 1
+  wait(24h)
+  expect tab.count(css(".done")) == 0 and plate(tab).starts_with("Handful No. ")
+}
+
+test "two tabs on one handful keep each other's moves" {
+  first = open_game()
+  second = open_game()
+  put(first, blue_square, "A1")
+  put(second, yellow_square, "B2")
+  expect occupant(first, "B2") == yellow_square and occupant(second, "A1") == blue_square
+}
+
+test "the game goes on when nothing can be saved, or what's saved is damaged" {
+  tab = open_game()
+  if each(true, false) {
+    tab.set_storage_full(true)
+  } else {
+    tab.store(:local, "games", "\{nonsense")
+  }
+
+  put(tab, blue_square, "A1")
+  put(tab, yellow_square, "B2")
+  expect occupant(tab, "A1") == blue_square and occupant(tab, "B2") == yellow_square
+}

@@ -1,0 +1,48 @@
+// The title, and the ways to get to another handful.
+import icons { Icon }
+import ./deals
+import ./play
+import ./setter { Level }
+import ./shelf { Deal }
+
+pub view Masthead() {
+  <header>
+    <h1>"Buttons " <small>"From the Biscuit Tin"</small></h1>
+    <nav aria-label="Size of tray">
+      for level in Level.all { <LevelLink level={level}/> }
+    </nav>
+    <div class="tools">
+      if play.deal.seed != deals.today {
+        <a
+          class="button ghost"
+          href={deals.link(Deal { ..play.deal, seed: deals.today })}
+          aria-label="Today"
+          data-tip="Today's handful"
+        >
+          <Icon name={icons.calendar}/>
+        </a>
+      }
+      <button aria-label="New handful" on.click={deals.deal_again(play.deal)}>
+        <Icon name={icons.shuffle}/>
+        <span class="roomy">"New handful"</span>
+      </button>
+    </div>
+  </header>
+}
+
+view LevelLink(level: Level) {
+  is_current = level == play.deal.level
+  deal = if is_current { play.deal } else { play.shelf.resume(level, deals.today) }
+
+  <a id="level-{level.name}" href={deals.link(deal)} aria-current={if is_current { "page" }}>
+    {level.label}
+    <small>
+      "{level.size()} buttons"
+      if play.shelf.has_won(Deal { level, seed: deals.today }) {
+        <span class="done" role="img" aria-label="Today's is solved" data-tip="Today's is solved">
+          " ✓"
+        </span>
+      }
+    </small>
+  </a>
+}
