@@ -6,3 +6,4 @@
 .complaint small { color: inherit; white-space: nowrap; }
 .guide.hinting { background: #fff5cf; }
 .actions .primary { min-width: 7.5em; }
+:not(.tool) + .tool { margin-inline-start: auto; }

@@ -30,8 +30,15 @@ pub view Guide() {
       } else if play.chosen_compartment is some(at) and play.board.placed[at] is not none {
         <button on.click={play.put_back(at)}>"Put back"</button>
       }
+      <Tool name="Undo" icon={icons.undo_2} disabled={not play.can_undo} on.click={play.undo()}/>
+      <Tool name="Redo" icon={icons.redo_2} disabled={not play.can_redo} on.click={play.redo()}/>
+      <Tool name="Start over" icon={icons.eraser} disabled={play.board.is_blank()} on.click={play.start_over()}/>
     </div>
   </section>
+}
+
+view Tool(name: Str, icon: icons.Drawing, ...button) {
+  <button class="tool ghost icon" aria-label={name} data-tip={name} ...><Icon name={icon}/></button>
 }
 
 fn hint_button_label() -> Text {

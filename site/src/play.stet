@@ -1,5 +1,6 @@
 // The game that's being played, and the moves that can be made in it.
 import storage
+import extra/undo { History }
 import ./board { Board, Note }
 import ./button { Button, Feature, Trait }
 import ./checking
@@ -12,7 +13,7 @@ import ./shelf { Deal, Game, Shelf }
 // A move takes two choices, a compartment and a button, in either order. This is the first of them.
 pub type Choice = nothing | compartment(at: Size) | button(Button)
 
-live saved = storage.slot("games", Shelf {})
+live saved = storage.slot("games", Shelf {}, on.outside_change: @history.clear())
 pub live shelf = @saved.value
 
 // An address that names no handful goes on from the last visit.
@@ -21,6 +22,16 @@ var opening_deal = @shelf.resume(@shelf.latest_level(), deals.today)
 pub live deal = deals.in_address() else @opening_deal
 pub live solved = setter.set(@deal.level, @deal.seed)
 live game = @shelf.game(@deal, @puzzle)
+
+var history = History<Board>.new()
+pub live can_undo = @history.can_undo()
+pub live can_redo = @history.can_redo()
+
+task forget_history {
+  restart on @deal
+
+  @history.clear()
+}
 
 // The choice is kept with its deal, since it means nothing in another tray.
 var latest_choice: (Deal, Choice)? = none
@@ -109,10 +120,32 @@ pub fn follow(hint: Hint) {
   if @board.placed[hint.at()] is none { go_to(hint.at()) } else { choose(:nothing) }
 }
 
+pub fn start_over() {
+  change(it => it = Board(it.placed.size))
+  choose(:nothing)
+}
+
+pub fn undo() {
+  var earlier = copy @board
+  if @history.undo(edit earlier) { set_board(earlier) }
+}
+
+pub fn redo() {
+  var later = copy @board
+  if @history.redo(edit later) { set_board(later) }
+}
+
 fn change(make_change: fn(edit Board)) {
-  var changed = @board
-  make_change(edit changed)
+  var changed = copy @board
+  @history.change(edit changed, make_change)
+  set_board(changed)
+}
+
+fn set_board(changed: Board) {
   save(Game { ..@game, board: changed, is_won: checking.is_won(@solved, changed) })
+  if @is_won or (@choice is :button(button) and changed.home_of(button) is not none) {
+    choose(:nothing)
+  }
 }
 
 fn save(changed: Game) { @saved.change(it => it.keep(changed)) }
