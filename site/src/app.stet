@@ -1,5 +1,6 @@
 import widgets/tooltips { Tooltips }
 import ./guide { Guide }
+import ./hand { Carried }
 import ./masthead { Masthead }
 import ./notepad { Notepad }
 import ./pictures { Paints }
@@ -8,7 +9,7 @@ import ./tin { Tin }
 import ./tray { Tray }
 
 view Page() {
-  <div class="page light">
+  <div class="page light" on.keydown.escape={hand.cancel()}>
     <Paints/>
     <Masthead/>
     <main key={play.deal}>
@@ -17,6 +18,7 @@ view Page() {
       <div class="notepad-area"><Notepad/></div>
       <div class="guide-area"><Guide/></div>
     </main>
+    <Carried/>
     <Tooltips/>
   </div>
 }

@@ -11,6 +11,7 @@ pub fn Note.is_true_of(self, button: Button) -> Bool { button.has(@trait) == @is
 
 pub type Board { pub readonly placed: List<Button?>, pub readonly notes: List<Note> }
   // No button is ever in two compartments.
+  // allow(slow-guard): a tray has at most 16 compartments.
   claim every later in 0..@placed.size {
     every earlier in 0..later {
       @placed[earlier] is none or @placed[earlier] != @placed[later]

@@ -32,7 +32,12 @@ pub view Guide() {
       }
       <Tool name="Undo" icon={icons.undo_2} disabled={not play.can_undo} on.click={play.undo()}/>
       <Tool name="Redo" icon={icons.redo_2} disabled={not play.can_redo} on.click={play.redo()}/>
-      <Tool name="Start over" icon={icons.eraser} disabled={play.board.is_blank()} on.click={play.start_over()}/>
+      <Tool
+        name="Start over"
+        icon={icons.eraser}
+        disabled={play.board.is_blank()}
+        on.click={play.start_over()}
+      />
     </div>
   </section>
 }

@@ -12,7 +12,7 @@
   overflow: visible;
   filter: drop-shadow(0 1px 0 var(--edge)) drop-shadow(1px 3px 2px rgb(40 20 0 / 0.38));
 }
-.size-small { scale: 0.64; }
+.size-small { scale: 0.62; }
 
 .body { fill: var(--body); stroke: var(--edge); stroke-width: 1.5; stroke-linejoin: round; }
 .gloss { fill: url(#gloss); }

@@ -71,7 +71,7 @@ pub fn choose_button(button: Button) {
 
 pub fn go_to(at: Size) { choose(:compartment(at)) }
 
-fn choose(wanted: Choice) { @latest_choice = (@deal, wanted) }
+pub fn choose(wanted: Choice) { @latest_choice = (@deal, wanted) }
 
 fn toggle(wanted: Choice) {
   choose(if @choice == wanted { :nothing } else { wanted })

@@ -47,12 +47,15 @@
   border-radius: 50%;
   background: none;
   rotate: var(--tilt);
+  cursor: grab;
+  touch-action: none;
   transition: opacity 0.25s, filter 0.25s, scale 0.15s, rotate 0.15s;
 }
 .piece:hover { background: none; rotate: 0deg; }
 .piece.dimmed { opacity: 0.2; filter: saturate(0.5); }
 .piece.dimmed:is(:hover, :focus-visible) { opacity: 0.55; }
 .piece[aria-pressed="true"] { rotate: 0deg; background: #fff3b8; box-shadow: 0 0 0 6px #fff3b8, 0 0 0 9px #1b3275; }
+.piece.lifted { opacity: 0; transition: none; }
 
 .tags { position: absolute; inset: auto 0 -4px; z-index: 1; display: flex; justify-content: center; gap: 2px; pointer-events: none; }
 .tag { padding: 2px 5px; border-radius: 5px; background: #1b3275; color: white; font: 700 0.75rem / 1 var(--font-sans); box-shadow: 0 0 0 1.5px white; }

@@ -1,6 +1,7 @@
 // The open tin, with the spill of buttons in it.
 import ./advice
 import ./button { Button }
+import ./hand
 import ./lid { Lid }
 import ./pictures { ButtonPicture }
 import ./play
@@ -32,9 +33,11 @@ view Piece(button: Button, index: Int) {
       <button
         class="piece plain"
         class.dimmed={is_dimmed}
+        class.lifted={hand.carried == button}
         aria-label={button_name(button)}
         aria-description={if is_dimmed { "doesn't fit" }}
         aria-pressed={play.choice == :button(button)}
+        on.pointerdown={hand.press(button, event)}
         on.click={play.choose_button(button)}
       >
         <ButtonPicture button={button}/>
@@ -64,9 +67,9 @@ fn is_ruled_out(button: Button) -> Bool {
 // Lengths are fractions of the tin's width, and places are measured from its center.
 const golden_angle = 2.39996
 
-fn spacing(count: Int) -> F64 { 0.5 / (F64(count).sqrt() + 0.9) }
+fn spacing(count: Int) -> F64 { 0.5 / (F64(count).sqrt() + 0.8) }
 
-fn piece_width(count: Int) -> F64 { spacing(count) * 1.5 }
+fn piece_width(count: Int) -> F64 { spacing(count) * 1.58 }
 
 fn resting_place(index: Int, count: Int) -> (F64, F64) {
   radius = spacing(count) * (F64(index) + 0.5).sqrt()

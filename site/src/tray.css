@@ -59,9 +59,12 @@
 .compartment.hinted { background: #ffeda3; }
 .compartment[aria-pressed="true"]:not(.hinted) { background: #fffaea; }
 .compartment[aria-pressed="true"] { box-shadow: 0 0 0 3px #1b3275, 0 0 0 5px #fffaea; }
+.compartment.target { background: #fffaea; box-shadow: 0 0 0 3px #1b3275; }
+.compartment.filled:enabled { cursor: grab; touch-action: none; }
 .compartment:focus-visible { outline: 3px dashed #1b3275; outline-offset: -8px; }
 
-.occupant { position: absolute; inset: 9%; animation: land 0.24s ease-in; }
+.occupant { position: absolute; inset: 11%; animation: land 0.24s ease-in; }
+.occupant.lifted { opacity: 0.15; }
 @keyframes land {
   from { scale: 1.35; opacity: 0; }
   75% { scale: 0.96; opacity: 1; }

@@ -2,6 +2,7 @@
 import ./advice
 import ./checking { standing }
 import ./deals
+import ./hand
 import ./marks { Marks }
 import ./pictures { ButtonPicture }
 import ./play
@@ -25,7 +26,7 @@ pub view Tray() {
       for row in 1..=puzzle.rows() { <span>"{row}"</span> }
     </div>
     <p class="plate">{deals.name(play.deal)}</p>
-    <div class="compartments">
+    <div class="compartments" id="compartments">
       for at in 0..puzzle.size() { <Compartment at={at}/> }
       for divider in puzzle.dividers key (divider.first, divider.second) {
         <Number divider={divider}/>
@@ -42,14 +43,16 @@ view Compartment(at: Size) {
     class.filled={occupant is not none}
     class.welcoming={play.choice is :button(button) and play.homes_for(button).has(at)}
     class.hinted={advice.hint?.at() == at or advice.divider?.across_from(at) is not none}
+    class.target={hand.target == at}
     id="compartment-{at}"
     aria-label={describe(at)}
     aria-pressed={play.chosen_compartment == at}
     disabled={play.is_won}
+    on.pointerdown={if occupant is some(button) { hand.press(button, event) }}
     on.click={play.choose_compartment(at)}
   >
     if occupant is some(button) {
-      <span class="occupant" key={button} style.--index={at}>
+      <span class="occupant" class.lifted={hand.carried == button} key={button} style.--index={at}>
         <ButtonPicture button={button} is_sewn={play.is_won}/>
       </span>
     }
