@@ -1,6 +1,7 @@
 import widgets/tooltips { Tooltips }
 import ./guide { Guide }
 import ./hand { Carried }
+import ./keys
 import ./masthead { Masthead }
 import ./notepad { Notepad }
 import ./pictures { Paints }
@@ -9,7 +10,7 @@ import ./tin { Tin }
 import ./tray { Tray }
 
 view Page() {
-  <div class="page light" on.keydown.escape={hand.cancel()}>
+  <div class="page light" on.keydown={keys.press(event)}>
     <Paints/>
     <Masthead/>
     <main key={play.deal}>

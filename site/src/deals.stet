@@ -12,9 +12,10 @@ fn seed_for_today() -> Seed {
   Seed.of(date.year * 10_000 + date.month * 100 + date.day) else 0
 }
 
-task watch_for_midnight {
+// The day changes when the player comes back to the page, and not in the middle of a game.
+task watch_the_date {
   loop {
-    await sleep(1m)
+    await Window.wait_for(["focus", "visibilitychange"])
     @today = seed_for_today()
   }
 }

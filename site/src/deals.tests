@@ -26,6 +26,7 @@ test "each level has the tray that its link describes" {
 }
 
 test "buttons and notes outlast a reload, and a visit to the bare address" {
+  set_time_limit(2m)
   tab = open_game()
   put(tab, blue_square, "A1")
   tab.click(compartment("B2"))
@@ -55,6 +56,7 @@ test "a compartment that was chosen in a large tray isn't chosen in a small one"
 }
 
 test "only today's handful earns its level a tick, which goes the next day" {
+  set_time_limit(2m)
   tab = open_game()
   nearly_solve(tab)
   put(tab, red_flower, "C2")
@@ -62,7 +64,9 @@ test "only today's handful earns its level a tick, which goes the next day" {
   tab.click("Today")
   while tab.count(css(".lid")) == 0 { tab.click(css(".actions .primary")) }
   expect tab.count(css("#level-thimble .done")) == tab.count(css(".done")) == 1
+  tab.hide()
   wait(24h)
+  tab.show()
   expect tab.count(css(".done")) == 0 and plate(tab).starts_with("Handful No. ")
 }
 

@@ -2,6 +2,7 @@
 import ./advice
 import ./button { Button }
 import ./hand
+import ./keys
 import ./lid { Lid }
 import ./pictures { ButtonPicture }
 import ./play
@@ -38,7 +39,8 @@ view Piece(button: Button, index: Int) {
         aria-description={if is_dimmed { "doesn't fit" }}
         aria-pressed={play.choice == :button(button)}
         on.pointerdown={hand.press(button, event)}
-        on.click={play.choose_button(button)}
+        tabindex={if is_dimmed { -1 }}
+        on.click={pick(button, event)}
       >
         <ButtonPicture button={button}/>
       </button>
@@ -51,6 +53,12 @@ view Piece(button: Button, index: Int) {
       </span>
     }
   </div>
+}
+
+fn pick(button: Button, event: PointerEvent) {
+  // A click that has no count came from the keyboard, whose next move is in the tray.
+  if event.click_count == 0 { keys.focus_tray() }
+  play.choose_button(button)
 }
 
 fn is_ruled_out(button: Button) -> Bool {

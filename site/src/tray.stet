@@ -3,6 +3,7 @@ import ./advice
 import ./checking { standing }
 import ./deals
 import ./hand
+import ./keys
 import ./marks { Marks }
 import ./pictures { ButtonPicture }
 import ./play
@@ -49,6 +50,8 @@ view Compartment(at: Size) {
     aria-pressed={play.chosen_compartment == at}
     disabled={play.is_won}
     on.pointerdown={if occupant is some(button) { hand.press(button, event) }}
+    tabindex={if keys.cursor == at { 0 } else { -1 }}
+    on.focus={keys.note_focus(at)}
     on.click={play.choose_compartment(at)}
   >
     if occupant is some(button) {

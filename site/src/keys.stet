@@ -1,0 +1,106 @@
+// Playing by the keyboard.
+import widgets/shortcuts { Command, Listener }
+import ./advice
+import ./button { Trait }
+import ./hand
+import ./play
+
+pub type Action =
+  | move(across: Int, down: Int)
+  | note(Trait)
+  | place_only_fit
+  | put_back
+  | hint
+  | undo
+  | redo
+  | let_go
+
+pub const general: List<Command<Action>> = [
+  Command { id: :place_only_fit, label: "Place the only button that fits", keys: "p" },
+  Command { id: :put_back, label: "Put a button back", keys: "backspace" },
+  Command { id: :hint, label: "Hint", keys: "h" },
+  Command { id: :let_go, label: "Let go", keys: "escape" },
+  Command { id: :undo, label: "Undo", keys: "mod+z" },
+  Command { id: :redo, label: "Redo", keys: "mod+shift+z" },
+]
+
+const arrows: List<Command<Action>> = [
+  Command { id: :move(-1, 0), label: "Left", keys: "left" },
+  Command { id: :move(1, 0), label: "Right", keys: "right" },
+  Command { id: :move(0, -1), label: "Up", keys: "up" },
+  Command { id: :move(0, 1), label: "Down", keys: "down" },
+]
+
+pub table key_for(trait: Trait) -> shortcuts.Keys {
+  :red         => "r"
+  :yellow      => "y"
+  :green       => "g"
+  :blue        => "b"
+  :round       => "o"
+  :square      => "q"
+  :flower      => "f"
+  :small       => "s"
+  :large       => "l"
+  :two_holes   => "2"
+  :three_holes => "3"
+  :four_holes  => "4"
+}
+
+const commands: List<Command<Action>> = general + arrows + Trait.all.map(trait => Command {
+  id: Action.note(trait),
+  label: trait.label,
+  keys: key_for(trait),
+})
+
+var listener = Listener()
+var last_focused: Size? = none
+
+// The compartment that the arrows move from, and that Tab stops at.
+pub live cursor: Size =
+  play.chosen_compartment else min(@last_focused else 0, play.puzzle.size() - 1)
+
+pub fn note_focus(at: Size) { @last_focused = at }
+
+pub fn focus_tray() { Window.focus("compartment-{@cursor}") }
+
+pub fn press(event: KeyEvent) {
+  wanted = @listener.press(event, commands) else return
+  match wanted {
+    :move(across, down) => move(across, down)
+    :note(trait) => play.cycle_note(trait)
+    :place_only_fit => place_only_fit()
+    :put_back => if play.chosen_compartment is some(at) { play.put_back(at) }
+    :hint => advice.go_on()
+    :undo => play.undo()
+    :redo => play.redo()
+    :let_go => let_go()
+  }
+}
+
+// With a button in hand, the arrows only move the focus, and Enter puts the button down.
+fn move(across: Int, down: Int) {
+  if play.is_won { return }
+  is_first_press = play.choice == :nothing and @last_focused is none
+  at = if is_first_press { 0 } else { step_from(@cursor, across, down) }
+  if play.choice is not :button(_) { play.go_to(at) }
+  @last_focused = at
+  focus_tray()
+}
+
+fn step_from(at: Size, across: Int, down: Int) -> Size {
+  columns = play.puzzle.columns
+  column = (at % columns + across).clamp(0, columns - 1)
+  row = (at / columns + down).clamp(0, play.puzzle.rows() - 1)
+  row * columns + column
+}
+
+fn place_only_fit() {
+  at = play.chosen_compartment else return
+  if play.board.placed[at] is none and play.buttons_for(at) is [only] { play.place(at, only) }
+}
+
+fn let_go() {
+  if hand.carried is not none { return hand.cancel() }
+  advice.dismiss()
+  play.choose(:nothing)
+}

@@ -1,0 +1,70 @@
+import test_tabs { BrowserTab, css }
+import ./player {
+  blue_square, compartment, described, green_flower, occupant, open_game, yellow_square,
+}
+
+with test_tabs
+
+fn type_keys(tab: BrowserTab, keys: Str) {
+  for key in keys.words() { tab.press(key) }
+}
+
+test "the arrows begin at A1, and stop at the tray's edges" {
+  tab = open_game()
+  type_keys(tab, "right")
+  expect tab.is_visible("Notes for A1")
+  type_keys(tab, "up right right right")
+  expect tab.is_visible("Notes for C1") and tab.is_focused(compartment("C1"))
+  type_keys(tab, "down down left")
+  expect tab.is_visible("Notes for B2")
+  type_keys(tab, "escape r")
+  expect tab.is_visible("Notes") and tab.is_disabled("Undo")
+}
+
+test "each trait has its own key" {
+  expect Set.of(commands.map(it => it.keys)).size == commands.size
+  tab = open_game()
+  type_keys(tab, "down down right y q l 2 r r")
+  expect described(tab, "B2").contains("noted square, noted large, noted two holes, noted not red")
+}
+
+test "a key can't note a feature that's pinned" {
+  tab = open_game()
+  type_keys(tab, "down s")
+  expect tab.is_disabled("Undo")
+}
+
+test "P places a button only when it's the one that fits" {
+  tab = open_game()
+  type_keys(tab, "down down p")
+  expect occupant(tab, "A2") == "empty"
+  type_keys(tab, "s p")
+  expect occupant(tab, "A2") == green_flower
+  type_keys(tab, "left backspace")
+  expect occupant(tab, "A2") == "empty"
+  type_keys(tab, "ctrl+z")
+  expect occupant(tab, "A2") == green_flower
+}
+
+test "Tab goes from the tray to the buttons that fit, and Enter places one" {
+  tab = open_game()
+  type_keys(tab, "down b tab")
+  expect tab.is_focused(blue_square)
+  type_keys(tab, "enter")
+  expect occupant(tab, "A1") == blue_square and tab.is_focused(compartment("A1"))
+}
+
+test "a button that's picked up by the keys is carried by the arrows" {
+  tab = open_game()
+  tab.press_in(yellow_square, "enter")
+  type_keys(tab, "right down enter")
+  expect occupant(tab, "B2") == yellow_square
+}
+
+test "H steps through a hint, and Escape hides it" {
+  tab = open_game()
+  type_keys(tab, "h h")
+  expect tab.is_visible("Note it")
+  type_keys(tab, "escape")
+  expect tab.count(css(".hint")) == 0
+}
