@@ -1,3 +1,4 @@
+import widgets/toasts { ToastList }
 import widgets/tooltips { Tooltips }
 import ./guide { Guide }
 import ./hand { Carried }
@@ -20,6 +21,7 @@ view Page() {
       <div class="guide-area"><Guide/></div>
     </main>
     <Carried/>
+    <ToastList/>
     <Tooltips/>
   </div>
 }

@@ -1,6 +1,8 @@
 // Which handful is on the table. The address says that, so any handful can be sent to a friend.
+import browser
 import locale
 import router
+import widgets/toasts
 import ./setter { Level }
 import ./shelf { Deal, Seed }
 
@@ -27,6 +29,21 @@ pub fn in_address() -> Deal? {
 }
 
 pub fn link(deal: Deal) -> Href { "?tray={deal.level.name}&handful={deal.seed}" }
+
+pub action copy_link(deal: Deal) {
+  skip if running
+
+  address = "{window.location.origin}{window.location.pathname}{link(deal)}"
+  if await Clipboard.write(address) {
+    toasts.show("Copied. The link opens this handful, without your moves.", kind: :success)
+  } else {
+    toasts.show(
+      "This browser wouldn't copy it. The link is {address}",
+      kind: :warning,
+      duration: 0s,
+    )
+  }
+}
 
 const random_seeds = 100_000
 

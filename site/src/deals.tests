@@ -90,3 +90,13 @@ test "the game goes on when nothing can be saved, or what's saved is damaged" {
   put(tab, yellow_square, "B2")
   expect occupant(tab, "A1") == blue_square and occupant(tab, "B2") == yellow_square
 }
+
+test "a copied link opens the same handful for a friend, without the moves" {
+  tab = open_game()
+  put(tab, blue_square, "A1")
+  tab.visit("/")
+  tab.click("Copy link")
+  (_, query) = (tab.copied() else "").cut('?')
+  friend = open_tab("/?{query else ""}", browser: "friend")
+  expect plate(friend) == "Handful No. 1" and friend.is_visible(blue_square)
+}

@@ -74,7 +74,7 @@ fn prompt() -> Text {
   }
 
   match play.choice {
-    :nothing => "Each number counts what two buttons share, out of color, shape, size and holes. Choose a compartment to see what fits."
+    :nothing => "Each number counts what two buttons share, out of color, shape, size and holes. A pinned tag gives one feature away. Choose a compartment to see what fits."
     :compartment(at) => about_compartment(at)
     :button(button) => {
       homes = play.homes_for(button).size

@@ -28,3 +28,4 @@ nav small { color: inherit; font: 0.7rem / 1.2 var(--font-sans); opacity: 0.85; 
 
 .tools { display: flex; justify-content: end; gap: 2px; }
 .tools > .ghost { padding-inline: 9px; color: var(--ink); }
+.tools > button:not(.ghost) { margin-inline: 4px; background: var(--paper); box-shadow: 0 1px 3px rgb(60 40 10 / 0.3); }

@@ -1,11 +1,14 @@
 // The title, and the ways to get to another handful.
 import icons { Icon }
 import ./deals
+import ./help { Help }
 import ./play
 import ./setter { Level }
 import ./shelf { Deal }
 
 pub view Masthead() {
+  var shows_help = false
+
   <header>
     <h1>"Buttons " <small>"From the Biscuit Tin"</small></h1>
     <nav aria-label="Size of tray">
@@ -26,8 +29,15 @@ pub view Masthead() {
         <Icon name={icons.shuffle}/>
         <span class="roomy">"New handful"</span>
       </button>
+      <button class="ghost" aria-label="Copy link" data-tip="Copy a link to this handful" on.click={deals.copy_link(play.deal)}>
+        <Icon name={icons.link}/>
+      </button>
+      <button class="ghost" aria-label="How to play" data-tip="How to play" on.click={@shows_help = true}>
+        <Icon name={icons.circle_question_mark}/>
+      </button>
     </div>
   </header>
+  if @shows_help { <Help on.close={@shows_help = false}/> }
 }
 
 view LevelLink(level: Level) {

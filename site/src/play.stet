@@ -33,6 +33,12 @@ task forget_history {
   @history.clear()
 }
 
+// Some players would rather check a button against its neighbors for themselves.
+live counting = storage.slot("counts-for-me", true)
+pub live counts_for_me = @counting.value
+
+pub fn set_counts_for_me(is_on: Bool) { @counting.set(is_on) }
+
 // The choice is kept with its deal, since it means nothing in another tray.
 var latest_choice: (Deal, Choice)? = none
 
@@ -49,7 +55,13 @@ pub live is_won = checking.is_won(@solved, @board)
 pub live chosen_compartment: Size? = if @choice is :compartment(at) { at } else { none }
 
 // Whether a button is shown as fitting a compartment.
-pub fn fits(at: Size, button: Button) -> Bool { fitting.fits(@puzzle, @board, at, button) }
+pub fn fits(at: Size, button: Button) -> Bool {
+  if @counts_for_me {
+    fitting.fits(@puzzle, @board, at, button)
+  } else {
+    fitting.suits_notes(@puzzle, @board, at, button)
+  }
+}
 
 // The buttons in the spill that fit a compartment.
 pub fn buttons_for(at: Size) -> List<Button> {
