@@ -16,12 +16,21 @@
   --cast-shadow: 4px 18px 26px rgb(40 30 10 / 0.34);
 
   /* The width of the tin, and the most room that the tray may take. */
-  --stage: clamp(320px, min(44vw, 100dvh - 286px), 620px);
+  --stage: clamp(330px, min(45vw, 100dvh - 278px), 620px);
   --tray-height: var(--stage);
 }
 
+@media (width < 840px) {
+  :root {
+    --stage: min(100vw - 20px, 520px);
+    --tray-height: clamp(290px, 100dvh - 500px, 440px);
+    --cast-shadow: 2px 8px 12px rgb(40 30 10 / 0.3);
+  }
+}
+
 /* A gingham tablecloth. */
-body {
+body { background: none; }
+html {
   --check: rgb(96 140 130 / 0.11);
   background:
     radial-gradient(ellipse at 50% 35%, rgb(255 252 240 / 0.55), transparent 75%),
@@ -36,6 +45,10 @@ body {
   border-radius: 6px;
   background: var(--paper);
   box-shadow: 0 1px 2px rgb(60 40 10 / 0.25), 2px 6px 14px rgb(60 40 10 / 0.16);
+}
+
+@media (width < 840px) {
+  .slip { padding: 8px 10px; }
 }
 
 @media (prefers-reduced-motion: reduce) {

@@ -20,3 +20,12 @@ main {
 .tin-area { grid-area: tin; place-self: center; }
 .guide-area { grid-area: guide; display: grid; min-height: 150px; }
 .notepad-area { grid-area: notepad; display: grid; }
+
+@media (width < 840px) {
+  .page { gap: 10px; grid-template-columns: var(--stage); padding: 8px 0 12px; }
+  main { grid-template: "tray" "tin" "notepad" "guide" / 100%; gap: 14px; }
+  .guide-area { min-height: 0; margin-top: -6px; }
+
+  /* A hint has to be read with the tray in sight. */
+  .guide-area:has(:global(.hinting)) { position: sticky; bottom: 4px; z-index: 5; }
+}

@@ -31,3 +31,11 @@ button { border: 0; background: linear-gradient(#f9e7b0, #e2bd66); color: #2b1d0
 button:hover { background: #fdf0c6; }
 a { color: inherit; font: 1.05rem var(--font-heading); text-decoration: underline; }
 :is(a, button):focus-visible { outline-color: white; }
+
+@media (width < 840px) {
+  .lid { gap: 4px; box-shadow: inset 0 0 0 3px #d9b564, 0 4px 0 #8a6420; }
+  .lid::before { inset: 7px; border-width: 2px; border-radius: 20px; }
+  .lid::after, .flourish { display: none; }
+  h2 { font-size: 1.8rem; }
+  a { font-size: 0.95rem; }
+}

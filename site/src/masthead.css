@@ -29,3 +29,19 @@ nav small { color: inherit; font: 0.7rem / 1.2 var(--font-sans); opacity: 0.85; 
 .tools { display: flex; justify-content: end; gap: 2px; }
 .tools > .ghost { padding-inline: 9px; color: var(--ink); }
 .tools > button:not(.ghost) { margin-inline: 4px; background: var(--paper); box-shadow: 0 1px 3px rgb(60 40 10 / 0.3); }
+
+@media (width < 1120px) {
+  h1 small { display: block; font-size: 0.46em; }
+}
+
+@media (width < 940px) {
+  .roomy { display: none; }
+}
+
+@media (width < 840px) {
+  header { grid-template-columns: 1fr auto; gap: 6px 0; }
+  h1 { font-size: 1.5rem; }
+  h1 small { font-size: 0.56em; }
+  nav { grid-area: 2 / 1 / auto / -1; }
+  nav a { padding: 3px 0; font-size: 0.86rem; }
+}

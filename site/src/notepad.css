@@ -19,7 +19,7 @@ small { color: var(--pencil); font-size: 0.8rem; }
   border-radius: 7px;
   background: #f4edda;
   color: var(--ink);
-  font-size: 0.72rem;
+  font-size: clamp(0.62rem, 1.15vw, 0.72rem);
   line-height: 1;
   white-space: nowrap;
   touch-action: manipulation;
@@ -32,3 +32,11 @@ small { color: var(--pencil); font-size: 0.8rem; }
 .chip.mark-pinned { opacity: 1; background: white; box-shadow: 0 1px 3px rgb(60 30 0 / 0.55); font-weight: 700; }
 .mark-no { text-decoration: line-through; }
 .mark-no .glyph::after { content: ""; position: absolute; inset: -2px; background: var(--slash); }
+
+@media (width < 840px) {
+  .notepad { gap: 3px; }
+  h2 { font-size: 0.95rem; }
+  .features { gap: 3px 8px; }
+  .chip { min-height: 42px; }
+  .glyph { width: 21px; height: 21px; }
+}

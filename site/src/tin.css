@@ -54,9 +54,20 @@
 .piece:hover { background: none; rotate: 0deg; }
 .piece.dimmed { opacity: 0.2; filter: saturate(0.5); }
 .piece.dimmed:is(:hover, :focus-visible) { opacity: 0.55; }
-.piece[aria-pressed="true"] { rotate: 0deg; background: #fff3b8; box-shadow: 0 0 0 6px #fff3b8, 0 0 0 9px #1b3275; }
+.piece[aria-pressed="true"] { rotate: 0deg; background: #fff3b8; box-shadow: 0 0 0 3px #fff3b8, 0 0 0 6px #1b3275; }
 .piece.lifted { opacity: 0; transition: none; }
 
-.tags { position: absolute; inset: auto 0 -4px; z-index: 1; display: flex; justify-content: center; gap: 2px; pointer-events: none; }
+.tags { position: absolute; inset: auto 0 -7px; z-index: 1; display: flex; justify-content: center; gap: 2px; pointer-events: none; }
+.tags.tucked { bottom: calc(20% - 12px); }
 .tag { padding: 2px 5px; border-radius: 5px; background: #1b3275; color: white; font: 700 0.75rem / 1 var(--font-sans); box-shadow: 0 0 0 1.5px white; }
 .tag.across { background: var(--gold); color: var(--ink); }
+
+/* A round tin would fill a phone's screen, so there it's a shortbread tin. */
+@media (width < 840px) {
+  .tin { height: auto; padding: 11px; border-radius: 26px; box-shadow: inset 0 0 0 2px #d9b564, 0 4px 0 #0e1a42, var(--cast-shadow); }
+  .tin::before { inset: 4px; border-width: 2px; border-radius: 22px; }
+  .floor { display: flex; flex-wrap: wrap; place-content: center; gap: 0 4px; min-height: 130px; padding: 4px 0; border-radius: 16px; box-shadow: 0 0 0 1px #d4ae5c, inset 2px 5px 10px rgb(60 40 0 / 0.35); }
+
+  /* `!important` keeps the tumble from moving a button off its place in the row. */
+  .spot { position: relative; inset: 0 !important; width: calc(var(--piece) * var(--stage) * 0.8); translate: none; }
+}

@@ -44,7 +44,7 @@ view Piece(button: Button, index: Int) {
       >
         <ButtonPicture button={button}/>
       </button>
-      <span class="tags">
+      <span class="tags" class.tucked={button.size == :small}>
         for tag in advice.tags if tag.button == button key tag.at {
           <span class="tag" class.across={tag.at != advice.hint?.at()}>
             {place_name(play.puzzle, tag.at)}

@@ -1,6 +1,6 @@
 .tray {
   --frame: clamp(18px, var(--stage) * 0.055, 30px);
-  --cell: min((var(--stage) - 2 * var(--frame)) / var(--columns), (var(--tray-height) - 2 * var(--frame)) / var(--rows));
+  --cell: min((var(--stage) - 2 * var(--frame)) / var(--columns), (var(--tray-height) - 2 * var(--frame)) / var(--rows), var(--stage) * 0.28);
   position: relative;
   padding: var(--frame);
   border-radius: 16px;
@@ -89,4 +89,4 @@
 .count-met { background: var(--right); }
 .count-broken { background: var(--wrong); border-radius: 2px; rotate: -12deg; box-shadow: 0 0 0 2.5px white, 0 2px 6px rgb(40 20 0 / 0.6); animation: shudder 0.35s; }
 @keyframes shudder { 25% { rotate: 14deg; scale: 1.25; } 60% { rotate: -22deg; } }
-.count.hinted { background: var(--gold); color: var(--ink); scale: 1.25; box-shadow: 0 0 0 2px var(--ink), 0 0 14px 5px #ffe58a; }
+.count.hinted { background: var(--gold); color: var(--ink); scale: 1.12; box-shadow: 0 0 0 2px var(--ink); }
