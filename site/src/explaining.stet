@@ -113,9 +113,9 @@ fn from_pairing(puzzle: Puzzle, board: Board, step: Step, divider: Divider) -> T
   (place, other) = (place_name(puzzle, step.at), place_name(puzzle, across))
   partners = shortlist(puzzle, board, across).size
   count = with_a_partner(puzzle, board, step.at, divider).size
-  survivors = if count == 1 { "one shares" } else { "{count} share" }
-  "{other} has {partners} candidates. Of the buttons that fit {place}, just {survivors} "
-    + "{shared_amount(divider.count)} with such a candidate{in_common(step.finding)}."
+  needed = if count == 1 { "the one" } else { "one of the {count}" }
+  "Only the {partners} buttons tagged {other} fit there. To share {shared_amount(divider.count)} "
+    + "with one of those, {place} needs {needed} tagged {place}{in_common(step.finding)}."
 }
 
 fn other_side(step: Step, divider: Divider) -> Size {

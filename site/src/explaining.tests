@@ -1,8 +1,10 @@
 import ./board { Note }
 import ./button { Trait }
 import ./deduction { Reason }
+import ./hint { next_hint }
 import ./route
 import ./samples { berry, cherry, daisy, sample, tile }
+import ./setter { Level }
 
 const three = sample.dividers[0]
 const zero = sample.dividers[1]
@@ -52,7 +54,20 @@ test "the spill's explanation names what narrowed it" {
 
 test "pairing tags the buttons on both sides" {
   expect explained(Board(4), 2, :pairing(zero), :feature(:three_holes, false))
-    == "A1 has 2 candidates. Of the buttons that fit A2, just 2 share nothing with such a candidate, and none of them has three holes. So A2 doesn't have three holes."
+    == "Only the 2 buttons tagged A1 fit there. To share nothing with one of those, A2 needs one of the 2 tagged A2, and none of them has three holes. So A2 doesn't have three holes."
   step = Step { at: 1, reason: :pairing(three), finding: :button(berry) }
   expect tags(sample, Board(4), :step(step)) == tag_all([berry], 1) + tag_all([tile, cherry], 0)
+}
+
+test "every hint of a whole game can be put into words, and tags only buttons in the spill" {
+  solved = setter.set(each(Level.all), each(0..4))
+  puzzle = solved.puzzle
+  var board = Board(puzzle.size())
+  while next_hint(solved, board) is some(hint) {
+    place = place_name(puzzle, hint.at())
+    expect nudge(puzzle, hint).contains(place)
+      and explain(puzzle, board, hint).contains("So {place} ")
+    expect tags(puzzle, board, hint).all(tag => board.home_of(tag.button) is none)
+    hint.apply(edit board)
+  }
 }
