@@ -36,6 +36,7 @@ pub live divider: Divider? = match @hint {
 
 // Gives a nudge, then the explanation, and then makes the move.
 pub fn go_on() {
+  if play.is_won { return }
   given = @current else return begin()
   match given.stage {
     :hidden => show(given, :nudged)

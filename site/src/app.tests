@@ -119,3 +119,12 @@ test "a tray that's full but wrong isn't won" {
 
   expect tab.count(css(".lid")) == 0 and tab.texts(css(".count-broken")) == ["0", "1"]
 }
+
+test "random play never breaks the page, or loses a button" {
+  set_time_limit(3m)
+  tab = open_game()
+  for _ in 0..3 {
+    tab.run_random_steps(25)
+    expect tab.count(css(".piece")) + tab.count(css(".occupant")) == tab.count(css(".compartment"))
+  }
+}

@@ -65,6 +65,7 @@ pub fn focus_tray() { Window.focus("compartment-{@cursor}") }
 
 pub fn press(event: KeyEvent) {
   wanted = @listener.press(event, commands) else return
+  if event.repeat and wanted is not (:move(_, _) | :undo | :redo) { return }
   match wanted {
     :move(across, down) => move(across, down)
     :note(trait) => play.cycle_note(trait)

@@ -1,6 +1,7 @@
 import test_tabs { BrowserTab, css }
 import ./player {
-  blue_square, compartment, described, green_flower, occupant, open_game, yellow_square,
+  blue_square, compartment, described, green_flower, nearly_solve, occupant, put, red_flower,
+  open_game, yellow_square,
 }
 
 with test_tabs
@@ -67,4 +68,24 @@ test "H steps through a hint, and Escape hides it" {
   expect tab.is_visible("Note it")
   type_keys(tab, "escape")
   expect tab.count(css(".hint")) == 0
+}
+
+test "a held key doesn't run through the hints, but does go on moving" {
+  tab = open_game()
+  tab.key_down("h")
+  for _ in 0..5 { tab.key_repeat("h") }
+  tab.key_up("h")
+  expect tab.is_visible("Explain")
+  tab.key_down("right")
+  tab.key_repeat("right")
+  expect tab.is_visible("Notes for C2")
+}
+
+test "a solved tray has no hint to give, even if a note under it is wrong" {
+  tab = open_game()
+  type_keys(tab, "down r escape")
+  nearly_solve(tab)
+  put(tab, red_flower, "C2")
+  type_keys(tab, "h")
+  expect tab.count(css(".hint")) == 0 and tab.count(css(".lid")) == 1
 }
