@@ -42,7 +42,11 @@ pub fn Button.get(self, feature: Feature) -> Trait {
   }
 }
 
-pub fn Button.has(self, trait: Trait) -> Bool { @get(trait.feature) == trait }
+pub fn Button.has(self, trait: Trait) -> Bool {
+  claim result == (trait == @color or trait == @shape or trait == @size or trait == @holes)
+
+  @get(trait.feature) == trait
+}
 
 // The number that belongs on a divider between these two buttons.
 pub fn shared_count(a: Button, b: Button) -> Int {

@@ -11,6 +11,9 @@ pub data Outline { traits: List<Trait> }
 
 pub fn outline(puzzle: Puzzle, board: Board, at: Size) -> Outline {
   require at < board.placed.size
+  claim every trait: Trait {
+    result.traits.has(trait) == is_possible(puzzle, board, at, trait)
+  }
 
   Outline { traits: Trait.all.filter(trait => is_possible(puzzle, board, at, trait)) }
 }
@@ -76,6 +79,10 @@ pub proof fn an_outline_covers_the_answer(
 ) {
   require obeys_rules(puzzle, answer) and agrees(board, answer) and at < answer.size
   claim covers(outline(puzzle, board, at), answer[at])
+
+  prove every trait: Trait {
+    if answer[at].has(trait) { is_possible(puzzle, board, at, trait) }
+  }
 }
 
 pub proof fn a_verdict_is_true(here: Outline, across: Outline, a: Button, b: Button, trait: Trait) {

@@ -29,10 +29,20 @@ pub view Masthead() {
         <Icon name={icons.shuffle}/>
         <span class="roomy">"New handful"</span>
       </button>
-      <button class="ghost" aria-label="Copy link" data-tip="Copy a link to this handful" on.click={deals.copy_link(play.deal)}>
+      <button
+        class="ghost"
+        aria-label="Copy link"
+        data-tip="Copy a link to this handful"
+        on.click={deals.copy_link(play.deal)}
+      >
         <Icon name={icons.link}/>
       </button>
-      <button class="ghost" aria-label="How to play" data-tip="How to play" on.click={@shows_help = true}>
+      <button
+        class="ghost"
+        aria-label="How to play"
+        data-tip="How to play"
+        on.click={@shows_help = true}
+      >
         <Icon name={icons.circle_question_mark}/>
       </button>
     </div>
