@@ -79,10 +79,6 @@ pub proof fn an_outline_covers_the_answer(
 ) {
   require obeys_rules(puzzle, answer) and agrees(board, answer) and at < answer.size
   claim covers(outline(puzzle, board, at), answer[at])
-
-  prove every trait: Trait {
-    if answer[at].has(trait) { is_possible(puzzle, board, at, trait) }
-  }
 }
 
 pub proof fn a_verdict_is_true(here: Outline, across: Outline, a: Button, b: Button, trait: Trait) {

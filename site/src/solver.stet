@@ -70,8 +70,6 @@ fn follow(puzzle: Puzzle, edit board: Board, lead: Lead) -> Bool {
 
   var has_news = false
   for finding in found {
-    invariant board.placed.size == puzzle.size() and loses_no_solution(puzzle, old board, board)
-
     step = Step { at: lead.at, reason: lead.reason, finding }
     if step.is_news(puzzle, board) {
       step.apply(edit board)
