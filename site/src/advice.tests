@@ -31,6 +31,7 @@ test "a hint goes when the player makes a move of their own" {
   tab.click("small")
   expect hint_text(tab) == ""
   tab.click("Hint")
+  expect tab.count(css(".tag")) == 0
   tab.click("Explain")
   expect hint_text(tab).ends_with("So A2 takes the small green flower button with four holes.")
   expect tab.texts(css(".tag")) == ["A2"] and lit(tab).size == 1

@@ -76,6 +76,7 @@ test "a number says whether it's met, and what its buttons really share" {
   expect tab.attribute(css(".count-open", text: "3"), "data-tip")
     == "C1 and C2 must share exactly 3 features."
   put(tab, red_flower, "C2")
+  expect tab.count(css(".clashing")) == 0
   expect tab.attribute(css(".count-met"), "data-tip") == "C1 and C2 share color, size and holes."
   expect tab.count(css(".complaint")) == 0
 
