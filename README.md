@@ -37,7 +37,7 @@ The game's rules are stated once, as `obeys_rules` in site/src/puzzle.stet: ever
 - Those two checks pass, for generated seeds and for trays that are full of random moves, and hints go on until the tray is finished. A separate search of every arrangement agrees that 48 sample puzzles each have one solution.
 - A button that doesn't fit is dimmed, and a clue that's broken is pointed out.
 - The hints' wording, and that numbers go only between compartments that touch.
-- All that the page draws and does: pictures, notes, dragging, keys, Undo, saving, links and layout.
+- All that the page draws and does: pictures, notes, dragging, keys, Undo, saving, links and layout. The style sheets' colors were only checked by eye.
 
 ## The code
 
