@@ -50,7 +50,11 @@ pub spec fn agrees(board: Board, tray: [Button]) -> Bool {
     and (every note in board.notes { note.is_true_of(tray[note.at]) })
 }
 
-pub fn Board.occupant(self, at: Size) -> Button? { try @placed.get(at) }
+pub fn Board.occupant(self, at: Size) -> Button? {
+  claim result == if at < @placed.size { @placed[at] } else { none }
+
+  try @placed.get(at)
+}
 
 pub fn Board.home_of(self, button: Button) -> Size? { @placed.find(button) }
 

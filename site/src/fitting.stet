@@ -1,10 +1,29 @@
 // Which buttons still fit a compartment, going by what can be seen in the tray.
 import ./board { Board, agrees }
-import ./button { Button }
+import ./button { Button, shared_count }
 import ./puzzle { Divider, Puzzle, obeys_rules }
+
+// The two reasons for dimming a button. These are stated apart from the code that they judge.
+pub spec fn defies_a_mark(puzzle: Puzzle, board: Board, at: Size, button: Button) -> Bool {
+  (any anchor in puzzle.anchors { anchor.at == at and not button.has(anchor.trait) })
+    or (any note in board.notes { note.at == at and button.has(note.trait) != note.is_present })
+}
+
+pub spec fn defies_a_number(puzzle: Puzzle, board: Board, at: Size, button: Button) -> Bool {
+  any divider in puzzle.dividers {
+    (divider.first == at and miscounts(button, board.placed[divider.second], divider.count))
+      or (divider.second == at and miscounts(button, board.placed[divider.first], divider.count))
+  }
+}
+
+spec fn miscounts(button: Button, neighbor: Button?, count: Int) -> Bool {
+  neighbor is some(other) and shared_count(button, other) != count
+}
 
 // Whether the button has all that's anchored and noted in the compartment.
 pub fn suits_notes(puzzle: Puzzle, board: Board, at: Size, button: Button) -> Bool {
+  claim result == not defies_a_mark(puzzle, board, at, button)
+
   puzzle.anchors.all(anchor => anchor.at != at or button.has(anchor.trait))
     and board.notes.all(note => note.at != at or note.is_true_of(button))
 }
@@ -12,6 +31,7 @@ pub fn suits_notes(puzzle: Puzzle, board: Board, at: Size, button: Button) -> Bo
 // Whether the button shares the right number of features with each neighbor that's been placed.
 pub fn suits_neighbors(puzzle: Puzzle, board: Board, at: Size, button: Button) -> Bool {
   require board.placed.size == puzzle.size()
+  claim result == not defies_a_number(puzzle, board, at, button)
 
   puzzle.dividers.all(divider => {
     across = divider.across_from(at) else return true
@@ -22,18 +42,31 @@ pub fn suits_neighbors(puzzle: Puzzle, board: Board, at: Size, button: Button) -
 
 pub fn fits(puzzle: Puzzle, board: Board, at: Size, button: Button) -> Bool {
   require board.placed.size == puzzle.size()
+  claim result
+    == not (defies_a_mark(puzzle, board, at, button) or defies_a_number(puzzle, board, at, button))
 
   suits_notes(puzzle, board, at, button) and suits_neighbors(puzzle, board, at, button)
 }
 
 // The buttons that aren't in the tray.
 pub fn spill(puzzle: Puzzle, board: Board) -> List<Button> {
+  claim every button: Button {
+    result.has(button) == (puzzle.handful.has(button) and not board.placed.has(button))
+  }
+
   puzzle.handful.filter(button => not board.placed.has(button))
 }
 
 // The buttons that could end up in a compartment. Once it's filled, that's just the one.
 pub fn shortlist(puzzle: Puzzle, board: Board, at: Size) -> List<Button> {
   require at < board.placed.size == puzzle.size()
+  claim if board.placed[at] is some(occupant) {
+    result == [occupant]
+  } else {
+    every button: Button {
+      result.has(button) == (spill(puzzle, board).has(button) and fits(puzzle, board, at, button))
+    }
+  }
 
   if board.placed[at] is some(button) { return [button] }
   spill(puzzle, board).filter(button => fits(puzzle, board, at, button))

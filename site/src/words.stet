@@ -55,6 +55,10 @@ pub fn about_divider(puzzle: Puzzle, board: Board, divider: Divider) -> Text {
 
 // A sentence for each clue that the placed buttons break.
 pub fn complaints(puzzle: Puzzle, board: Board) -> List<Text> {
+  claim result.size
+    == puzzle.anchors.count(anchor => is_broken(board, anchor))
+      + puzzle.dividers.count(divider => standing(board, divider) == :broken)
+
   pins = puzzle.anchors.filter(anchor => is_broken(board, anchor))
   numbers = puzzle.dividers.filter(divider => standing(board, divider) == :broken)
   pins.map(it => "{place_name(puzzle, it.at)} needs a button that {predicate(it.trait, true)}.")
