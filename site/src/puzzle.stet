@@ -20,10 +20,38 @@ pub data Puzzle {
   handful: List<Button>,
   dividers: List<Divider>,
   anchors: List<Anchor>,
+} where can_be_drawn(columns, handful, dividers) and anchors.all(it => it.at < handful.size)
+
+// The buttons are all different and fill their rows, and each number has a wall to itself.
+pub fn can_be_drawn(columns: Size, handful: [Button], dividers: [Divider]) -> Bool {
+  columns > 0
+    and handful.size % columns == 0
+    and are_all_different(handful)
+    and dividers.all(it => it.first < it.second < handful.size and it.is_a_wall(columns))
+    and are_on_different_walls(dividers)
 }
-  where columns > 0
-    and dividers.all(it => it.first < it.second < handful.size)
-    and anchors.all(it => it.at < handful.size)
+
+// Whether `second` is just to the right of `first` in the same row, or just below it.
+pub fn Divider.is_a_wall(self, columns: Size) -> Bool {
+  require columns > 0 and @first < @second
+  claim result
+    == ((@first / columns - @second / columns).abs() + (@first % columns - @second % columns).abs()
+      == 1)
+
+  (@second - @first == 1 and @second % columns != 0) or @second - @first == columns
+}
+
+fn are_on_different_walls(dividers: [Divider]) -> Bool {
+  claim result == dividers.all_distinct(it => (it.first, it.second))
+
+  for index, divider in dividers {
+    if dividers[..index].any(it => it.first == divider.first and it.second == divider.second) {
+      return false
+    }
+  }
+
+  true
+}
 
 pub fn Puzzle.size(self) -> Size { @handful.size }
 
@@ -70,6 +98,8 @@ pub fn Puzzle.is_solved_by(self, tray: [Button]) -> Bool {
 }
 
 fn are_all_different(buttons: [Button]) -> Bool {
+  claim result == has_no_repeats(buttons)
+
   for at, button in buttons {
     if buttons[..at].has(button) { return false }
   }

@@ -5,7 +5,7 @@ import random { Rng }
 import ./board { Board }
 import ./button { Button, Feature, shared_count, whole_tin }
 import ./counting { outline }
-import ./puzzle { Anchor, Divider, Puzzle }
+import ./puzzle { Anchor, Divider, Puzzle, can_be_drawn, has_no_repeats }
 import ./route { route_to_next_button }
 import ./solver { Solved, solve, work_out }
 
@@ -27,10 +27,16 @@ pub fn Level.size(self) -> Size { @columns * @rows }
 // `budget` is how many compartments to draft. A large tray is seldom dull, so it needs fewer
 // drafts.
 pub fn set(level: Level, seed: Int, budget: Size = 96) -> Solved {
+  claim has_its_shape(result.puzzle, level)
+
   var rng = random.stream(seed, Int(level))
   drafts = List.filled_by(budget.ceil_div(level.size()), _ => draft(level, edit rng))
   best = drafts.max_by(puzzle => appeal(puzzle, level.patience)) else panic("there are no drafts")
   solve(best, level.reach) else panic("the setter stopped before its puzzle could be solved")
+}
+
+spec fn has_its_shape(puzzle: Puzzle, level: Level) -> Bool {
+  puzzle.columns == level.columns and puzzle.handful.size == level.columns * level.rows
 }
 
 // A tray is dull if dimming gives every button away, and a slog if one takes too many notes.
@@ -51,18 +57,24 @@ fn appeal(puzzle: Puzzle, patience: Int) -> Int {
 }
 
 fn draft(level: Level, edit rng: Rng) -> Puzzle {
-  answer = arrange(level, edit rng)
-  var puzzle = Puzzle {
-    columns: level.columns,
-    handful: rng.sample(answer, answer.size),
-    dividers: rng.sample(all_dividers(level.columns, answer), level.numbers)
-      .sorted_by(it => (it.first, it.second)),
-    anchors: [],
-  }
+  claim has_its_shape(result, level)
 
+  answer = arrange(level, edit rng)
+  (handful, dividers) = lay_out(level, answer, edit rng)
+  var puzzle = Puzzle { columns: level.columns, handful, dividers, anchors: [] }
   anchor_until_solvable(edit puzzle, answer, level.reach, edit rng)
   drop_spare_anchors(edit puzzle, level.reach)
   puzzle
+}
+
+// Spills the buttons, and chooses the dividers that get a number.
+fn lay_out(level: Level, answer: [Button], edit rng: Rng) -> (List<Button>, List<Divider>) {
+  proved require answer.size == level.size() and has_no_repeats(answer)
+  claim result.0.size == level.size() and can_be_drawn(level.columns, result.0, result.1)
+
+  handful = rng.sample(answer, answer.size)
+  dividers = rng.sample(all_dividers(level.columns, answer), level.numbers)
+  (handful, dividers.sorted_by(it => (it.first, it.second)))
 }
 
 const buttons_tried = 4
@@ -70,6 +82,8 @@ const buttons_tried = 4
 // Chance alone gives mostly 1s and 2s, which say little. So each compartment gets the best of a
 // few.
 fn arrange(level: Level, edit rng: Rng) -> List<Button> {
+  claim result.size == level.size() and has_no_repeats(result)
+
   var tray = List<Button>()
   for at in 0..level.size() {
     neighbors = earlier_neighbors(level.columns, at).map(it => tray[it])
@@ -101,6 +115,10 @@ fn earlier_neighbors(columns: Size, at: Size) -> List<Size> {
 }
 
 fn all_dividers(columns: Size, tray: [Button]) -> List<Divider> {
+  require columns > 0
+  claim every it in result { it.first < it.second < tray.size and it.is_a_wall(columns) }
+  claim result.all_distinct(it => (it.first, it.second))
+
   var dividers = List<Divider>()
   for second, button in tray {
     for first in earlier_neighbors(columns, second) {

@@ -102,3 +102,10 @@ pub fn solve(puzzle: Puzzle, reach: Int) -> Solved? {
   answer = try board.full_tray()
   if puzzle.is_solved_by(answer) { Solved { puzzle, answer } } else { none }
 }
+
+// A compartment has room for one pin of each feature, and that's the one that's drawn.
+pub proof fn no_pin_is_hidden(solved: Solved) {
+  claim every anchor in solved.puzzle.anchors {
+    solved.puzzle.anchored(anchor.at, anchor.trait.feature) == anchor.trait
+  }
+}
