@@ -18,6 +18,13 @@ pub type Board { pub readonly placed: List<Button?>, pub readonly notes: List<No
     }
   }
   claim every note in @notes { note.at < @placed.size }
+  // A compartment has at most one note about each trait.
+  // allow(slow-guard): a tray has room for at most 192 notes.
+  claim every later in 0..@notes.size {
+    every earlier in 0..later {
+      @notes[earlier].at != @notes[later].at or @notes[earlier].trait != @notes[later].trait
+    }
+  }
 
 pub Board is Json
 
@@ -75,20 +82,43 @@ pub fn Board.place(edit self, at: Size, button: Button) {
 
 pub fn Board.put_back(edit self, at: Size) {
   require at < @placed.size
+  claim @placed == (old @placed).with_item_at(at, none) and @notes == old @notes
 
   @placed[at] = none
 }
 
 // Returns true for a trait that's noted as present, and false for one that's crossed out.
 pub fn Board.noted(self, at: Size, trait: Trait) -> Bool? {
+  claim every is_present: Bool {
+    (result == is_present) == @notes.has(Note { at, trait, is_present })
+  }
+
   @notes.first_where(note => note.at == at and note.trait == trait)?.is_present
 }
 
-// A note replaces any that it contradicts, so noting "red" rubs out "blue" and "not red".
+// "Red" contradicts "blue" and "not red", if they're in the same compartment.
+pub spec fn contradicts(a: Note, b: Note) -> Bool {
+  a.at == b.at
+    and if a.trait == b.trait {
+      a.is_present != b.is_present
+    } else {
+      a.is_present and b.is_present and a.trait.feature == b.trait.feature
+    }
+}
+
+// A note replaces any that it contradicts.
 pub fn Board.write(edit self, note: Note) {
   require note.at < @placed.size
   claim @placed == old @placed and @notes.has(note)
   claim every kept in @notes { kept == note or (old @notes).has(kept) }
+  claim every other in old @notes { @notes.has(other) == not contradicts(note, other) }
+
+  // A note is never lost if one button could bear out both it and the new one.
+  claim every button: Button {
+    every other in old @notes {
+      if note.is_true_of(button) and other.is_true_of(button) { @notes.has(other) }
+    }
+  }
 
   @notes.retain(other => not replaces(note, other))
   @notes.push(note)
@@ -100,5 +130,10 @@ fn replaces(note: Note, other: Note) -> Bool {
 }
 
 pub fn Board.rub_out(edit self, at: Size, trait: Trait) {
+  claim @placed == old @placed and @noted(at, trait) is none
+  claim every note: Note {
+    if note.at != at or note.trait != trait { @notes.has(note) == (old @notes).has(note) }
+  }
+
   @notes.retain(note => note.at != at or note.trait != trait)
 }

@@ -2,6 +2,7 @@
 import ./board { Board, Note, agrees }
 import ./button { Button }
 import ./deduction { Step }
+import ./puzzle { has_no_repeats }
 import ./route { follows, route_to_next_button }
 import ./solver { Solved }
 
@@ -49,9 +50,29 @@ fn first_mistake(board: Board, answer: [Button]) -> Hint? {
 
 // Does what a hint advises.
 pub fn Hint.apply(self, edit board: Board) {
+  claim board.placed.size == old board.placed.size
+
+  // Following a hint never costs the player a right button or a right note.
+  claim every answer: List<Button> {
+    if answer.size == board.placed.size
+        and has_no_repeats(answer)
+        and is_truthful(self, old board, answer) {
+      keeps_what_is_right(old board, board, answer)
+    }
+  }
+
   match self {
     :wrong_button(at, _) => board.put_back(at)
     :wrong_note(note) => board.rub_out(note.at, note.trait)
     :step(step) => step.apply(edit board)
   }
+}
+
+spec fn keeps_what_is_right(before: Board, after: Board, answer: [Button]) -> Bool {
+  (every at, button in answer {
+    if before.placed[at] == some(button) { after.placed[at] == some(button) }
+  })
+    and (every note in before.notes {
+      if note.is_true_of(answer[note.at]) { after.notes.has(note) }
+    })
 }

@@ -25,8 +25,23 @@ pub fn Shelf.game(self, deal: Deal, puzzle: Puzzle) -> Game {
     if occupant is some(button) { puzzle.handful.has(button) }
   }
 
+  // A saved game is never passed over, and nothing else is made up.
+  claim if @games.any(game => is_playable(game, deal, puzzle)) {
+    @games.has(result)
+  } else {
+    result.board.is_blank() and result.hints_taken == 0 and not result.is_won
+  }
+
   @games.first_where(game => game.deal == deal and belongs(game.board, puzzle))
     else Game { deal, board: Board(puzzle.size()) }
+}
+
+spec fn is_playable(game: Game, deal: Deal, puzzle: Puzzle) -> Bool {
+  game.deal == deal
+    and game.board.placed.size == puzzle.handful.size
+    and every occupant in game.board.placed {
+      if occupant is some(button) { puzzle.handful.has(button) }
+    }
 }
 
 fn belongs(board: Board, puzzle: Puzzle) -> Bool {
@@ -35,6 +50,16 @@ fn belongs(board: Board, puzzle: Puzzle) -> Bool {
 }
 
 pub fn Shelf.keep(edit self, game: Game) {
+  // The other games stay as they were and in order, unless the oldest has to make room.
+  spec others = (old @games).filter(other => other.deal != game.deal)
+  claim @games == others[if others.size < 100 { 0 } else { 1 }..] + [game]
+  claim if old @games.size <= 100 { @games.size <= 100 }
+
+  // What was kept is what comes back.
+  claim every puzzle: Puzzle {
+    if is_playable(game, game.deal, puzzle) { @game(game.deal, puzzle) == game }
+  }
+
   @games.retain(other => other.deal != game.deal)
   @games.push(game)
   if @games.size > most_games { _ = @games.remove(0) }
@@ -46,6 +71,9 @@ pub fn Shelf.has_won(self, deal: Deal) -> Bool {
 
 // Where to go on at a level: its latest game if that's unfinished, and otherwise today's handful.
 pub fn Shelf.resume(self, level: Level, today: Seed) -> Deal {
+  claim result.level == level
+  claim result.seed == today or any game in @games { game.deal == result and not game.is_won }
+
   if @games.last_where(game => game.deal.level == level) is some(game) {
     if not game.is_won and not game.board.is_blank() { return game.deal }
   }

@@ -1,3 +1,4 @@
+import ./board { Note }
 import ./button { Button }
 import ./samples { cherry, sample }
 
@@ -39,4 +40,11 @@ test "saved text with one button in two compartments isn't read" {
   button = json.encode(cherry)
   expect json.try_decode<Board>("\{\"placed\":[{button},null],\"notes\":[]}") is not none
   expect json.try_decode<Board>("\{\"placed\":[{button},{button}],\"notes\":[]}") is none
+}
+
+test "saved text with two notes about one trait isn't read" {
+  note = json.encode(Note { at: 0, trait: :red, is_present: true })
+  other = json.encode(Note { at: 0, trait: :red, is_present: each(true, false) })
+  expect json.try_decode<Board>("\{\"placed\":[null],\"notes\":[{other}]}") is not none
+  expect json.try_decode<Board>("\{\"placed\":[null],\"notes\":[{note},{other}]}") is none
 }
