@@ -54,7 +54,7 @@ pub fn has_to_differ(a: Outline, b: Outline, count: Int, feature: Feature) -> Bo
 
 // Whether so many other features differ that a divider's `count` can't do without `feature`.
 pub fn has_to_match(a: Outline, b: Outline, count: Int, feature: Feature) -> Bool {
-  Feature.all.count(it => it != feature and must_differ(a, b, it)) == 4 - count
+  4 - Feature.all.count(it => it != feature and must_differ(a, b, it)) == count
 }
 
 // What the number says of `trait` on the side that's `here`, if it settles it either way.
@@ -85,5 +85,23 @@ pub proof fn a_verdict_is_true(here: Outline, across: Outline, a: Button, b: But
   require covers(here, a) and covers(across, b)
   claim if verdict(here, across, shared_count(a, b), trait) is some(is_present) {
     a.has(trait) == is_present
+  }
+}
+
+// Ruling out more on either side never takes a verdict away.
+pub proof fn a_verdict_stands(
+  here: Outline,
+  across: Outline,
+  narrower_here: Outline,
+  narrower_across: Outline,
+  a: Button,
+  b: Button,
+  trait: Trait,
+) {
+  require covers(narrower_here, a) and covers(narrower_across, b)
+  require every it in narrower_here.traits { here.traits.has(it) }
+  require every it in narrower_across.traits { across.traits.has(it) }
+  claim if verdict(here, across, shared_count(a, b), trait) is some(is_present) {
+    verdict(narrower_here, narrower_across, shared_count(a, b), trait) == is_present
   }
 }

@@ -1,9 +1,11 @@
 // The steps by which a person can solve a tray. Both the setter and the hints go by these.
 import ./board { Board, Note, agrees }
-import ./button { Button, Trait }
-import ./counting { outline, verdict }
+import ./button { Button, Feature, Trait, shared_count }
+import ./counting { is_possible, outline, verdict }
 import ./fitting { fits, shortlist }
 import ./puzzle { Divider, Puzzle, has_no_repeats, obeys_rules }
+
+part progress
 
 pub type Reason =
   // Look at the buttons in the spill that still fit.
@@ -48,6 +50,16 @@ fn common_ground(buttons: [Button]) -> List<Finding> {
     every button in buttons { finding.is_true_of(button) }
   }
 
+  claim if buttons.size == 1 { result == [:button(buttons[0])] }
+  claim if buttons.size != 1 {
+    every finding: Finding {
+      result.has(finding)
+        == (buttons.size > 1
+          and feature_findings.has(finding)
+          and every button in buttons { finding.is_true_of(button) })
+    }
+  }
+
   if buttons.is_empty() { return [] }
   if buttons.size == 1 { return [:button(buttons[0])] }
   feature_findings.filter(finding => buttons.all(button => finding.is_true_of(button)))
@@ -88,6 +100,15 @@ fn has_another_home(puzzle: Puzzle, board: Board, at: Size, button: Button) -> B
 // The buttons that fit `at`, and make the divider's number with some button that fits across it.
 pub fn with_a_partner(puzzle: Puzzle, board: Board, at: Size, divider: Divider) -> List<Button> {
   require at < board.placed.size == puzzle.size()
+  claim has_no_repeats(result)
+  claim every button: Button {
+    result.has(button)
+      == (shortlist(puzzle, board, at).has(button)
+        and puzzle.across(at, divider) is some(across)
+        and any partner in shortlist(puzzle, board, across) {
+          shared_count(button, partner) == divider.count
+        })
+  }
 
   across = puzzle.across(at, divider) else return []
   partners = shortlist(puzzle, board, across)
@@ -109,6 +130,16 @@ pub fn Step.apply(self, edit board: Board) {
   claim every answer: List<Button> {
     if agrees(old board, answer) and @finding.is_true_of(answer[@at]) and has_no_repeats(answer) {
       agrees(board, answer)
+    }
+  }
+
+  claim every puzzle: Puzzle {
+    every answer: List<Button> {
+      if obeys_rules(puzzle, answer)
+          and agrees(old board, answer)
+          and @finding.is_true_of(answer[@at]) {
+        moves_ahead_by(puzzle, answer, old board, board, self)
+      }
     }
   }
 
@@ -136,6 +167,7 @@ pub proof fn findings_are_true(
     :last_home => a_last_home_is_right(puzzle, board, answer, at)
     :pairing(divider) => if puzzle.across(at, divider) is some(across) {
       fitting.the_right_button_fits(puzzle, board, answer, across)
+      prove with_a_partner(puzzle, board, at, divider).has(answer[at])
     }
   }
 }

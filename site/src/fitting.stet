@@ -1,7 +1,7 @@
 // Which buttons still fit a compartment, going by what can be seen in the tray.
 import ./board { Board, agrees }
 import ./button { Button, shared_count }
-import ./puzzle { Divider, Puzzle, obeys_rules }
+import ./puzzle { Divider, Puzzle, has_no_repeats, obeys_rules }
 
 // The two reasons for dimming a button. These are stated apart from the code that they judge.
 pub spec fn defies_a_mark(puzzle: Puzzle, board: Board, at: Size, button: Button) -> Bool {
@@ -50,6 +50,7 @@ pub fn fits(puzzle: Puzzle, board: Board, at: Size, button: Button) -> Bool {
 
 // The buttons that aren't in the tray.
 pub fn spill(puzzle: Puzzle, board: Board) -> List<Button> {
+  claim has_no_repeats(result)
   claim every button: Button {
     result.has(button) == (puzzle.handful.has(button) and not board.placed.has(button))
   }
@@ -60,6 +61,7 @@ pub fn spill(puzzle: Puzzle, board: Board) -> List<Button> {
 // The buttons that could end up in a compartment. Once it's filled, that's just the one.
 pub fn shortlist(puzzle: Puzzle, board: Board, at: Size) -> List<Button> {
   require at < board.placed.size == puzzle.size()
+  claim has_no_repeats(result) and result.size <= puzzle.size()
   claim if board.placed[at] is some(occupant) {
     result == [occupant]
   } else {

@@ -3,7 +3,7 @@ import ./board { Board, Note, agrees }
 import ./button { Button }
 import ./deduction { Step }
 import ./puzzle { has_no_repeats }
-import ./route { follows, route_to_next_button }
+import ./route { is_open, route_to_next_button }
 import ./solver { Solved }
 
 pub type Hint = wrong_button(at: Size, button: Button) | wrong_note(Note) | step(Step)
@@ -21,10 +21,12 @@ pub fn next_hint(solved: Solved, board: Board) -> Hint? {
   require board.placed.size == solved.puzzle.size()
   claim if result is some(hint) { is_truthful(hint, board, solved.answer) }
   claim if not agrees(board, solved.answer) { result is some(:wrong_button(_, _) | :wrong_note(_)) }
+  claim (result is none) == (agrees(board, solved.answer) and not board.placed.has(none))
+  claim if result is some(:step(step)) { is_open(solved.puzzle, board, step) }
+  claim never panics
 
   if first_mistake(board, solved.answer) is some(mistake) { return mistake }
   step = try route_to_next_button(solved.puzzle, board).first()
-  if not follows(solved.puzzle, board, step) { panic("a hint doesn't follow from the tray") }
   proof deduction.findings_are_true(solved.puzzle, board, solved.answer, step.at, step.reason)
   Hint.step(step)
 }

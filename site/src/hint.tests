@@ -1,6 +1,7 @@
 import ./button { Trait }
 import ./samples { berry, cherry, sample, tile }
 import ./setter { Level }
+import ./shelf { Seed }
 
 fn sample_hint(board: Board) -> Hint? {
   next_hint(solver.solve(sample, 0) else panic("the sample can be solved"), board)
@@ -23,11 +24,11 @@ type Scribble = place(at: u8, button: u8) | note(at: u8, trait: Trait, is_presen
 
 test "hints finish any tray, whatever the player has done to it" (
   level: Level,
-  seed: u16,
+  seed: Seed,
   scribbles: List<Scribble>,
 ) {
-  set_time_limit(3m)
-  solved = setter.set(level, seed, budget: 1)
+  set_time_limit(5m)
+  solved = setter.set(level, seed)
   size = level.size()
   var board = Board(size)
   for scribble in scribbles {

@@ -23,10 +23,11 @@ pub Level is Json
 
 pub fn Level.size(self) -> Size { @columns * @rows }
 
+// How many compartments to draft. A large tray is seldom dull, so it needs fewer drafts.
+const budget = 96
+
 // Links and saved games hold only a level and a seed, so a change here changes their puzzles.
-// `budget` is how many compartments to draft. A large tray is seldom dull, so it needs fewer
-// drafts.
-pub fn set(level: Level, seed: Int, budget: Size = 96) -> Solved {
+pub fn set(level: Level, seed: Int) -> Solved {
   claim has_its_shape(result.puzzle, level)
 
   var rng = random.stream(seed, Int(level))

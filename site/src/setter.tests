@@ -37,8 +37,8 @@ test "a search of every arrangement finds just one that works" {
 }
 
 test "any seed gives a tray of the right size, with different buttons" (level: Level, seed: Int) {
-  set_time_limit(2m)
-  puzzle = set(level, seed, budget: 1).puzzle
+  set_time_limit(5m)
+  puzzle = set(level, seed).puzzle
   expect (puzzle.columns, puzzle.rows()) == (level.columns, level.rows)
   expect Set.of(puzzle.handful).size == level.size()
   expect Set.of(puzzle.dividers.map(it => (it.first, it.second))).size == level.numbers

@@ -2,7 +2,9 @@
 // one.
 import ./board { Board, agrees }
 import ./button { Button }
-import ./deduction { Reason, Step, findings }
+import ./deduction {
+  Reason, Step, findings, is_ahead, is_stuck, is_worth_a_look, leads_on, never_sticks,
+}
 import ./fitting { shortlist }
 import ./puzzle { Puzzle, obeys_rules }
 
@@ -14,12 +16,26 @@ pub data Lead { at: Size, reason: Reason }
 pub fn leads(puzzle: Puzzle, board: Board, reach: Int) -> List<Lead> {
   require board.placed.size == puzzle.size()
   claim every lead in result { lead.at < puzzle.size() }
+  claim if reach >= puzzle.size() { has_every_lead(puzzle, board, result, puzzle.size()) }
 
   var found = List<Lead>()
   for at, occupant in board.placed {
+    invariant if reach >= puzzle.size() { has_every_lead(puzzle, board, found, at) }
+
     if occupant is not none { continue }
     found.extend([Lead { at, reason: :spill }, Lead { at, reason: :last_home }])
-    for divider in puzzle.dividers {
+    for index, divider in puzzle.dividers {
+      invariant if reach >= puzzle.size() { has_every_lead(puzzle, board, found, at) }
+      invariant found.has(Lead { at, reason: :spill })
+        and found.has(Lead { at, reason: :last_home })
+      invariant every done in puzzle.dividers[..index] {
+        every reason in [Reason.counting(done), Reason.pairing(done)] {
+          if reach >= puzzle.size() and is_worth_a_look(puzzle, board, at, reason) {
+            found.has(Lead { at, reason })
+          }
+        }
+      }
+
       across = divider.across_from(at) else continue
       found.push(Lead { at, reason: :counting(divider) })
       if reach >= 2 and 2 <= shortlist(puzzle, board, across).size <= reach {
@@ -29,6 +45,15 @@ pub fn leads(puzzle: Puzzle, board: Board, reach: Int) -> List<Lead> {
   }
 
   found.sorted_by(lead => effort(lead.reason))
+}
+
+// Whether these are all the leads for the compartments before `end`.
+pub spec fn has_every_lead(puzzle: Puzzle, board: Board, found: [Lead], end: Int) -> Bool {
+  every at in 0..end {
+    every reason: Reason {
+      if is_worth_a_look(puzzle, board, at, reason) { found.has(Lead { at, reason }) }
+    }
+  }
 }
 
 table effort(reason: Reason) -> Int {
@@ -43,12 +68,13 @@ pub fn work_out(puzzle: Puzzle, edit board: Board, reach: Int) {
   require board.placed.size == puzzle.size()
   claim board.placed.size == puzzle.size()
   claim loses_no_solution(puzzle, old board, board)
+  claim passes_no_dead_end(puzzle, old board, board)
 
-  var is_stuck = false
-  while not is_stuck {
-    is_stuck = true
+  var has_news = true
+  while has_news {
+    has_news = false
     for lead in leads(puzzle, board, reach) {
-      if follow(puzzle, edit board, lead) { is_stuck = false }
+      if follow(puzzle, edit board, lead) { has_news = true }
     }
   }
 }
@@ -58,6 +84,7 @@ fn follow(puzzle: Puzzle, edit board: Board, lead: Lead) -> Bool {
   require lead.at < board.placed.size == puzzle.size()
   claim board.placed.size == puzzle.size()
   claim loses_no_solution(puzzle, old board, board)
+  claim passes_no_dead_end(puzzle, old board, board)
 
   found = findings(puzzle, board, lead.at, lead.reason)
   prove every answer: List<Button> {
@@ -66,6 +93,18 @@ fn follow(puzzle: Puzzle, edit board: Board, lead: Lead) -> Bool {
     }
   } by {
     deduction.findings_are_true(puzzle, board, answer, lead.at, lead.reason)
+  }
+
+  prove every answer: List<Button> {
+    every stuck: Board {
+      if leads_on(puzzle, answer, stuck, board) and is_stuck(puzzle, stuck) {
+        every finding in found {
+          not Step { at: lead.at, reason: lead.reason, finding }.is_news(puzzle, stuck)
+        }
+      }
+    }
+  } by {
+    deduction.a_stuck_board_shows_every_finding(puzzle, answer, stuck, board, lead.at, lead.reason)
   }
 
   var has_news = false
@@ -86,12 +125,25 @@ spec fn loses_no_solution(puzzle: Puzzle, before: Board, after: Board) -> Bool {
   }
 }
 
+// Deduction can't get further than a right board that's stuck, if it starts behind that one.
+spec fn passes_no_dead_end(puzzle: Puzzle, before: Board, after: Board) -> Bool {
+  every answer: List<Button> {
+    every stuck: Board {
+      if leads_on(puzzle, answer, stuck, before) and is_stuck(puzzle, stuck) {
+        leads_on(puzzle, answer, stuck, after)
+      }
+    }
+  }
+}
+
 // A puzzle with its one solution. There's no way to make this for a puzzle that has two.
 pub type Solved { pub readonly puzzle: Puzzle, pub readonly answer: List<Button> }
   claim obeys_rules(@puzzle, @answer)
   claim every other: List<Button> {
     if obeys_rules(@puzzle, other) { other == @answer }
   }
+  // A player never has to guess, whichever right moves they've made so far.
+  claim never_sticks(@puzzle, @answer)
 
 // Returns none if deduction gets stuck, or if the clues contradict each other.
 pub fn solve(puzzle: Puzzle, reach: Int) -> Solved? {
