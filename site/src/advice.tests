@@ -1,8 +1,10 @@
-import test_tabs { BrowserTab, css, wait }
+import test_tabs { BrowserTab, css, open_tab, wait }
 import ./player {
   blue_square, compartment, described, lit, nearly_solve, occupant, open_game, put, red_flower,
   yellow_square,
 }
+import ./setter
+import ./words { button_name, place_name }
 
 with test_tabs
 
@@ -73,4 +75,36 @@ test "a hint that's hidden and asked for again counts once" {
   tab.click(red_flower)
   wait(2s)
   expect tab.texts(css(".tally")) == ["6 buttons, with 1 hint"]
+}
+
+// reasons.tests checks the words and the tags themselves.
+test "the page shows each hint's own words, and tags and lights just the buttons that it names" {
+  set_time_limit(3m)
+  tab = open_tab("/?tray=workbasket&handful=3")
+  solved = setter.set(:workbasket, 3)
+  puzzle = solved.puzzle
+  var board = Board(puzzle.size()), has_paired = false
+  while next_hint(solved, board) is some(next) {
+    tab.press("h")
+    expect hint_text(tab) == explaining.nudge(puzzle, next) and tab.count(css(".tag")) == 0
+    tab.press("h")
+    expect hint_text(tab) == explaining.explain(puzzle, board, next)
+
+    named = explaining.tags(puzzle, board, next)
+    expect tab.count(css(".tag")) == named.size
+    for tag in named {
+      lit_piece = ".piece[aria-label='{button_name(tag.button)}']:not(.dimmed)"
+      expect tab.count(css("{lit_piece} + .tags .tag", text: place_name(puzzle, tag.at))) == 1
+    }
+
+    if not named.is_empty() {
+      expect tab.count(css(".piece:not(.dimmed)")) == Set.of(named.map(it => it.button)).size
+    }
+
+    if named.any(it => it.at != next.at()) { has_paired = true }
+    tab.press("h")
+    next.apply(edit board)
+  }
+
+  expect has_paired and tab.count(css(".lid")) == 1
 }

@@ -1,11 +1,12 @@
 // Puts a hint into words: first a nudge that says where to look, and then the whole reasoning.
-import ./board { Board }
-import ./button { Button, Feature }
-import ./counting { must_differ, must_match, outline }
+import ./board { Board, agrees }
+import ./button { Button, Feature, Trait, shared_count }
+import ./counting { Outline, covers, must_differ, must_match, outline, verdict }
 import ./deduction { Finding, Step, with_a_partner }
 import ./fitting { shortlist }
 import ./hint { Hint }
-import ./puzzle { Divider, Puzzle }
+import ./puzzle { Divider, Puzzle, obeys_rules }
+import ./route { is_open }
 import ./words {
   both_sides, button_name, feature_list, listed, note_name, place_name, predicate, shared_amount,
 }
@@ -87,25 +88,55 @@ fn in_common(finding: Finding) -> Text {
   ", and {if is_present { "each" } else { "none" }} of them {predicate(trait, true)}"
 }
 
+// The features that account for a divider's number, and whether the neighbor has the trait.
+data Tally { features: List<Feature>, do_match: Bool, is_across: Bool }
+
+fn tally(here: Outline, there: Outline, trait: Trait, is_present: Bool) -> Tally {
+  is_across = there.is_sure_of(trait)
+  do_match = is_across != is_present
+  features = Feature.all.filter(it => {
+    it != trait.feature
+      and if do_match { must_match(here, there, it) } else { must_differ(here, there, it) }
+  })
+
+  Tally { features, do_match, is_across }
+}
+
+// The features that a hint lists are just those in which the two buttons really match, or differ.
+pub proof fn a_tally_is_true(
+  here: Outline,
+  there: Outline,
+  a: Button,
+  b: Button,
+  trait: Trait,
+  is_present: Bool,
+) {
+  require covers(here, a) and covers(there, b)
+  require verdict(here, there, shared_count(a, b), trait) == is_present
+
+  spec told = tally(here, there, trait, is_present)
+  claim every feature: Feature {
+    told.features.has(feature) == ((a.get(feature) == b.get(feature)) == told.do_match)
+  }
+
+  claim told.is_across == b.has(trait)
+}
+
 fn from_counting(puzzle: Puzzle, board: Board, step: Step, divider: Divider) -> Text {
   :feature(trait, is_present) = step.finding else panic("counting finds only features")
   across = other_side(step, divider)
-  (here, there) = (outline(puzzle, board, step.at), outline(puzzle, board, across))
-  is_across = there.is_sure_of(trait)
-  sides = both_sides(puzzle, divider)
-  others = Feature.all.filter(it => it != trait.feature)
+  told = tally(outline(puzzle, board, step.at), outline(puzzle, board, across), trait, is_present)
+  (sides, features) = (both_sides(puzzle, divider), feature_list(told.features))
 
   rule = if divider.count == 0 {
     "The 0 means that {sides} share nothing."
-  } else if is_across != is_present {
-    matching = others.filter(it => must_match(here, there, it))
-    "{sides} already match in {feature_list(matching)}, which uses up their {divider.count}."
+  } else if told.do_match {
+    "{sides} already match in {features}, which uses up their {divider.count}."
   } else {
-    differing = others.filter(it => must_differ(here, there, it))
-    "{sides} differ in {feature_list(differing)}, so their {divider.count} needs all else to match."
+    "{sides} differ in {features}, so their {divider.count} needs all else to match."
   }
 
-  "{rule} {place_name(puzzle, across)} {predicate(trait, is_across)}."
+  "{rule} {place_name(puzzle, across)} {predicate(trait, told.is_across)}."
 }
 
 fn from_pairing(puzzle: Puzzle, board: Board, step: Step, divider: Divider) -> Text {
@@ -139,4 +170,35 @@ pub fn tags(puzzle: Puzzle, board: Board, hint: Hint) -> List<Tag> {
   }
 }
 
-fn tag_all(buttons: [Button], at: Size) -> List<Tag> { buttons.map(button => Tag { button, at }) }
+fn tag_all(buttons: [Button], at: Size) -> List<Tag> {
+  claim every tag: Tag {
+    result.has(tag) == (tag.at == at and buttons.has(tag.button))
+  }
+
+  buttons.map(button => Tag { button, at })
+}
+
+// The tin dims all but the tagged buttons, so a compartment's tags have to include the right one.
+pub proof fn the_right_buttons_are_tagged(
+  puzzle: Puzzle,
+  board: Board,
+  answer: [Button],
+  step: Step,
+) {
+  require obeys_rules(puzzle, answer) and agrees(board, answer) and is_open(puzzle, board, step)
+
+  claim if tags(puzzle, board, :step(step)) returns tagged {
+    (step.reason is :counting(_) or tagged.has(Tag { button: answer[step.at], at: step.at }))
+      and every tag in tagged {
+        tagged.has(Tag { button: answer[tag.at], at: tag.at })
+          and (tag.at != step.at or step.finding.is_true_of(tag.button))
+      }
+  }
+
+  deduction.findings_are_true(puzzle, board, answer, step.at, step.reason)
+  fitting.the_right_button_fits(puzzle, board, answer, step.at)
+  if step.reason is :pairing(divider) and puzzle.across(step.at, divider) is some(across) {
+    fitting.the_right_button_fits(puzzle, board, answer, across)
+    prove with_a_partner(puzzle, board, step.at, divider).has(answer[step.at])
+  }
+}

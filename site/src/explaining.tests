@@ -2,7 +2,6 @@ import ./board { Note }
 import ./button { Trait }
 import ./deduction { Reason }
 import ./hint { next_hint }
-import ./route
 import ./samples { berry, cherry, daisy, sample, tile }
 import ./setter { Level }
 
