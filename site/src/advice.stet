@@ -4,6 +4,7 @@ import ./explaining
 import ./hint { Hint, next_hint }
 import ./play
 import ./puzzle { Divider, Puzzle }
+import ./route { follows }
 
 pub type Stage = hidden | nudged | explained
 
@@ -26,6 +27,15 @@ pub live tags: List<explaining.Tag> = if @stage == :explained and @hint is some(
   explaining.tags(play.puzzle, play.board, hint)
 } else {
   []
+}
+
+// A hint that's showing is never left over from an earlier board, or from another handful.
+tested claim match @hint {
+  none => true
+  some(:step(step)) =>
+    follows(play.puzzle, play.board, step) and step.is_news(play.puzzle, play.board)
+  some(:wrong_button(at, button)) => play.board.placed[at] == button
+  some(:wrong_note(note)) => play.board.notes.has(note)
 }
 
 // The divider that the hint is about.

@@ -81,6 +81,6 @@ view Keys() {
         </span>
       }
     </div>
-    <shortcuts.Sheet commands={keys.general}/>
+    <shortcuts.Sheet commands={keys.general()}/>
   </details>
 }

@@ -15,21 +15,26 @@ pub type Action =
   | redo
   | let_go
 
-pub const general: List<Command<Action>> = [
-  Command { id: :place_only_fit, label: "Place the only button that fits", keys: "p" },
-  Command { id: :put_back, label: "Put a button back", keys: "backspace" },
-  Command { id: :hint, label: "Hint", keys: "h" },
-  Command { id: :let_go, label: "Let go", keys: "escape" },
-  Command { id: :undo, label: "Undo", keys: "mod+z" },
-  Command { id: :redo, label: "Redo", keys: "mod+shift+z" },
-]
+// These are functions, since the proofs in app.stet can't check the keys in a constant.
+pub fn general() -> List<Command<Action>> {
+  [
+    Command { id: :place_only_fit, label: "Place the only button that fits", keys: "p" },
+    Command { id: :put_back, label: "Put a button back", keys: "backspace" },
+    Command { id: :hint, label: "Hint", keys: "h" },
+    Command { id: :let_go, label: "Let go", keys: "escape" },
+    Command { id: :undo, label: "Undo", keys: "mod+z" },
+    Command { id: :redo, label: "Redo", keys: "mod+shift+z" },
+  ]
+}
 
-const arrows: List<Command<Action>> = [
-  Command { id: :move(-1, 0), label: "Left", keys: "left" },
-  Command { id: :move(1, 0), label: "Right", keys: "right" },
-  Command { id: :move(0, -1), label: "Up", keys: "up" },
-  Command { id: :move(0, 1), label: "Down", keys: "down" },
-]
+fn arrows() -> List<Command<Action>> {
+  [
+    Command { id: :move(-1, 0), label: "Left", keys: "left" },
+    Command { id: :move(1, 0), label: "Right", keys: "right" },
+    Command { id: :move(0, -1), label: "Up", keys: "up" },
+    Command { id: :move(0, 1), label: "Down", keys: "down" },
+  ]
+}
 
 pub table key_for(trait: Trait) -> shortcuts.Keys {
   :red         => "r"
@@ -46,11 +51,13 @@ pub table key_for(trait: Trait) -> shortcuts.Keys {
   :four_holes  => "4"
 }
 
-const commands: List<Command<Action>> = general + arrows + Trait.all.map(trait => Command {
-  id: Action.note(trait),
-  label: trait.label,
-  keys: key_for(trait),
-})
+fn commands() -> List<Command<Action>> {
+  general() + arrows() + Trait.all.map(trait => Command {
+    id: Action.note(trait),
+    label: trait.label,
+    keys: key_for(trait),
+  })
+}
 
 var listener = Listener()
 var last_focused: Size? = none
@@ -64,7 +71,7 @@ pub fn note_focus(at: Size) { @last_focused = at }
 pub fn focus_tray() { Window.focus("compartment-{@cursor}") }
 
 pub fn press(event: KeyEvent) {
-  wanted = @listener.press(event, commands) else return
+  wanted = @listener.press(event, commands()) else return
   if event.repeat and wanted is not (:move(_, _) | :undo | :redo) { return }
   match wanted {
     :move(across, down) => move(across, down)

@@ -23,7 +23,7 @@ test "the arrows begin at A1, and stop at the tray's edges" {
 }
 
 test "each trait has its own key" {
-  expect Set.of(commands.map(it => it.keys)).size == commands.size
+  expect Set.of(commands().map(it => it.keys)).size == commands().size
   tab = open_game()
   type_keys(tab, "down down right y q l 2 r r")
   expect described(tab, "B2").contains("noted square, noted large, noted two holes, noted not red")

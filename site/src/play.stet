@@ -54,6 +54,15 @@ pub live puzzle = @solved.puzzle
 pub live is_won = checking.is_won(@solved, @board)
 pub live chosen_compartment: Size? = if @choice is :compartment(at) { at } else { none }
 
+// The tests check these after every event.
+tested claim @game.is_won == @is_won
+
+tested claim match @choice {
+  :nothing => true
+  :compartment(at) => at < @puzzle.size()
+  :button(button) => @puzzle.handful.has(button)
+}
+
 // Whether a button is shown as fitting a compartment.
 pub fn fits(at: Size, button: Button) -> Bool {
   if @counts_for_me {
