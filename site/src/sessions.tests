@@ -1,0 +1,236 @@
+// Plays random sessions on the page and on a plain model, and compares all that the table shows
+// after each move.
+import random { Rng }
+import test_tabs { BrowserTab, css }
+import ./board { Note }
+import ./button { Button, Trait }
+import ./onlooker { Table, matches, name_of, traits_of }
+import ./player { open_game }
+import ./puzzle { Puzzle }
+import ./setter
+
+with test_tabs
+
+type Move =
+  | place(button: Size, at: Size)
+  | place_the_right_one(at: Size)
+  | put_back(at: Size)
+  | press_on_the_pad(at: Size, trait: Trait)
+  | cross_out(at: Size, trait: Trait)
+  | undo
+  | redo
+  | start_over
+  | reload
+  | play_another_handful
+
+data Model { answer: List<Button>, now: Table, earlier: List<Table> = [], undone: List<Table> = [] }
+
+fn blank(puzzle: Puzzle) -> Table { Table { puzzle, placed: List.filled(6, none), notes: [] } }
+
+fn Model.forget_history(edit self) { (@earlier, @undone) = ([], []) }
+
+fn Model.is_won(self) -> Bool { @now.placed == @answer.map(it => some(it)) }
+
+fn Model.go_on_to(edit self, next: Table) {
+  if next == @now { return }
+  @earlier.push(replace(edit @now, next))
+  @undone.clear()
+}
+
+fn Model.put(edit self, at: Size, button: Button?) {
+  var next = copy @now
+  next.placed[at] = button
+  @go_on_to(next)
+}
+
+fn Model.noted(self, at: Size, trait: Trait) -> Bool? {
+  @now.notes.first_where(it => it.at == at and it.trait == trait)?.is_present
+}
+
+fn Model.note(edit self, at: Size, trait: Trait, answer: Bool?) {
+  if @now.puzzle.anchors.any(it => it.at == at and it.trait.feature == trait.feature) { return }
+  var next = copy @now
+  next.notes.retain(it => it.at != at or it.trait != trait)
+  if answer == true {
+    next.notes.retain(it => it.at != at or it.trait.feature != trait.feature or not it.is_present)
+  }
+
+  if answer is some(is_present) { next.notes.push(Note { at, trait, is_present }) }
+  @go_on_to(next)
+}
+
+fn choose(tab: BrowserTab, at: Size) { tab.press_in(css("#compartment-{at}"), "enter") }
+
+fn press_if_enabled(tab: BrowserTab, label: Str) {
+  if tab.is_enabled(label) { tab.press_in(label, "enter") }
+}
+
+fn place(tab: BrowserTab, edit model: Model, at: Size, button: Button) {
+  if model.now.placed.has(button) { return }
+  choose(tab, at)
+  tab.press_in(name_of(button), "enter")
+  model.put(at, button)
+}
+
+fn make(tab: BrowserTab, edit model: Model, move: Move) {
+  // A solved tray's compartments can't be chosen.
+  if model.is_won() and move is :put_back(_) | :press_on_the_pad(_, _) | :cross_out(_, _) { return }
+  match move {
+    :place(button, at) => place(tab, edit model, at, model.answer[button])
+    :place_the_right_one(at) => place(tab, edit model, at, model.answer[at])
+    :put_back(at) => {
+      choose(tab, at)
+      tab.press("backspace")
+      model.put(at, none)
+    }
+    :press_on_the_pad(at, trait) => {
+      choose(tab, at)
+      press_if_enabled(tab, trait.label)
+      model.note(at, trait, match model.noted(at, trait) {
+        none => true
+        some(true) => false
+        some(false) => none
+      })
+    }
+    :cross_out(at, trait) => {
+      choose(tab, at)
+      if tab.is_enabled(trait.label) { tab.right_click(trait.label) }
+      model.note(at, trait, if model.noted(at, trait) == false { none } else { false })
+    }
+    :undo => {
+      press_if_enabled(tab, "Undo")
+      if model.earlier.pop() is some(it) { model.undone.push(replace(edit model.now, it)) }
+    }
+    :redo => {
+      press_if_enabled(tab, "Redo")
+      if model.undone.pop() is some(it) { model.earlier.push(replace(edit model.now, it)) }
+    }
+    :start_over => {
+      press_if_enabled(tab, "Start over")
+      model.go_on_to(blank(model.now.puzzle))
+    }
+    :reload => {
+      tab.reload()
+      model.forget_history()
+    }
+    :play_another_handful => {
+      tab.press_in("New handful", "enter")
+      for _ in 0..3 { tab.press("h") }
+      tab.back()
+      model.forget_history()
+    }
+  }
+
+  tab.press("escape")
+}
+
+fn expect_compartments(tab: BrowserTab, seen: Table) {
+  for at, occupant in seen.placed {
+    label = tab.attribute(css("#compartment-{at}"), "aria-label") else ""
+    parts = label.split_text(", ").list()
+    expect parts[1] == (occupant.map(name_of) else "empty")
+    expect parts.filter(it => it.starts_with("noted ")).map(it => "{it}")
+      == seen.notes.filter(it => it.at == at).map(it => {
+        "noted {if it.is_present { "" } else { "not " }}{it.trait.label}"
+      })
+  }
+}
+
+fn expect_breaches(tab: BrowserTab, seen: Table, is_won: Bool) {
+  var broken = 0
+  for index, divider in seen.puzzle.dividers {
+    standing = match (seen.placed[divider.first], seen.placed[divider.second]) {
+      (some(a), some(b)) => if matches(a, b) == divider.count { "met" } else { "broken" }
+      else => "open"
+    }
+
+    expect tab.count(css(".count-{standing}:nth-of-type({index + 1})")) == 1
+    if standing == "broken" { broken += 1 }
+  }
+
+  // In this puzzle, no compartment has two pins.
+  for anchor in seen.puzzle.anchors {
+    clashes = seen.placed[anchor.at] is some(button) and not traits_of(button).has(anchor.trait)
+    expect tab.count(css("#compartment-{anchor.at} .anchor.clashing")) == Int(clashes)
+    broken += Int(clashes)
+  }
+
+  expect tab.count(css(".complaint")) == min(broken, 1)
+  expect tab.texts(css(".complaint small"))
+    == if broken > 1 { ["({broken - 1} more to mend)"] } else { [] }
+  expect tab.count(css(".lid")) == Int(is_won)
+}
+
+fn expect_dimming(tab: BrowserTab, seen: Table) {
+  expect tab.count(css(".piece")) == seen.in_the_tin().size
+  for at, occupant in seen.placed {
+    if occupant is not none { continue }
+    choose(tab, at)
+    fitting = seen.fitting(at)
+    expect tab.count(css(".piece:not(.dimmed)")) == fitting.size
+    for button in fitting {
+      expect tab.count(css(".piece[aria-label='{name_of(button)}']:not(.dimmed)")) == 1
+    }
+  }
+
+  tab.press("escape")
+  for button in seen.in_the_tin() {
+    tab.press_in(name_of(button), "enter")
+    for at, occupant in seen.placed {
+      is_home = occupant is none and seen.fitting(at).has(button)
+      expect tab.count(css("#compartment-{at}.welcoming")) == Int(is_home)
+    }
+
+    tab.press("escape")
+  }
+}
+
+fn play(moves: [Move]) {
+  tab = open_game()
+  solved = setter.set(:thimble, 1)
+  var model = Model { answer: solved.answer, now: blank(solved.puzzle) }
+  for move in moves {
+    make(tab, edit model, move)
+    expect_compartments(tab, model.now)
+    expect_breaches(tab, model.now, model.is_won())
+    expect_dimming(tab, model.now)
+    expect tab.is_enabled("Undo") == not model.earlier.is_empty()
+    expect tab.is_enabled("Redo") == not model.undone.is_empty()
+  }
+}
+
+fn any_move(edit rng: Rng) -> Move {
+  (at, trait) = (Size(rng.below(6)), Trait.all[rng.below(12)])
+  match rng.below(20) {
+    0..=3 => :place(rng.below(6), at)
+    4..=5 => :place_the_right_one(at)
+    6..=7 => :put_back(at)
+    8..=11 => :press_on_the_pad(at, trait)
+    12..=13 => :cross_out(at, trait)
+    14..=16 => :undo
+    17..=18 => :redo
+    else => [Move.start_over, :reload, :play_another_handful][rng.below(3)]
+  }
+}
+
+// A session takes seconds, so there are a few long ones in place of a parameter's hundreds.
+test "the page agrees with a plain model of the game" {
+  set_time_limit(5m)
+  var rng = random.new(each(0..6))
+  play(List.filled_by(40, _ => any_move(edit rng)))
+}
+
+// Random moves seldom win, or come back to the same note.
+test "it also agrees through a win, and through notes that replace one another" {
+  set_time_limit(2m)
+  notes: List<Move> = [
+    :press_on_the_pad(4, :red), :cross_out(4, :green), :press_on_the_pad(1, :blue),
+    :press_on_the_pad(4, :blue), :press_on_the_pad(4, :blue), :cross_out(4, :blue),
+    :press_on_the_pad(4, :green), :place(3, 4), :put_back(4),
+  ]
+  play(
+    notes
+      + List.filled_by(6, at => Move.place_the_right_one(at))
+      + [:undo, :redo, :reload, :start_over, :undo, :play_another_handful]
+  )
+}
