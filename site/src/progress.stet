@@ -166,8 +166,6 @@ proof fn common_ground_grows(fewer: [Button], more: [Button], finding: Finding) 
 
   if fewer.size == 1 { return }
   prove more.has(fewer[0]) and more.has(fewer[1]) and fewer[0] != fewer[1]
-  prove more.size > 1
-  prove every button in fewer { finding.is_true_of(button) }
 }
 
 proof fn counting_still_works(
@@ -188,6 +186,8 @@ proof fn counting_still_works(
   prove divider.count == shared_count(answer[at], answer[across])
   prove verdict(outline(puzzle, behind, at), outline(puzzle, behind, across), divider.count, trait)
     == is_present
+
+  // The board that's ahead has ruled out more on each side, but never the truth.
   counting.an_outline_covers_the_answer(puzzle, ahead, answer, at)
   counting.an_outline_covers_the_answer(puzzle, ahead, answer, across)
   counting.a_verdict_stands(
@@ -251,13 +251,13 @@ proof fn pairing_still_works(
   prove paired.has(answer[at])
   common_ground_grows(paired, with_a_partner(puzzle, behind, at, divider), finding)
   if shortlist(puzzle, stuck, across).size >= 2 {
+    // The stuck board has tried this pairing itself.
     prove is_spent(puzzle, stuck, at, :pairing(divider))
     return
   }
 
   // The one button across the divider has been placed, so the spill already goes by it.
   an_only_fit_is_placed(puzzle, stuck, across)
-  prove stuck.placed[across] == answer[across]
   prove every button in shortlist(puzzle, stuck, at) { paired.has(button) }
   common_ground_grows(
     shortlist(puzzle, stuck, at),
@@ -274,5 +274,4 @@ proof fn an_only_fit_is_placed(puzzle: Puzzle, stuck: Board, at: Size) {
 
   if stuck.placed[at] is not none { return }
   prove is_spent(puzzle, stuck, at, :spill)
-  prove findings(puzzle, stuck, at, :spill).has(:button(shortlist(puzzle, stuck, at)[0]))
 }
