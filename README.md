@@ -10,34 +10,56 @@ A logic puzzle in a web page. Sort a handful of buttons into a tray, where the n
 
 It's written in Stet, whose pages are experimental. It has been tried only in Chromium.
 
-    stet run --watch    # serves it at http://127.0.0.1:8080
-    stet prove          # proves the claims
-    stet test           # runs the tests, which need Chromium and Node 22.15 or later
-    stet release        # writes the site to site/dist
+    stet run --watch       # serves it at http://127.0.0.1:8080
+    stet prove             # proves the claims
+    stet test --scripts    # runs the tests, which need Chromium and Node 22.15 or later
+    stet release           # writes the site to site/dist
 
 ## The rules that it keeps
 
 The game's rules are stated once, as `obeys_rules` in site/src/puzzle.stet: every button is different and is used exactly once, every pin is right, and every number is the exact count of matching features.
 
-**Proved**
+**Proved about puzzles**
 
 - Any puzzle that's dealt has exactly one solution, so no mirrored or swapped arrangement also works. The page deals only a `Solved`, and that type carries the claim.
-- A tray counts as won exactly when it holds that solution.
-- No button is ever in two compartments, and a saved game is loaded only if its buttons belong to the handful.
-- While your notes and buttons are right, the right button always counts as fitting its compartment, and no number or pin counts as broken.
-- What a hint concludes is true of the solution, and what it calls a mistake is one. If you've made a mistake, the hint is about a mistake.
+- You never have to guess. Whichever right moves you've made, there's a deduction to make until the tray is full.
+- Every clue has a place to be drawn. The buttons are all different and fill their level's rows, a number is only between compartments that touch, no divider has two, and no pin hides a different one. The drawing itself is only tested.
+
+**Proved about playing**
+
+- A tray counts as won exactly when it holds the solution. One that holds the whole handful is either won or has a broken clue.
+- A button fits a compartment exactly when it goes against no pin, note or number there, counting the numbers whose other button is placed. While your notes and buttons are right, the right button always fits. That the tin dims by this is only tested.
+- A number or a pin counts as broken exactly when the buttons in the tray go against it, and so never while they're right.
+- No button is ever in two compartments, and no compartment has two notes about one trait.
+- Placing a button, putting one back and rubbing out a note change nothing else, except that a button from the tray swaps places. A new note removes just the notes that it contradicts.
+- Saving a game leaves the other games as they were, except that the oldest goes when there would be more than 100. A saved game is loaded exactly when it has the tray's size and its buttons belong to the handful. This stops short of the browser's storage.
+
+**Proved about hints**
+
+- There's always a hint, unless the tray is finished and has no mistake. Working it out never panics. That it ends, and that hints finish a tray, is only tested.
+- What a hint concludes is true of the solution, follows from the tray as it is, and isn't shown there already. What it calls a mistake is one. If you've made a mistake, the hint is about a mistake.
+- Following a hint never removes a right button or a right note.
+- The features that a hint finds to "already match", or to "differ", are just those that do in the solution. The buttons that it tags for a compartment include the right one. Putting these into sentences is only tested.
+
+**Proved about every handler** (in app.stet, and resting on Stet's experimental model of a page)
+
+- A game is saved only by a move or to count a hint, and a hint is counted only if one was found.
+- Every move goes through Undo's history, and is saved as a win exactly when that board was judged to be won.
+- Which move a click or a key makes is only tested, since the prover can't read a page's vars.
 
 **Checked each time, with a panic if it fails**
 
-- Deduction alone, with no guessing, finishes the setter's puzzle.
-- A hint's step follows from what's in the tray at that moment.
+- Deduction alone finishes the setter's puzzle. So it isn't proved that every seed gives a puzzle, though every one that's been tried does.
 
 **Only tested**
 
-- Those two checks pass, for generated seeds and for trays that are full of random moves, and hints go on until the tray is finished. A separate search of every arrangement agrees that 48 sample puzzles each have one solution.
-- A button that doesn't fit is dimmed, and a clue that's broken is pointed out.
-- The hints' wording, and that numbers go only between compartments that touch.
-- All that the page draws and does: pictures, notes, dragging, keys, Undo, saving, links and layout. The style sheets' colors were only checked by eye.
+- Every seed keeps the puzzle that it first gave. The tests compare 200 whole puzzles, 50 at each level, and load a game as the first version saved it. slow/seeds.stet compares 12,464.
+- A separate search of every arrangement agrees that 48 sample puzzles each have one solution.
+- A hint's words, counts and tags are right. Over whole games at every level, each is compared with what a separate, plain model can see on the table.
+- The page agrees with a plain model over random sessions in one small tray: buttons, notes, dimming, broken clues, the win, Undo and reloading.
+- After every event in any page test, what's chosen is in this puzzle, the saved win is right, and the hint that's showing is about this board.
+- Numbers and pins are drawn where they apply. Buttons, pins, notes and the pad are drawn in their own colors, which test/pictures.mjs reads from the built page's pixels. It also checks the buttons' shapes and sizes, that dimming shows, and that a number turns green or red. The page's other colors were only checked by eye.
+- The rest of what the page does: dragging, keys, saving, links and layout.
 
 ## The code
 
@@ -46,11 +68,11 @@ It's all in site/src, where a view's styles and a file's tests are beside it.
 | Part | Files |
 |-|-|
 | The rules | button, puzzle, board, fitting, checking |
-| Reasoning | counting and deduction make single steps, solver runs them to the end, and route finds the few that the next button needs |
+| Reasoning | counting and deduction make single steps, solver runs them to the end, and route finds the few that the next button needs. progress is the proof that nobody gets stuck |
 | Setting and hinting | setter, hint, explaining, words |
 | State | shelf (what's saved), deals, play, advice, hand (dragging), keys |
 | Views | app, masthead, tray, marks, tin, lid, notepad, guide, help, pictures |
 
-Links and saved games hold only a level and a seed. So a change to the setter, or to the order of the solver's steps, changes what they open. One test pins a seed's puzzle to catch that.
+Links and saved games hold only a level and a seed. So a change to the setter, or to the order of the solver's steps, can change what they open, which must never happen. After touching either, also run `stet build slow/seeds.stet && tmp/seeds`, which takes a minute or two. Never rewrite its digests or site/src/seeds.txt to make them pass.
 
 The page uses Stet's look, icons, dialog, toasts, tooltips, shortcuts, extra/undo and extra/sortable's dragging. It leaves out `Sortable` itself, which reorders a list, since a tray has fixed places that may be empty. It also leaves out widgets/list_keys, which moves along one axis, and widgets/tabs, since the four sizes are links to addresses.
