@@ -1,4 +1,4 @@
-import test_tabs { css }
+import test_tabs { css, open_tab }
 import ./player {
   blue_square, compartment, described, nearly_solve, occupant, open_game, prompt, put, red_flower,
   yellow_square,
@@ -56,4 +56,13 @@ test "an old hint doesn't come back when the tray is started over" {
   tab = open_game()
   for step in ["Hint", "Explain", "Note it", "Start over"] { tab.click(step) }
   expect tab.count(css(".hint")) == 0 and tab.is_visible("Hint")
+}
+
+test "Start over can still be undone after a game in another tab" {
+  tab = open_game()
+  put(tab, blue_square, "A1")
+  tab.click("Start over")
+  open_tab("/?tray=thimble&handful=2").press("h")
+  tab.click("Undo")
+  expect occupant(tab, "A1") == blue_square
 }
