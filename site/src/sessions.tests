@@ -1,7 +1,7 @@
 // Plays random sessions on the page and on a plain model, and compares all that the table shows
 // after each move.
 import random { Rng }
-import test_tabs { BrowserTab, css }
+import test_tabs { BrowserTab, css, open_tab }
 import ./board { Note }
 import ./button { Button, Trait }
 import ./onlooker { Table, matches, name_of, traits_of }
@@ -22,6 +22,10 @@ type Move =
   | start_over
   | reload
   | play_another_handful
+  | elsewhere(Visit)
+
+// What's done in a second tab.
+type Visit = play_another_handful | ask_for_a_hint | place_the_right_one(at: Size)
 
 data Model { answer: List<Button>, now: Table, earlier: List<Table> = [], undone: List<Table> = [] }
 
@@ -117,11 +121,27 @@ fn make(tab: BrowserTab, edit model: Model, move: Move) {
       tab.press_in("New handful", "enter")
       for _ in 0..3 { tab.press("h") }
       tab.back()
-      model.forget_history()
     }
+    :elsewhere(visit) => pay(edit model, visit)
   }
 
   tab.press("escape")
+}
+
+// Undo lasts through anything but a move on this very tray, which it mustn't take back.
+fn pay(edit model: Model, visit: Visit) {
+  other = open_tab("/?tray=thimble&handful={if visit == :play_another_handful { 2 } else { 1 }}")
+  match visit {
+    :play_another_handful => for _ in 0..3 { other.press("h") }
+    :ask_for_a_hint => other.press("h")
+    :place_the_right_one(at) => {
+      before = copy model.now
+      place(other, edit model, at, model.answer[at])
+      if model.now != before { model.forget_history() }
+    }
+  }
+
+  other.close()
 }
 
 fn expect_compartments(tab: BrowserTab, seen: Table) {
@@ -201,7 +221,7 @@ fn play(moves: [Move]) {
 
 fn any_move(edit rng: Rng) -> Move {
   (at, trait) = (Size(rng.below(6)), Trait.all[rng.below(12)])
-  match rng.below(20) {
+  match rng.below(23) {
     0..=3 => :place(rng.below(6), at)
     4..=5 => :place_the_right_one(at)
     6..=7 => :put_back(at)
@@ -209,6 +229,9 @@ fn any_move(edit rng: Rng) -> Move {
     12..=13 => :cross_out(at, trait)
     14..=16 => :undo
     17..=18 => :redo
+    19 => :elsewhere(:play_another_handful)
+    20 => :elsewhere(:ask_for_a_hint)
+    21 => :elsewhere(:place_the_right_one(at))
     else => [Move.start_over, :reload, :play_another_handful][rng.below(3)]
   }
 }
