@@ -22,7 +22,7 @@ claim never uses Storage.set except [play.save, play.set_counts_for_me]
 claim never uses play.save except [play.set_board, play.count_hint]
 
 // Every move is one that Undo can take back, or is itself an Undo or a Redo.
-claim before play.set_board(changed) {
+claim before play.set_board(changed, _) {
   (any History<Board>.change(_, board, _) returned _ { board == changed })
     or (any History<Board>.undo(_, board) returned true { board == changed })
     or (any History<Board>.redo(_, board) returned true { board == changed })

@@ -13,7 +13,7 @@ import ./shelf { Deal, Game, Shelf }
 // A move takes two choices, a compartment and a button, in either order. This is the first of them.
 pub type Choice = nothing | compartment(at: Size) | button(Button)
 
-live saved = storage.slot("games", Shelf {}, on.outside_change: @history.clear())
+live saved = storage.slot("games", Shelf {})
 pub live shelf = @saved.value
 
 // An address that names no handful goes on from the last visit.
@@ -23,15 +23,19 @@ pub live deal = deals.in_address() else @opening_deal
 pub live solved = setter.set(@deal.level, @deal.seed)
 live game = @shelf.game(@deal, @puzzle)
 
-var history = History<Board>.new()
+// A history leads back from one board. If another tab has changed that, Undo would erase its move.
+data Trail { board: Board, history: History<Board> }
+
+var trails = Map<Deal, Trail>()
+
+live history: History<Board> = if @trails.get(@deal) is some(trail) and trail.board == @board {
+  trail.history
+} else {
+  History<Board>.new()
+}
+
 pub live can_undo = @history.can_undo()
 pub live can_redo = @history.can_redo()
-
-task forget_history {
-  restart on @deal
-
-  @history.clear()
-}
 
 // Some players would rather check a button against its neighbors for themselves.
 live counting = storage.slot("counts-for-me", true)
@@ -147,22 +151,23 @@ pub fn start_over() {
 }
 
 pub fn undo() {
-  var earlier = copy @board
-  if @history.undo(edit earlier) { set_board(earlier) }
+  var earlier = copy @board, steps = copy @history
+  if steps.undo(edit earlier) { set_board(earlier, steps) }
 }
 
 pub fn redo() {
-  var later = copy @board
-  if @history.redo(edit later) { set_board(later) }
+  var later = copy @board, steps = copy @history
+  if steps.redo(edit later) { set_board(later, steps) }
 }
 
 fn change(make_change: fn(edit Board)) {
-  var changed = copy @board
-  @history.change(edit changed, make_change)
-  set_board(changed)
+  var changed = copy @board, steps = copy @history
+  steps.change(edit changed, make_change)
+  set_board(changed, steps)
 }
 
-fn set_board(changed: Board) {
+fn set_board(changed: Board, steps: History<Board>) {
+  @trails[@deal] = Trail { board: changed, history: steps }
   save(Game { ..@game, board: changed, is_won: checking.is_won(@solved, changed) })
   if @is_won or (@choice is :button(button) and changed.home_of(button) is not none) {
     choose(:nothing)
