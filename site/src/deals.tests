@@ -100,3 +100,13 @@ test "a copied link opens the same handful for a friend, without the moves" {
   friend = open_tab("/?{query else ""}", browser: "friend")
   expect plate(friend) == "Handful No. 1" and friend.is_visible(blue_square)
 }
+
+test "a key that changes nothing doesn't push an unfinished game aside" {
+  tab = open_game()
+  put(tab, blue_square, "A1")
+  tab.click("New handful")
+  tab.press("down")
+  tab.press("backspace")
+  tab.visit("/")
+  expect plate(tab) == "Handful No. 1"
+}
