@@ -163,7 +163,7 @@ pub fn redo() {
 fn change(make_change: fn(edit Board)) {
   var changed = copy @board, steps = copy @history
   steps.change(edit changed, make_change)
-  set_board(changed, steps)
+  if changed != @board { set_board(changed, steps) }
 }
 
 fn set_board(changed: Board, steps: History<Board>) {
