@@ -110,3 +110,13 @@ test "a key that changes nothing doesn't push an unfinished game aside" {
   tab.visit("/")
   expect plate(tab) == "Handful No. 1"
 }
+
+test "a tab that hasn't heard of another's moves doesn't wipe them out with a hint" {
+  other = open_tab("/?tray=thimble&handful=1", browser: "other")
+  nearly_solve(other)
+  tab = open_game()
+  tab.store(:local, "games", other.stored(:local, "games"), is_heard: false)
+  tab.press("h")
+  tab.reload()
+  expect tab.count(css(".occupant")) == 5
+}
