@@ -120,3 +120,27 @@ test "a tab that hasn't heard of another's moves doesn't wipe them out with a hi
   tab.reload()
   expect tab.count(css(".occupant")) == 5
 }
+
+test "nothing that's done in a tab that's behind loses a newer note, or counts an unseen hint" {
+  set_time_limit(2m)
+  tab = open_game()
+
+  // This leaves B2 filled and chosen, with something to undo and something to redo.
+  put(tab, yellow_square, "B2")
+  tab.click(compartment("B2"))
+  for key in "f ctrl+z".words() { tab.press(key) }
+
+  other = open_tab("/?tray=thimble&handful=1", browser: "other")
+  other.store(:local, "games", tab.stored(:local, "games"))
+  other.press_in(compartment("C2"), "enter")
+  other.press("r")
+  newer = other.stored(:local, "games")
+  tab.store(:local, "games", newer, is_heard: false)
+
+  tab.press_in(
+    each(blue_square, "green", "Put back", "Undo", "Redo", "Start over", "Hint"),
+    "enter",
+  )
+  expect tab.stored(:local, "games") == newer
+  expect described(tab, "C2").contains("noted red")
+}
