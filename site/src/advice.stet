@@ -57,8 +57,10 @@ pub fn go_on() {
 
 fn begin() {
   next = next_hint(play.solved, play.board) else return
-  play.count_hint()
   show(Given { puzzle: play.puzzle, board: play.board, hint: next, stage: :hidden }, :nudged)
+
+  // This comes last, since saving can bring in another tab's board.
+  play.count_hint()
 }
 
 fn show(given: Given, stage: Stage) {

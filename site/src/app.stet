@@ -3,7 +3,6 @@ import widgets/toasts { ToastList }
 import widgets/tooltips { Tooltips }
 import ./advice
 import ./board { Board }
-import ./checking
 import ./hint
 import ./guide { Guide }
 import ./hand { Carried }
@@ -12,27 +11,22 @@ import ./masthead { Masthead }
 import ./notepad { Notepad }
 import ./pictures { Paints }
 import ./play
+import ./shelf { Shelf }
 import ./tin { Tin }
 import ./tray { Tray }
 
 // These cover every handler, action and task, including those that are added later.
 
 // A game is saved only by a move, or to count a hint.
-claim never uses Storage.set except [play.save, play.set_counts_for_me]
-claim never uses play.save except [play.set_board, play.count_hint]
+claim never uses Storage.set except [play.set_board, play.count_hint, play.set_counts_for_me]
+claim never uses Shelf.record_move except [play.set_board]
+claim never uses Shelf.record_hint except [play.count_hint]
 
 // Every move is one that Undo can take back, or is itself an Undo or a Redo.
-claim before play.set_board(changed, _) {
+claim before Shelf.record_move(_, _, _, _, changed) {
   (any History<Board>.change(_, board, _) returned _ { board == changed })
     or (any History<Board>.undo(_, board) returned true { board == changed })
     or (any History<Board>.redo(_, board) returned true { board == changed })
-}
-
-// A move is saved as a win only if the rules say so of the very board that's saved.
-claim before play.save(game) {
-  hint.next_hint returned some(_) or any checking.is_won(_, board) returned is_won {
-    game.board == board and game.is_won == is_won
-  }
 }
 
 // Hints are worked out in one place, and only one that was found is counted.

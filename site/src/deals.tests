@@ -126,8 +126,10 @@ test "nothing that's done in a tab that's behind loses a newer note, or counts a
   tab = open_game()
 
   // This leaves B2 filled and chosen, with something to undo and something to redo.
-  put(tab, yellow_square, "B2")
-  tab.click(compartment("B2"))
+  for target in [yellow_square, compartment("B2"), compartment("B2")] {
+    tab.press_in(target, "enter")
+  }
+
   for key in "f ctrl+z".words() { tab.press(key) }
 
   other = open_tab("/?tray=thimble&handful=1", browser: "other")

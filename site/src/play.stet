@@ -8,12 +8,12 @@ import ./deals
 import ./fitting
 import ./hint { Hint }
 import ./setter
-import ./shelf { Deal, Game, Shelf }
+import ./shelf { Deal, Shelf }
 
 // A move takes two choices, a compartment and a button, in either order. This is the first of them.
 pub type Choice = nothing | compartment(at: Size) | button(Button)
 
-live saved = storage.slot("games", Shelf {})
+live saved = storage.slot("games", Shelf())
 pub live shelf = @saved.value
 
 // An address that names no handful goes on from the last visit.
@@ -138,7 +138,10 @@ fn mark(at: Size, trait: Trait, answer: Bool?) {
   }
 }
 
-pub fn count_hint() { save(Game { ..@game, hints_taken: @hints_taken + 1 }) }
+pub fn count_hint() {
+  (current, clues, seen) = (@deal, @puzzle, @board)
+  @saved.change(it => it.record_hint(current, clues, seen))
+}
 
 pub fn follow(hint: Hint) {
   change(it => hint.apply(edit it))
@@ -168,10 +171,9 @@ fn change(make_change: fn(edit Board)) {
 
 fn set_board(changed: Board, steps: History<Board>) {
   @trails[@deal] = Trail { board: changed, history: steps }
-  save(Game { ..@game, board: changed, is_won: checking.is_won(@solved, changed) })
+  (current, solution, seen) = (@deal, @solved, @board)
+  @saved.change(it => it.record_move(current, solution, seen, changed))
   if @is_won or (@choice is :button(button) and changed.home_of(button) is not none) {
     choose(:nothing)
   }
 }
-
-fn save(changed: Game) { @saved.change(it => it.keep(changed)) }

@@ -1,8 +1,10 @@
 // The games that are kept between visits. A puzzle isn't saved, since its deal sets it again.
 import json { Json }
 import ./board { Board }
+import ./checking { is_won }
 import ./puzzle { Puzzle }
 import ./setter { Level }
+import ./solver { Solved }
 
 pub type Seed = Int where 0 <= it <= 99_999_999
 
@@ -13,8 +15,10 @@ pub data Game { deal: Deal, board: Board, hints_taken: Size = 0, is_won: Bool = 
 pub Game is Json
 
 // The game that was played last is at the end.
-pub data Shelf { games: List<Game> = [] }
+pub type Shelf { games: List<Game> = [] }
 pub Shelf is Json
+
+pub fn Shelf.new() -> Shelf { Shelf {} }
 
 const most_games = 100
 
@@ -49,10 +53,40 @@ fn belongs(board: Board, puzzle: Puzzle) -> Bool {
     and board.placed.all(occupant => occupant.map(button => puzzle.handful.has(button)) else true)
 }
 
-pub fn Shelf.keep(edit self, game: Game) {
-  // The other games stay as they were and in order, unless the oldest has to make room.
-  spec others = (old @games).filter(other => other.deal != game.deal)
-  claim @games == others[if others.size < 100 { 0 } else { 1 }..] + [game]
+// `seen` is the board that the player was looking at. If another tab has changed it since, nothing
+// is saved, since that would erase the other tab's move.
+pub fn Shelf.record_move(edit self, deal: Deal, solved: Solved, seen: Board, board: Board) {
+  spec was = (old self).game(deal, solved.puzzle)
+  claim if was.board == seen {
+    is_kept(old @games, @games, Game { ..was, board, is_won: is_won(solved, board) })
+  } else {
+    identical(self, old self)
+  }
+
+  game = @game(deal, solved.puzzle)
+  if game.board == seen { @keep(Game { ..game, board, is_won: is_won(solved, board) }) }
+}
+
+pub fn Shelf.record_hint(edit self, deal: Deal, puzzle: Puzzle, seen: Board) {
+  spec was = (old self).game(deal, puzzle)
+  claim if was.board == seen {
+    is_kept(old @games, @games, Game { ..was, hints_taken: was.hints_taken + 1 })
+  } else {
+    identical(self, old self)
+  }
+
+  game = @game(deal, puzzle)
+  if game.board == seen { @keep(Game { ..game, hints_taken: game.hints_taken + 1 }) }
+}
+
+// The other games stay as they were and in order, unless the oldest has to make room.
+spec fn is_kept(before: [Game], after: [Game], game: Game) -> Bool {
+  others = before.filter(other => other.deal != game.deal)
+  after == others[if others.size < 100 { 0 } else { 1 }..] + [game]
+}
+
+fn Shelf.keep(edit self, game: Game) {
+  claim is_kept(old @games, @games, game)
   claim if old @games.size <= 100 { @games.size <= 100 }
 
   // What was kept is what comes back.
