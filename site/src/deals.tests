@@ -146,3 +146,13 @@ test "nothing that's done in a tab that's behind loses a newer note, or counts a
   expect tab.stored(:local, "games") == newer
   expect described(tab, "C2").contains("noted red")
 }
+
+test "a saved game that can't be read doesn't take the others with it" {
+  tab = open_game()
+  put(tab, blue_square, "A1")
+  saved = tab.stored(:local, "games") else panic("a move is saved")
+  stranger = `{"deal":{"level":"trunk","seed":1},"board":{"placed":[],"notes":[]}}`
+  tab.store(:local, "games", saved.replace(`"games":[`, `"games":[` + stranger + ","))
+  tab.reload()
+  expect occupant(tab, "A1") == blue_square
+}
