@@ -156,3 +156,37 @@ test "a saved game that can't be read doesn't take the others with it" {
   tab.reload()
   expect occupant(tab, "A1") == blue_square
 }
+
+fn saved_game(seed: Int) -> Text {
+  `{"deal":{"level":"thimble","seed":`
+    + "{seed}"
+    + `},"board":{"placed":[null,null,null,null,null,`
+    + `null],"notes":[{"at":4,"trait":"yellow","is_present":true}]},"hints_taken":0,"is_won":false}`
+}
+
+test "whichever game is damaged, and however, the others are loaded and saved again" {
+  set_time_limit(2m)
+  damages: List<(Text, Text)> = [
+    ("thimble", "trunk"),
+    (`"seed":`, `"seed":-`),
+    (`"board"`, `"tray"`),
+    ("[null", `[{"color":"round","shape":"round","size":"small","holes":"two_holes"}`),
+    (`"at":4`, `"at":6`),
+    ("true}", `true},{"at":4,"trait":"yellow","is_present":false}`),
+    (`"hints_taken":0`, `"hints_taken":"some"`),
+  ]
+
+  tab = open_game()
+  broken = each(0..3)
+  for (right, wrong) in damages {
+    games = List.filled_by(3, index => {
+      if index == broken { saved_game(9).replace(right, wrong) } else { saved_game(index + 2) }
+    })
+
+    tab.store(:local, "games", `{"games":[` + games.join(",") + "]}")
+    tab.press("h")
+    saved = tab.stored(:local, "games") else panic("a hint is saved")
+    for index, game in games { expect saved.contains(game) == (index != broken) }
+    tab.reload()
+  }
+}
