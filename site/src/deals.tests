@@ -155,6 +155,10 @@ test "a saved game that can't be read doesn't take the others with it" {
   tab.store(:local, "games", saved.replace(`"games":[`, `"games":[` + stranger + ","))
   tab.reload()
   expect occupant(tab, "A1") == blue_square
+
+  // The next save drops it, but not without a copy.
+  put(tab, yellow_square, "B2")
+  expect (tab.stored(:local, "games.replaced") else "").contains(stranger)
 }
 
 fn saved_game(seed: Int) -> Text {

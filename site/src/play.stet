@@ -13,7 +13,7 @@ import ./shelf { Deal, Shelf }
 // A move takes two choices, a compartment and a button, in either order. This is the first of them.
 pub type Choice = nothing | compartment(at: Size) | button(Button)
 
-live saved = storage.slot("games", Shelf())
+live saved = storage.slot("games", Shelf(), from_text: Shelf.from_text)
 pub live shelf = @saved.value
 
 // An address that names no handful goes on from the last visit.

@@ -20,6 +20,19 @@ pub Shelf is Json
 
 pub fn Shelf.new() -> Shelf { Shelf {} }
 
+pub fn Shelf.from_text(text: Str) -> Shelf? {
+  if json.try_decode<Shelf>(text) is some(whole) { return whole }
+
+  // One game that's damaged mustn't cost the player the rest.
+  saved = json.parse(text) catch _ { return none }
+  var games = List<Game>()
+  for item in try saved.at("games").as_list() {
+    games.push(item.decode<Game>() catch _ { continue })
+  }
+
+  Shelf { games }
+}
+
 const most_games = 100
 
 // The saved game, or a new one if there's none that could have been played on this puzzle.
