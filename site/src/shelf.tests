@@ -48,3 +48,10 @@ test "saved text with two notes about one trait isn't read" {
   expect json.try_decode<Board>("\{\"placed\":[null],\"notes\":[{other}]}") is not none
   expect json.try_decode<Board>("\{\"placed\":[null],\"notes\":[{note},{other}]}") is none
 }
+
+test "a hint can be taken whatever count was saved" {
+  game = Game { ..begun(:thimble, 7), hints_taken: 1 << 56 }
+  var shelf = Shelf { games: [game] }
+  shelf.record_hint(game.deal, sample, game.board)
+  expect shelf.games == [game]
+}
