@@ -49,6 +49,8 @@ pub fn Shelf.game(self, deal: Deal, puzzle: Puzzle) -> Game {
     result.board.is_blank() and result.hints_taken == 0 and not result.is_won
   }
 
+  claim never panics
+
   @games.first_where(game => game.deal == deal and belongs(game.board, puzzle))
     else Game { deal, board: Board(puzzle.size()) }
 }
@@ -76,6 +78,8 @@ pub fn Shelf.record_move(edit self, deal: Deal, solved: Solved, seen: Board, boa
     identical(self, old self)
   }
 
+  claim never panics
+
   game = @game(deal, solved.puzzle)
   if game.board == seen { @keep(Game { ..game, board, is_won: is_won(solved, board) }) }
 }
@@ -87,6 +91,8 @@ pub fn Shelf.record_hint(edit self, deal: Deal, puzzle: Puzzle, seen: Board) {
   } else {
     identical(self, old self)
   }
+
+  claim never panics
 
   game = @game(deal, puzzle)
   if game.board == seen { @keep(Game { ..game, hints_taken: game.hints_taken + 1 }) }
