@@ -87,7 +87,7 @@ pub fn Shelf.record_move(edit self, deal: Deal, solved: Solved, seen: Board, boa
 pub fn Shelf.record_hint(edit self, deal: Deal, puzzle: Puzzle, seen: Board) {
   spec was = (old self).game(deal, puzzle)
   claim if was.board == seen {
-    is_kept(old @games, @games, Game { ..was, hints_taken: was.hints_taken + 1 })
+    is_kept(old @games, @games, Game { ..was, hints_taken: min(was.hints_taken + 1, 1 << 56) })
   } else {
     identical(self, old self)
   }
@@ -95,7 +95,10 @@ pub fn Shelf.record_hint(edit self, deal: Deal, puzzle: Puzzle, seen: Board) {
   claim never panics
 
   game = @game(deal, puzzle)
-  if game.board == seen { @keep(Game { ..game, hints_taken: game.hints_taken + 1 }) }
+
+  // A save that was edited by hand may already have the largest count.
+  hints_taken = Size.of(game.hints_taken + 1) else game.hints_taken
+  if game.board == seen { @keep(Game { ..game, hints_taken }) }
 }
 
 // The other games stay as they were and in order, unless the oldest has to make room.
