@@ -194,3 +194,14 @@ test "whichever game is damaged, and however, the others are loaded and saved ag
     tab.reload()
   }
 }
+
+test "Back returns to a game that was opened by the bare address, even after a reload" {
+  tab = open_game()
+  put(tab, blue_square, "A1")
+  tab.visit("/")
+  tab.click("New handful")
+  for _ in 0..3 { tab.press("h") }
+  tab.reload()
+  tab.back()
+  expect plate(tab) == "Handful No. 1" and occupant(tab, "A1") == blue_square
+}
