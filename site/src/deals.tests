@@ -205,3 +205,24 @@ test "Back returns to a game that was opened by the bare address, even after a r
   tab.back()
   expect plate(tab) == "Handful No. 1" and occupant(tab, "A1") == blue_square
 }
+
+fn spill(tab: BrowserTab) -> List<Text> {
+  List.filled_by(
+    tab.count(css(".piece")),
+    index => tab.name_of(css(".spot:nth-child({index + 1}) .piece")),
+  )
+}
+
+test "however the page is opened, its address gives a friend the same handful the next day" {
+  set_time_limit(2m)
+  tab = open_tab("/?tray=pincushion&handful=4")
+  has_begun = each(false, true)
+  if has_begun {
+    for key in "down r o s 2".words() { tab.press(key) }
+  }
+
+  tab.visit(each("/", "/?from=a-friend", "/?tray=vat&handful=3", "/?tray=heirloom", "/#top"))
+  expect spill(tab).size == if has_begun { 9 } else { 6 }
+  wait(24h)
+  expect spill(open_tab(tab.address(), browser: "friend")) == spill(tab)
+}
