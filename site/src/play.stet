@@ -1,4 +1,5 @@
 // The game that's being played, and the moves that can be made in it.
+import router
 import storage
 import extra/undo { History }
 import ./board { Board, Note }
@@ -22,6 +23,13 @@ var opening_deal = @shelf.resume(@shelf.latest_level(), deals.today)
 pub live deal = deals.in_address() else @opening_deal
 pub live solved = setter.set(@deal.level, @deal.seed)
 live game = @shelf.game(@deal, @puzzle)
+
+// Otherwise a reload, Back or a friend could find another handful at this address.
+task put_the_deal_in_the_address {
+  run while deals.in_address() is none
+
+  router.replace(deals.link(@deal))
+}
 
 // A history leads back from one board. If another tab has changed that, Undo would erase its move.
 data Trail { board: Board, history: History<Board> }
