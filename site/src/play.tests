@@ -66,3 +66,20 @@ test "Start over can still be undone after a game in another tab" {
   tab.click("Undo")
   expect occupant(tab, "A1") == blue_square
 }
+
+test "a tray that's solved in another tab can't be spoiled by a key in this one" {
+  tab = open_game()
+  nearly_solve(tab)
+  tab.click(compartment("A1"))
+  put(open_game(), red_flower, "C2")
+  tab.press("backspace")
+  expect tab.count(css(".lid")) == 1 and tab.is_disabled("red")
+}
+
+test "a button that's in hand is let go when another tab places it" {
+  tab = open_game()
+  tab.click(blue_square)
+  put(open_game(), blue_square, "A1")
+  tab.click(compartment("C2"))
+  expect occupant(tab, "A1") == blue_square and tab.is_visible("Notes for C2")
+}
