@@ -71,8 +71,8 @@ tested claim @game.is_won == @is_won
 
 tested claim match @choice {
   :nothing => true
-  :compartment(at) => at < @puzzle.size()
-  :button(button) => @puzzle.handful.has(button)
+  :compartment(at) => at < @puzzle.size() and not @is_won
+  :button(button) => fitting.spill(@puzzle, @board).has(button)
 }
 
 // Whether a button is shown as fitting a compartment.
