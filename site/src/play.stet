@@ -54,10 +54,12 @@ pub fn set_counts_for_me(is_on: Bool) { @counting.set(is_on) }
 // The choice is kept with its deal, since it means nothing in another tray.
 var latest_choice: (Deal, Choice)? = none
 
-pub live choice: Choice = if @latest_choice is some((deal, choice)) and deal == @deal {
-  choice
-} else {
-  :nothing
+// It lapses when its button is placed or the tray is solved, whichever tab does that.
+pub live choice: Choice = match @latest_choice {
+  some((deal, _)) if deal != @deal or @is_won => :nothing
+  some((_, :button(button))) if @board.home_of(button) is not none => :nothing
+  some((_, choice)) => choice
+  none => :nothing
 }
 
 pub live board = @game.board
@@ -181,7 +183,4 @@ fn set_board(changed: Board, steps: History<Board>) {
   @trails[@deal] = Trail { board: changed, history: steps }
   (current, solution, seen) = (@deal, @solved, @board)
   @saved.change(it => it.record_move(current, solution, seen, changed))
-  if @is_won or (@choice is :button(button) and changed.home_of(button) is not none) {
-    choose(:nothing)
-  }
 }
