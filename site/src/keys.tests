@@ -1,4 +1,4 @@
-import test_tabs { BrowserTab, css }
+import test_tabs { BrowserTab, css, role, wait }
 import ./player {
   blue_square, compartment, described, green_flower, nearly_solve, occupant, put, red_flower,
   open_game, yellow_square,
@@ -102,4 +102,31 @@ test "whatever a key does, it saves a game only if it changes the tray or takes 
     tab.press("escape")
     tab.store(:local, "games", none)
   }
+}
+
+// Presses a key many times, and gives each tooltip that appears.
+fn tips_by(tab: BrowserTab, key: Str, presses: Int) -> Set<Text> {
+  var tips = Set<Text>()
+  for _ in 0..presses {
+    tab.press(key)
+    wait(400ms)
+    for tip in tab.texts(role(:tooltip)) { tips.add(tip) }
+  }
+
+  tips
+}
+
+test "the keys can find out what the buttons across each of a compartment's numbers share" {
+  tab = open_game()
+  for (button, place) in [(blue_square, "A1"), (red_flower, "B1"), (yellow_square, "A2")] {
+    tab.press_in(compartment(place), "enter")
+    tab.press_in(button, "enter")
+  }
+
+  tab.press_in(compartment("A1"), "enter")
+  expect tips_by(tab, "n", 3) == Set.of([
+    "A1 and B1 must share exactly 2 features, but they share size.",
+    "A1 and A2 must share nothing, but they share shape and size.",
+  ])
+  expect tab.is_focused(compartment("A1"))
 }
