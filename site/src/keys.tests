@@ -1,4 +1,4 @@
-import test_tabs { BrowserTab, css, role, wait }
+import test_tabs { BrowserTab, css, open_tab, role, wait }
 import ./player {
   blue_square, compartment, described, green_flower, nearly_solve, occupant, put, red_flower,
   open_game, yellow_square,
@@ -129,4 +129,18 @@ test "the keys can find out what the buttons across each of a compartment's numb
     "A1 and A2 must share nothing, but they share shape and size.",
   ])
   expect tab.is_focused(compartment("A1"))
+}
+
+// The pad names the chosen compartment's pins and notes, so the keys don't need their tooltips.
+test "the keys can show every other tooltip, on a solved tray or an unsolved one" {
+  set_time_limit(2m)
+  tab = open_tab("/")
+  while tab.count(css(".lid")) == 0 { tab.press("h") }
+  if each(false, true) { tab.visit("/?tray=pincushion&handful=1") }
+
+  var tips = tips_by(tab, "n", 12)
+  tab.focus(css("#level-heirloom"))
+  for tip in tips_by(tab, "shift+tab", 3) { tips.add(tip) }
+  for tip in tips_by(tab, "tab", 22) { tips.add(tip) }
+  expect tips.size == tab.count(css("[data-tip]:not(.anchor):not(.note):not([disabled])"))
 }
