@@ -4,12 +4,14 @@ import ./advice
 import ./button { Trait }
 import ./hand
 import ./play
+import ./puzzle { Divider }
 
 pub type Action =
   | move(across: Int, down: Int)
   | note(Trait)
   | place_only_fit
   | put_back
+  | next_number
   | hint
   | undo
   | redo
@@ -20,6 +22,7 @@ pub fn general() -> List<Command<Action>> {
   [
     Command { id: :place_only_fit, label: "Place the only button that fits", keys: "p" },
     Command { id: :put_back, label: "Put a button back", keys: "backspace" },
+    Command { id: :next_number, label: "Explain each number in turn", keys: "n" },
     Command { id: :hint, label: "Hint", keys: "h" },
     Command { id: :let_go, label: "Let go", keys: "escape" },
     Command { id: :undo, label: "Undo", keys: "mod+z" },
@@ -61,12 +64,13 @@ fn commands() -> List<Command<Action>> {
 
 var listener = Listener()
 var last_focused: Size? = none
+var last_number: Divider? = none
 
 // The compartment that the arrows move from, and that Tab stops at.
 pub live cursor: Size =
   play.chosen_compartment else min(@last_focused else 0, play.puzzle.size() - 1)
 
-pub fn note_focus(at: Size) { @last_focused = at }
+pub fn note_focus(at: Size) { (@last_focused, @last_number) = (at, none) }
 
 pub fn focus_tray() { Window.focus("compartment-{@cursor}") }
 
@@ -78,6 +82,7 @@ pub fn press(event: KeyEvent) {
     :note(trait) => play.cycle_note(trait)
     :place_only_fit => place_only_fit()
     :put_back => if play.chosen_compartment is some(at) { play.put_back(at) }
+    :next_number => focus_next_number()
     :hint => advice.go_on()
     :undo => play.undo()
     :redo => play.redo()
@@ -105,6 +110,22 @@ fn step_from(at: Size, across: Int, down: Int) -> Size {
 fn place_only_fit() {
   at = play.chosen_compartment else return
   if play.board.placed[at] is none and play.buttons_for(at) is [only] { play.place(at, only) }
+}
+
+// A number shows its tooltip while it has the focus. This goes through the chosen compartment's
+// numbers, or all of them if none is chosen, and then back to the tray.
+fn focus_next_number() {
+  numbers = play.puzzle.dividers.filter(divider => {
+    play.chosen_compartment.map(at => divider.across_from(at) is not none) else true
+  })
+
+  position = numbers.find_where(it => it == @last_number)
+  @last_number = numbers.get(position.map(it => it + 1) else 0)
+  if @last_number is some(it) {
+    Window.focus("number-{it.first}-{it.second}")
+  } else {
+    focus_tray()
+  }
 }
 
 fn let_go() {

@@ -53,15 +53,19 @@ pub view Masthead() {
 view LevelLink(level: Level) {
   is_current = level == play.deal.level
   deal = if is_current { play.deal } else { play.shelf.resume(level, deals.today) }
+  is_done = play.shelf.has_won(Deal { level, seed: deals.today })
 
-  <a id="level-{level.name}" href={deals.link(deal)} aria-current={if is_current { "page" }}>
+  <a
+    id="level-{level.name}"
+    href={deals.link(deal)}
+    aria-current={if is_current { "page" }}
+    data-tip={if is_done { "Today's is solved" }}
+  >
     {level.label}
     <small>
       "{level.size()} buttons"
-      if play.shelf.has_won(Deal { level, seed: deals.today }) {
-        <span class="done" role="img" aria-label="Today's is solved" data-tip="Today's is solved">
-          " ✓"
-        </span>
+      if is_done {
+        <span class="done" role="img" aria-label="Today's is solved">" ✓"</span>
       }
     </small>
   </a>

@@ -90,3 +90,4 @@
 .count-broken { background: var(--wrong); border-radius: 2px; rotate: -12deg; box-shadow: 0 0 0 2.5px white, 0 2px 6px rgb(40 20 0 / 0.6); animation: shudder 0.35s; }
 @keyframes shudder { 25% { rotate: 14deg; scale: 1.25; } 60% { rotate: -22deg; } }
 .count.hinted { background: var(--gold); color: var(--ink); scale: 1.12; box-shadow: 0 0 0 2px var(--ink); }
+.count:focus-visible { outline: 3px solid #1b3275; outline-offset: 2px; }

@@ -87,6 +87,8 @@ view Number(divider: Divider) {
   <span
     class="count count-{standing(play.board, divider).name}"
     class.hinted={advice.divider == divider}
+    id="number-{divider.first}-{divider.second}"
+    tabindex="-1"
     style.--x={x}
     style.--y={y}
     data-tip={about_divider(play.puzzle, play.board, divider)}
