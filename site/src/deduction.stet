@@ -124,9 +124,17 @@ pub fn Step.is_news(self, puzzle: Puzzle, board: Board) -> Bool {
   if is_present { not so_far.is_sure_of(trait) } else { so_far.traits.has(trait) }
 }
 
+pub spec fn Step.is_shown_on(self, board: Board) -> Bool {
+  match @finding {
+    :feature(trait, is_present) => board.notes.has(Note { at: @at, trait, is_present })
+    :button(button) => board.placed[@at] == some(button)
+  }
+}
+
 pub fn Step.apply(self, edit board: Board) {
   require @at < board.placed.size
   claim board.placed.size == old board.placed.size
+  claim @is_shown_on(board)
   claim every answer: List<Button> {
     if agrees(old board, answer) and @finding.is_true_of(answer[@at]) and has_no_repeats(answer) {
       agrees(board, answer)

@@ -54,6 +54,21 @@ fn first_mistake(board: Board, answer: [Button]) -> Hint? {
 pub fn Hint.apply(self, edit board: Board) {
   claim board.placed.size == old board.placed.size
 
+  // It does what it says, and a tray that was right stays right.
+  claim match self {
+    :wrong_button(at, _) => board.placed[at] is none
+    :wrong_note(note) => not board.notes.has(note)
+    :step(step) => step.is_shown_on(board)
+  }
+
+  claim every answer: List<Button> {
+    if has_no_repeats(answer)
+        and agrees(old board, answer)
+        and is_truthful(self, old board, answer) {
+      agrees(board, answer)
+    }
+  }
+
   // Following a hint never costs the player a right button or a right note.
   claim every answer: List<Button> {
     if answer.size == board.placed.size
@@ -77,4 +92,13 @@ spec fn keeps_what_is_right(before: Board, after: Board, answer: [Button]) -> Bo
     and (every note in before.notes {
       if note.is_true_of(answer[note.at]) { after.notes.has(note) }
     })
+}
+
+// A hint never tells the player what they've already placed or noted.
+pub proof fn a_hint_is_not_repeated(solved: Solved, board: Board, step: Step) {
+  require board.placed.size == solved.puzzle.size() and step.at < board.placed.size
+  require step.is_shown_on(board)
+  claim if next_hint(solved, board) returns some(:step(next)) {
+    next.at != step.at or next.finding != step.finding
+  }
 }

@@ -130,6 +130,12 @@ pub fn Shelf.resume(self, level: Level, today: Seed) -> Deal {
   claim result.level == level
   claim result.seed == today or any game in @games { game.deal == result and not game.is_won }
 
+  // An unfinished game is never passed over, unless a later one at its level has been played.
+  claim every at, game in @games {
+    is_latest = game.deal.level == level and @games[at + 1..].all(it => it.deal.level != level)
+    if is_latest and not game.is_won and not game.board.is_blank() { result == game.deal }
+  }
+
   if @games.last_where(game => game.deal.level == level) is some(game) {
     if not game.is_won and not game.board.is_blank() { return game.deal }
   }
