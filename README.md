@@ -5,7 +5,9 @@ A logic puzzle in a web page. Sort a handful of buttons into a tray, where the n
 - Choose a compartment, and the tin dims to show what still fits. Choose a button or drag it to place it.
 - Note a feature on the pad before you know the button: once for yes, and twice for no.
 - **Hint** says where to look, then explains one step, and then makes it for you. If you've made a mistake, it shows you that first.
-- There are four sizes of tray, each with a handful of the day and as many others as you like. The address names the handful, so you can send it to a friend. Your latest 100 games are kept in the browser.
+- There are four sizes of tray, each with a handful of the day and as many others as you like. The address names the handful, so you can send it to a friend. Your latest 100 games are kept in the browser, and the bare address goes on with the last one if it's unfinished.
+- **Undo** is kept for each handful until you reload, or until another tab changes that tray. If two tabs move on one tray at once, the later move is dropped.
+- Rest the pointer on a number, or press **N**, to see what its buttons really share.
 - **?** has the rules and the keys, and a switch that stops the tin from dimming by the numbers.
 
 It's written in Stet, whose pages are experimental. It has been tried only in Chromium.
@@ -14,6 +16,16 @@ It's written in Stet, whose pages are experimental. It has been tried only in Ch
     stet prove             # proves the claims
     stet test --scripts    # runs the tests, which need Chromium and Node 22.15 or later
     stet release           # writes the site to site/dist
+
+## Questions for the owner
+
+SPEC.md doesn't settle these.
+
+- **Should there be a list of unfinished games?** A size's link goes on only with its latest game. An earlier one is still saved, but only Back or its address leads to it.
+- **Should Start over ask first?** It doesn't, since Undo takes it back. But a reload empties Undo, and then the tray is gone. Starting a solved tray over also takes its tick away.
+- **Should unfinished games outlast solved ones?** The 101st game pushes the oldest off, whichever it is.
+- **Should a bookmark open today's handful?** One that's made from the open page keeps the handful that was showing, since the address names it. One of the bare address doesn't.
+- **Should the count of hints be per attempt?** It outlasts Start over, and a hint that's asked for again after a reload counts twice.
 
 ## The rules that it keeps
 
@@ -32,19 +44,26 @@ The game's rules are stated once, as `obeys_rules` in site/src/puzzle.stet: ever
 - A number or a pin counts as broken exactly when the buttons in the tray go against it, and so never while they're right.
 - No button is ever in two compartments, and no compartment has two notes about one trait.
 - Placing a button, putting one back and rubbing out a note change nothing else, except that a button from the tray swaps places. A new note removes just the notes that it contradicts.
-- Saving a game leaves the other games as they were, except that the oldest goes when there would be more than 100. A saved game is loaded exactly when it has the tray's size and its buttons belong to the handful. This stops short of the browser's storage.
+
+**Proved about saving** (which stops short of the browser's storage, and of reading its text)
+
+- A move changes only its game's board, and is saved as a win exactly when it's one. A hint changes only its game's count of hints.
+- Neither is saved unless the saved board is the one that it was made on. That the page passes the board that was showing is only tested.
+- The other games stay as they were, except that the oldest goes when there would be more than 100.
+- A saved game is loaded exactly when it has the tray's size and its buttons belong to the handful. No game on the shelf can make loading or saving panic.
+- A size of tray goes on with its latest game whenever that's begun and unfinished.
 
 **Proved about hints**
 
 - There's always a hint, unless the tray is finished and has no mistake. Working it out never panics. That it ends, and that hints finish a tray, is only tested.
 - What a hint concludes is true of the solution, follows from the tray as it is, and isn't shown there already. What it calls a mistake is one. If you've made a mistake, the hint is about a mistake.
-- Following a hint never removes a right button or a right note.
+- Following a hint makes the move that it describes, and never removes a right button or a right note. A tray that had no mistake still has none.
 - The features that a hint finds to "already match", or to "differ", are just those that do in the solution. The buttons that it tags for a compartment include the right one. Putting these into sentences is only tested.
 
 **Proved about every handler** (in app.stet, and resting on Stet's experimental model of a page)
 
-- A game is saved only by a move or to count a hint, and a hint is counted only if one was found.
-- Every move goes through Undo's history, and is saved as a win exactly when that board was judged to be won.
+- Only the two functions that save a move and count a hint can save a game, and a hint is counted only if one was found.
+- Every move that's saved came from Undo's history. How long the history is kept is only tested.
 - Which move a click or a key makes is only tested, since the prover can't read a page's vars.
 
 **Checked each time, with a panic if it fails**
@@ -56,9 +75,11 @@ The game's rules are stated once, as `obeys_rules` in site/src/puzzle.stet: ever
 - Every seed keeps the puzzle that it first gave. The tests compare 200 whole puzzles, 50 at each level, and load a game as the first version saved it. slow/seeds.stet compares 12,464.
 - A separate search of every arrangement agrees that 48 sample puzzles each have one solution.
 - A hint's words, counts and tags are right. Over whole games at every level, each is compared with what a separate, plain model can see on the table.
-- The page agrees with a plain model over random sessions in one small tray: buttons, notes, dimming, broken clues, the win, Undo and reloading.
-- After every event in any page test, what's chosen is in this puzzle, the saved win is right, and the hint that's showing is about this board.
+- The page agrees with a plain model over random sessions in one small tray: buttons, notes, dimming, broken clues, the win, Undo, reloading and a second tab.
+- After every event in any page test, what's chosen can still be played, the saved win is right, and the hint that's showing is about this board.
 - Numbers and pins are drawn where they apply. Buttons, pins, notes and the pad are drawn in their own colors, which test/pictures.mjs reads from the built page's pixels. It also checks the buttons' shapes and sizes, that dimming shows, and that a number turns green or red. The page's other colors were only checked by eye.
+- A damaged game doesn't take the other saved games with it, and a key that changes nothing saves nothing.
+- The keys can show every tooltip but those of pins and notes, which the pad names.
 - The rest of what the page does: dragging, keys, saving, links and layout.
 
 ## The code
@@ -76,3 +97,5 @@ It's all in site/src, where a view's styles and a file's tests are beside it.
 Links and saved games hold only a level and a seed. So a change to the setter, or to the order of the solver's steps, can change what they open, which must never happen. After touching either, also run `stet build slow/seeds.stet && tmp/seeds`, which takes a minute or two. Never rewrite its digests or site/src/seeds.txt to make them pass.
 
 The page uses Stet's look, icons, dialog, toasts, tooltips, shortcuts, extra/undo and extra/sortable's dragging. It leaves out `Sortable` itself, which reorders a list, since a tray has fixed places that may be empty. It also leaves out widgets/list_keys, which moves along one axis, and widgets/tabs, since the four sizes are links to addresses.
+
+`stet test` says that a few lines of play.stet are "partly tested". Those are its own generated tries of `Board`'s claims on the closures there, and the claims are proved.

@@ -54,7 +54,7 @@ pub fn set_counts_for_me(is_on: Bool) { @counting.set(is_on) }
 // The choice is kept with its deal, since it means nothing in another tray.
 var latest_choice: (Deal, Choice)? = none
 
-// It lapses when its button is placed or the tray is solved, whichever tab does that.
+// A choice doesn't count while its button is placed or the tray is solved, whichever tab did that.
 pub live choice: Choice = match @latest_choice {
   some((deal, _)) if deal != @deal or @is_won => :nothing
   some((_, :button(button))) if @board.home_of(button) is not none => :nothing
