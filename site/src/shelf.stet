@@ -20,17 +20,15 @@ pub Shelf is Json
 
 pub fn Shelf.new() -> Shelf { Shelf {} }
 
+data UnreadShelf { games: List<json.RawJson> }
+UnreadShelf is Json
+
 pub fn Shelf.from_text(text: Str) -> Shelf? {
   if json.try_decode<Shelf>(text) is some(whole) { return whole }
 
   // One game that's damaged mustn't cost the player the rest.
-  saved = json.parse(text) catch _ { return none }
-  var games = List<Game>()
-  for item in try saved.at("games").as_list() {
-    games.push(item.decode<Game>() catch _ { continue })
-  }
-
-  Shelf { games }
+  unread = try json.try_decode<UnreadShelf>(text)
+  Shelf { games: unread.games.filter_map(game => json.try_decode<Game>(game.text())) }
 }
 
 const most_games = 100
