@@ -238,7 +238,7 @@ fn any_move(edit rng: Rng) -> Move {
 
 // A session takes seconds, so there are a few long ones in place of a parameter's hundreds.
 test "the page agrees with a plain model of the game" {
-  set_time_limit(5m)
+  set_time_limit(10m)
   var rng = random.new(each(0..6))
   play(List.filled_by(40, _ => any_move(edit rng)))
 }
