@@ -5,7 +5,7 @@ A logic puzzle in a web page. Sort a handful of buttons into a tray, where the n
 - Choose a compartment, and the tin dims to show what still fits. Choose a button or drag it to place it.
 - Note a feature on the pad before you know the button: once for yes, and twice for no.
 - **Hint** says where to look, then explains one step, and then makes it for you. If you've made a mistake, it shows you that first.
-- There are four sizes of tray, each with a handful of the day and as many others as you like. The address names the handful, so you can send it to a friend. Your latest 100 games are kept in the browser, and the bare address goes on with the last one if it's unfinished.
+- There are four sizes of tray, each with a handful of the day and as many others as you like. The address names the handful, so you can send it to a friend. Your games are kept in the browser, and **Unfinished** lists those that you've begun and not solved.
 - **Undo** is kept for each handful until you reload, or until another tab changes that tray. If two tabs move on one tray at once, the later move is dropped.
 - Rest the pointer on a number, or press **N**, to see what its buttons really share.
 - **?** has the rules and the keys, and a switch that stops the tin from dimming by the numbers.
@@ -17,15 +17,24 @@ It's written in Stet, whose pages are experimental. It has been tried only in Ch
     stet test --scripts    # runs the tests, which need Chromium and Node 22.15 or later
     stet release           # writes the site to site/dist
 
-## Questions for the owner
+## Saved games
 
-SPEC.md doesn't settle these.
+A game is **unfinished** when its tray holds a button or a note and isn't solved. So a full but wrong tray is unfinished, and one that was started over, or where hints were only looked at, isn't. **Playing** a game means making a move or taking a counted hint.
 
-- **Should there be a list of unfinished games?** A size's link goes on only with its latest game. An earlier one is still saved, but only Back or its address leads to it.
-- **Should Start over ask first?** It doesn't, since Undo takes it back. But a reload empties Undo, and then the tray is gone. Starting a solved tray over also takes its tick away.
-- **Should unfinished games outlast solved ones?** The 101st game pushes the oldest off, whichever it is.
-- **Should a bookmark open today's handful?** One that's made from the open page keeps the handful that was showing, since the address names it. One of the bare address doesn't.
-- **Should the count of hints be per attempt?** It outlasts Start over, and a hint that's asked for again after a reload counts twice.
+These must always hold:
+
+- An unfinished game is never lost to make room, unless 100 other unfinished games have been played since.
+- The list shows every saved unfinished game exactly once, and nothing else.
+- Opening the list, or a game from it, changes nothing that's saved.
+
+The owner has also settled these:
+
+- **The list** has all sizes, with the last one played first, and marks the game on the table. An entry opens its game at its own address, and Back returns to the one before. An open list follows what other tabs save, and no key plays the tray behind it.
+- **The latest 100 unfinished games are kept, and the latest 100 others,** solved or blank. When a save would make 101 of one kind, the one of that kind that was played longest ago goes. A move that solves, unsolves, clears or begins a tray changes its kind at once.
+- **A size's link** goes on with the latest saved game of that size if that's unfinished, and otherwise opens today's handful. The bare address does the same for the size that was played last.
+- **A bookmark keeps its handful,** since the address names it. The lid of a solved handful offers "Today's handful" first, whenever today's at that size isn't solved.
+- **Start over doesn't ask first,** since Undo takes it back.
+- **The count of hints belongs to the handful.** It outlasts Start over, and a hint that's asked for again after a reload counts again.
 
 ## The rules that it keeps
 
