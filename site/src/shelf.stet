@@ -14,6 +14,17 @@ pub Deal is Json
 pub data Game { deal: Deal, board: Board, hints_taken: Size = 0, is_won: Bool = false }
 pub Game is Json
 
+fn Game.is_unfinished(self) -> Bool {
+  claim result == is_left_unfinished(self)
+
+  not @is_won and not @board.is_blank()
+}
+
+// Its tray holds at least one button or note, and isn't solved.
+spec fn is_left_unfinished(game: Game) -> Bool {
+  (game.board.placed.any(it => it is not none) or game.board.notes.size > 0) and not game.is_won
+}
+
 // The game that was played last is at the end.
 pub type Shelf { games: List<Game> = [] }
 pub Shelf is Json
@@ -31,7 +42,8 @@ pub fn Shelf.from_text(text: Str) -> Shelf? {
   Shelf { games: unread.games.filter_map(game => json.try_decode<Game>(game.text())) }
 }
 
-const most_games = 100
+// Unfinished games are one kind, and solved or blank ones are the other.
+const most_of_a_kind = 100
 
 // The saved game, or a new one if there's none that could have been played on this puzzle.
 pub fn Shelf.game(self, deal: Deal, puzzle: Puzzle) -> Game {
@@ -99,15 +111,26 @@ pub fn Shelf.record_hint(edit self, deal: Deal, puzzle: Puzzle, seen: Board) {
   if game.board == seen { @keep(Game { ..game, hints_taken }) }
 }
 
-// The other games stay as they were and in order, unless the oldest has to make room.
+// The other games stay as they were and in order, unless the oldest of this game's kind has to make
+// room.
 spec fn is_kept(before: [Game], after: [Game], game: Game) -> Bool {
   others = before.filter(other => other.deal != game.deal)
-  after == others[if others.size < 100 { 0 } else { 1 }..] + [game]
+  if others.count(other => are_one_kind(other, game)) < 100 { return after == others + [game] }
+  others.find_where(other => are_one_kind(other, game)) is some(oldest)
+    and after == others.without(oldest) + [game]
 }
+
+spec fn are_one_kind(a: Game, b: Game) -> Bool { is_left_unfinished(a) == is_left_unfinished(b) }
 
 fn Shelf.keep(edit self, game: Game) {
   claim is_kept(old @games, @games, game)
-  claim if old @games.size <= 100 { @games.size <= 100 }
+
+  // Neither kind grows past 100.
+  claim every kind: Bool {
+    if (old @games).count(it => is_left_unfinished(it) == kind) <= 100 {
+      @games.count(it => is_left_unfinished(it) == kind) <= 100
+    }
+  }
 
   // What was kept is what comes back.
   claim every puzzle: Puzzle {
@@ -115,8 +138,13 @@ fn Shelf.keep(edit self, game: Game) {
   }
 
   @games.retain(other => other.deal != game.deal)
+  kind = game.is_unfinished()
+  is_full = @games.count(other => other.is_unfinished() == kind) >= most_of_a_kind
+  if is_full and @games.find_where(other => other.is_unfinished() == kind) is some(oldest) {
+    _ = @games.remove(oldest)
+  }
+
   @games.push(game)
-  if @games.size > most_games { _ = @games.remove(0) }
 }
 
 pub fn Shelf.has_won(self, deal: Deal) -> Bool {
@@ -135,7 +163,7 @@ pub fn Shelf.resume(self, level: Level, today: Seed) -> Deal {
   }
 
   if @games.last_where(game => game.deal.level == level) is some(game) {
-    if not game.is_won and not game.board.is_blank() { return game.deal }
+    if game.is_unfinished() { return game.deal }
   }
 
   Deal { level, seed: today }

@@ -1,3 +1,4 @@
+import random
 import ./board { Note }
 import ./button { Button }
 import ./samples { cherry, sample }
@@ -27,6 +28,61 @@ test "a full shelf drops the game that was played longest ago" {
   shelf.keep(begun(:thimble, 100))
   seeds = shelf.games.map(game => game.deal.seed)
   expect seeds.size == 100 and seeds.has(0) and not seeds.has(1)
+}
+
+type Tray = buttons | notes | solved | blank
+
+fn left_with(tray: Tray, seed: Seed) -> Game {
+  var board = Board(6)
+  if tray is :buttons | :solved { board.place(0, cherry) }
+  if tray == :notes { board.write(Note { at: 0, trait: :red, is_present: false }) }
+  Game { deal: Deal { level: :thimble, seed }, board, hints_taken: 1, is_won: tray == :solved }
+}
+
+fn seeds_of(games: [Game]) -> List<Int> { games.map(game => Int(game.deal.seed)) }
+
+fn seeds_from(first: Int, last: Int) -> List<Int> {
+  List.filled_by(last - first + 1, index => first + index)
+}
+
+test "a game that changes its kind pushes off the oldest of its new kind, and only that" {
+  var shelf = Shelf {}
+  for seed in 0..100 { shelf.keep(left_with(:notes, seed)) }
+  for seed in 100..200 { shelf.keep(left_with(:solved, seed)) }
+  expect seeds_of(shelf.games) == seeds_from(0, 199)
+
+  if each(true, false) {
+    shelf.keep(left_with(each(Tray.solved, Tray.blank), 99))
+    expect seeds_of(shelf.games) == seeds_from(0, 98) + seeds_from(101, 199) + [99]
+  } else {
+    shelf.keep(left_with(each(Tray.buttons, Tray.notes), 199))
+    expect seeds_of(shelf.games) == seeds_from(1, 199)
+  }
+}
+
+// Generated lists are too short to fill a shelf, so these are long runs from a few seeds.
+test "the shelf agrees with a plain model that has a pile for each kind" {
+  var rng = random.new(each(0..4))
+  var shelf = Shelf {}, unfinished = List<Game>(), others = List<Game>(), dropped = 0
+  for _ in 0..800 {
+    tray = Tray.all[rng.below(4)]
+    game = left_with(tray, rng.below(400))
+    shelf.keep(game)
+
+    unfinished.retain(it => it.deal != game.deal)
+    others.retain(it => it.deal != game.deal)
+    edit pile = if tray is :buttons | :notes { unfinished } else { others }
+    pile.push(game)
+    if pile.size == 101 {
+      _ = pile.remove(0)
+      dropped += 1
+    }
+
+    expect shelf.games.filter(it => it.is_unfinished()) == unfinished
+    expect shelf.games.filter(it => not it.is_unfinished()) == others
+  }
+
+  expect dropped > 100
 }
 
 test "a saved board that has a stranger's button is set aside" {
