@@ -13,6 +13,7 @@ main {
   display: grid;
   grid-template-areas: "tray tin" "notepad guide";
   grid-template-columns: repeat(2, max(var(--stage), min(46vw, 500px)));
+  justify-content: center;
   gap: 24px clamp(12px, 3vw, 56px);
 }
 

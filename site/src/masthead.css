@@ -30,6 +30,9 @@ nav small { color: inherit; font: 0.7rem / 1.2 var(--font-sans); opacity: 0.85; 
 .tools > .ghost { padding-inline: 9px; color: var(--ink); }
 .tools > button:not(.ghost) { margin-inline: 4px; background: var(--paper); box-shadow: 0 1px 3px rgb(60 40 10 / 0.3); }
 
+/* "Unfinished" is a word wherever there's room for one, and a picture on the narrowest screens. */
+.spool { display: none; }
+
 @media (width < 1120px) {
   h1 small { display: block; font-size: 0.46em; }
 }
@@ -44,4 +47,9 @@ nav small { color: inherit; font: 0.7rem / 1.2 var(--font-sans); opacity: 0.85; 
   h1 small { font-size: 0.56em; }
   nav { grid-area: 2 / 1 / auto / -1; }
   nav a { padding: 3px 0; font-size: 0.86rem; }
+}
+
+@media (width < 375px) {
+  .spool { display: contents; }
+  .word { display: none; }
 }

@@ -5,9 +5,11 @@ import ./help { Help }
 import ./play
 import ./setter { Level }
 import ./shelf { Deal }
+import ./unfinished { Unfinished }
 
 pub view Masthead() {
   var shows_help = false
+  var shows_unfinished = false
 
   <header>
     <h1>"Buttons " <small>"From the Biscuit Tin"</small></h1>
@@ -29,6 +31,10 @@ pub view Masthead() {
         <Icon name={icons.shuffle}/>
         <span class="roomy">"New handful"</span>
       </button>
+      <button class="ghost" aria-label="Unfinished" on.click={@shows_unfinished = true}>
+        <span class="spool"><Icon name={icons.spool}/></span>
+        <span class="word">"Unfinished"</span>
+      </button>
       <button
         class="ghost"
         aria-label="Copy link"
@@ -47,6 +53,7 @@ pub view Masthead() {
       </button>
     </div>
   </header>
+  if @shows_unfinished { <Unfinished on.close={@shows_unfinished = false}/> }
   if @shows_help { <Help on.close={@shows_help = false}/> }
 }
 

@@ -147,6 +147,19 @@ fn Shelf.keep(edit self, game: Game) {
   @games.push(game)
 }
 
+// The unfinished games, with the last one played first.
+pub fn Shelf.unfinished(self) -> List<Game> {
+  // A save that was edited by hand may have a board of the wrong size, or two games for one deal.
+  // Those that wouldn't be loaded are left out.
+  var loaded = List<Game>()
+  for game in @games {
+    has_its_size = game.board.placed.size == game.deal.level.size()
+    if has_its_size and loaded.all(it => it.deal != game.deal) { loaded.push(game) }
+  }
+
+  loaded.filter(game => game.is_unfinished()).reversed()
+}
+
 pub fn Shelf.has_won(self, deal: Deal) -> Bool {
   @games.any(game => game.deal == deal and game.is_won)
 }

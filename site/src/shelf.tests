@@ -78,11 +78,18 @@ test "the shelf agrees with a plain model that has a pile for each kind" {
       dropped += 1
     }
 
-    expect shelf.games.filter(it => it.is_unfinished()) == unfinished
+    expect shelf.unfinished() == unfinished.reversed()
     expect shelf.games.filter(it => not it.is_unfinished()) == others
   }
 
   expect dropped > 100
+}
+
+test "a game that was saved twice, or with the wrong size of tray, is listed as it would be loaded" {
+  (first, second) = (left_with(:buttons, 1), left_with(:notes, 1))
+  expect Shelf { games: [first, second, first] }.unfinished() == [first]
+  expect Shelf { games: [left_with(:solved, 1), second] }.unfinished() == []
+  expect Shelf { games: [begun(:thimble, 1), second] }.unfinished() == [second]
 }
 
 test "a saved board that has a stranger's button is set aside" {

@@ -1,0 +1,170 @@
+import test_tabs { BrowserTab, css, open_tab, role, wait }
+import ./player {
+  answer, blue_square, compartment, nearly_solve, occupant, open_game, put, red_flower, red_square,
+}
+
+with test_tabs
+
+const nothing_to_list =
+  "No loose ends! Any tray that you begin and don't finish will wait for you here."
+
+fn entry(position: Int) -> Text { css("li:nth-child({position}) .entry") }
+
+// What the open list shows, such as "Thimble, Handful No. 1, 1 of 6".
+fn entries(tab: BrowserTab) -> List<Text> {
+  expect tab.count(role(:dialog)) == 1
+  List.filled_by(
+    tab.count(css(".entry")),
+    index => tab.texts(css("li:nth-child({index + 1}) .entry > *")).join(", "),
+  )
+}
+
+// Opens the list, reads it and closes it.
+fn listed(tab: BrowserTab) -> List<Text> {
+  tab.press_in("Unfinished", "enter")
+  found = entries(tab)
+  expect tab.is_visible(nothing_to_list) == found.is_empty()
+  tab.press("escape")
+  found
+}
+
+fn note_blue_in_a4(tab: BrowserTab) {
+  tab.visit("/?tray=heirloom&handful=1")
+  tab.click(css("#compartment-12"))
+  tab.click("blue")
+}
+
+fn has_blue_in_a4(tab: BrowserTab) -> Bool {
+  tab.name_of(css("#compartment-12")).starts_with("A4, empty")
+    and tab.name_of(css("#compartment-12")).contains("noted blue")
+}
+
+test "an empty list says so, closes, and saves nothing" {
+  tab = open_tab("/")
+  tab.click("Unfinished")
+  expect entries(tab) == [] and tab.is_visible(nothing_to_list)
+  if each(true, false) { tab.press("escape") } else { tab.click("Close") }
+  expect tab.count(role(:dialog)) == 0 and tab.stored(:local, "games") is none
+}
+
+test "the list has the last game played first, and opens one as it was left" {
+  tab = open_game()
+  put(tab, blue_square, "A1")
+  tab.visit("/?tray=thimble&handful=2")
+  tab.click("Hint")
+  note_blue_in_a4(tab)
+  tab.reload()
+  saved = tab.stored(:local, "games")
+
+  tab.click("Unfinished")
+  expect entries(tab)
+    == ["Heirloom, Handful No. 1, 0 of 16, On the table", "Thimble, Handful No. 1, 1 of 6"]
+  expect tab.attribute(entry(1), "aria-current") == "page"
+  tab.click(entry(2))
+  expect tab.count(role(:dialog)) == 0 and tab.address() == "/?tray=thimble&handful=1"
+  expect occupant(tab, "A1") == blue_square
+  expect listed(tab)
+    == ["Heirloom, Handful No. 1, 0 of 16", "Thimble, Handful No. 1, 1 of 6, On the table"]
+
+  tab.back()
+  expect has_blue_in_a4(tab) and tab.stored(:local, "games") == saved
+}
+
+test "choosing the game on the table only closes the list, so Back still leaves it" {
+  tab = open_tab("/?tray=thimble&handful=2")
+  note_blue_in_a4(tab)
+  tab.click("Unfinished")
+  tab.click(entry(1))
+  expect tab.count(role(:dialog)) == 0 and has_blue_in_a4(tab)
+  tab.back()
+  expect tab.address() == "/?tray=thimble&handful=2"
+}
+
+test "a counted hint brings a game to the top" {
+  tab = open_game()
+  put(tab, blue_square, "A1")
+  note_blue_in_a4(tab)
+  tab.back()
+  tab.click("Hint")
+  expect listed(tab)
+    == ["Thimble, Handful No. 1, 1 of 6, On the table", "Heirloom, Handful No. 1, 0 of 16"]
+}
+
+test "an entry is named as its tray is, today and the day after" {
+  tab = open_tab("/")
+  for _ in 0..3 { tab.press("h") }
+  placed = tab.count(css(".occupant"))
+  expect listed(tab) == ["Thimble, Today's handful, {placed} of 6, On the table"]
+  tab.hide()
+  wait(24h)
+  tab.show()
+  expect listed(tab) == ["Thimble, Handful No. 20270301, {placed} of 6, On the table"]
+}
+
+test "a full but wrong tray is listed, and a solved or cleared one isn't" {
+  set_time_limit(2m)
+  tab = open_game()
+  tab.resize(1280, 800)
+  wait(1s)
+  for at, place in ["A1", "B1", "C2", "A2", "B2", "C1"] { put(tab, answer[at], place) }
+  full: List<Text> = ["Thimble, Handful No. 1, 6 of 6, On the table"]
+  expect listed(tab) == full
+
+  tab.drag(compartment("C1"), compartment("C2"))
+  expect tab.count(css(".lid")) == 1 and listed(tab) == []
+  tab.click("Undo")
+  expect listed(tab) == full
+  tab.click("Start over")
+  expect listed(tab) == []
+  tab.click("Undo")
+  expect listed(tab) == full
+}
+
+test "an open list follows another tab, and H asks for no hint behind it" {
+  first = open_game()
+  nearly_solve(first)
+  second = open_game()
+  saved = first.stored(:local, "games")
+  first.click("Unfinished")
+  expect entries(first) == ["Thimble, Handful No. 1, 5 of 6, On the table"]
+  first.press("h")
+  expect first.count(css(".hinting")) == 0 and first.stored(:local, "games") == saved
+
+  put(second, red_flower, "C2")
+  expect entries(first) == [] and first.is_visible(nothing_to_list)
+}
+
+test "the list works by the keys alone" {
+  tab = open_game()
+  put(tab, blue_square, "A1")
+  note_blue_in_a4(tab)
+  tab.focus("New handful")
+  for key in "tab enter tab tab".words() { tab.press(key) }
+  expect tab.is_focused(entry(2))
+  tab.press("enter")
+  expect occupant(tab, "A1") == blue_square and tab.is_focused("Unfinished")
+}
+
+// The page hears keys when nothing has the focus, so the list must never let go of it.
+test "no key plays the tray behind the list, even when another tab takes the focused entry away" {
+  set_time_limit(2m)
+  other = open_tab("/?tray=heirloom&handful=1")
+  note_blue_in_a4(other)
+  tab = open_game()
+  put(tab, red_square, "A1")
+  tab.click(compartment("A1"))
+  tab.click("Unfinished")
+  tab.focus(entry(2))
+  match each("stays", "goes", "moves up", "all go") {
+    "goes" => other.click("Start over")
+    "moves up" => other.click("blue")
+    "all go" => tab.store(:local, "games", none)
+    else => {}
+  }
+
+  saved = tab.stored(:local, "games")
+  for key in "h r backspace ctrl+z right p n".words() { tab.press(key) }
+  expect tab.stored(:local, "games") == saved
+  tab.press("escape")
+  expect tab.count(role(:dialog)) == 0 and tab.is_visible("Notes for A1")
+}
