@@ -1,4 +1,5 @@
 import test_tabs { BoundingBox, BrowserTab, css, open_blank_tab }
+import ./boxes { encloses }
 import ./setter { Level }
 
 with test_tabs
@@ -42,13 +43,6 @@ test "compartments lie in reading order, so those that share a number are drawn 
     (column, row) = (F64(at % level.columns), F64(at / level.columns))
     expect distance(drawn, (left + column * pitch, top + row * pitch)) < 1.0
   }
-}
-
-fn encloses(outer: BoundingBox, inner: BoundingBox) -> Bool {
-  outer.x <= inner.x
-    and outer.y <= inner.y
-    and inner.x + inner.width <= outer.x + outer.width
-    and inner.y + inner.height <= outer.y + outer.height
 }
 
 // Each of these puzzles has a compartment with two pins.

@@ -1,7 +1,13 @@
-import test_tabs { BrowserTab, css, open_tab, role, wait }
+import json
+import test_tabs { BoundingBox, BrowserTab, css, open_tab, role, wait }
+import ./board { Board, Note }
+import ./boxes { are_apart, encloses }
 import ./player {
   answer, blue_square, compartment, nearly_solve, occupant, open_game, put, red_flower, red_square,
 }
+import ./setter { Level }
+import ./shelf { Deal, Seed, Shelf }
+import ./words { button_name }
 
 with test_tabs
 
@@ -48,6 +54,7 @@ test "an empty list says so, closes, and saves nothing" {
 }
 
 test "the list has the last game played first, and opens one as it was left" {
+  set_time_limit(2m)
   tab = open_game()
   put(tab, blue_square, "A1")
   tab.visit("/?tray=thimble&handful=2")
@@ -167,4 +174,112 @@ test "no key plays the tray behind the list, even when another tab takes the foc
   expect tab.stored(:local, "games") == saved
   tab.press("escape")
   expect tab.count(role(:dialog)) == 0 and tab.is_visible("Notes for A1")
+}
+
+fn solve_thimble(tab: BrowserTab, seed: Int) {
+  tab.visit("/?tray=thimble&handful={seed}")
+  for at, button in setter.set(:thimble, seed).answer {
+    tab.press_in(css("#compartment-{at}"), "enter")
+    tab.press_in(button_name(button), "enter")
+  }
+}
+
+fn saved_shelf(tab: BrowserTab) -> Shelf {
+  Shelf.from_text(tab.stored(:local, "games") else "\{}") else panic("the shelf can be read")
+}
+
+// Playing a hundred games on the page takes a minute. This saves them as another tab would, each
+// either solved or with one note.
+fn play_elsewhere(tab: BrowserTab, level: Level, first: Seed, last: Seed, solves: Bool) {
+  var games = saved_shelf(tab)
+  for seed in first..=last {
+    solved = setter.set(level, seed)
+    var board = Board(level.size())
+    if solves {
+      for at, button in solved.answer { board.place(at, button) }
+    } else {
+      board.write(Note { at: 0, trait: :blue, is_present: true })
+    }
+
+    games.record_move(Deal { level, seed }, solved, Board(level.size()), board)
+  }
+
+  tab.store(:local, "games", json.encode(games))
+}
+
+test "an unfinished game outlasts 150 solved ones, of which the latest 100 are kept" {
+  set_time_limit(3m)
+  tab = open_tab("/")
+  note_blue_in_a4(tab)
+  play_elsewhere(tab, :thimble, 1, 148, solves: true)
+  for seed in 149..=150 { solve_thimble(tab, seed) }
+  expect listed(tab) == ["Heirloom, Handful No. 1, 0 of 16"]
+  tab.press_in(css("#level-heirloom"), "enter")
+  expect tab.address() == "/?tray=heirloom&handful=1" and has_blue_in_a4(tab)
+
+  games = saved_shelf(tab)
+  for seed in 1..=150 {
+    expect games.has_won(Deal { level: :thimble, seed }) == (seed > 50)
+  }
+
+  for seed in [51, 150] {
+    tab.visit("/?tray=thimble&handful={seed}")
+    expect tab.count(css(".lid")) == 1
+  }
+
+  tab.visit("/?tray=thimble&handful=50")
+  expect tab.is_disabled("Start over")
+}
+
+test "the 101st unfinished game pushes off the oldest unfinished one, and not a solved one" {
+  set_time_limit(3m)
+  tab = open_tab("/")
+  solve_thimble(tab, 1)
+  play_elsewhere(tab, :pincushion, 1, 100, solves: false)
+  tab.visit("/?tray=pincushion&handful=101")
+  for key in "down l".words() { tab.press(key) }
+
+  tab.press_in("Unfinished", "enter")
+  expect tab.texts(css(".entry .handful")) == List.filled_by(100, it => "Handful No. {101 - it}")
+  tab.visit("/?tray=pincushion&handful=1")
+  expect tab.is_disabled("Start over")
+  tab.visit("/?tray=thimble&handful=1")
+  expect tab.count(css(".lid")) == 1
+}
+
+test "a list of 100 scrolls on a phone, and nothing in it overlaps or is cut off" {
+  set_time_limit(3m)
+  width = each(320, 390)
+  tab = open_tab("/?tray=workbasket&handful=99999999")
+  tab.resize(width, 800)
+  play_elsewhere(tab, :thimble, 1, 99, solves: false)
+  play_elsewhere(tab, :workbasket, 99_999_999, 99_999_999, solves: false)
+  tab.click("Unfinished")
+  wait(1s)
+
+  screen = BoundingBox { x: 0.0, y: 0.0, width: F64(width), height: 800.0 }
+  (frame, list) = (tab.bounding_box(role(:dialog)), tab.bounding_box(css("dialog ol")))
+  expect encloses(screen, frame) and encloses(frame, list)
+  expect not tab.overflows_horizontally(css("dialog ol"))
+  expect are_apart(tab.bounding_boxes(css("dialog :is(h2, button, .entry)")))
+
+  // The first entry has the longest name, and the mark.
+  parts = tab.bounding_boxes(css("li:first-child .entry > *"))
+  first = tab.bounding_box(entry(1))
+  expect parts.size == 4 and are_apart(parts) and parts.all(part => encloses(first, part))
+
+  expect not encloses(list, tab.bounding_box(entry(100)))
+  tab.scroll_by(css("dialog ol"), 0.0, 20_000.0)
+  wait(1s)
+  expect encloses(list, tab.bounding_box(entry(100))) and encloses(frame, tab.bounding_box("Close"))
+}
+
+test "the masthead has room for Unfinished at every width" {
+  set_time_limit(2m)
+  tab = open_game()
+  for width in [320, 375, 390, 840, 940, 1120, 1280] {
+    tab.resize(width, 800)
+    expect not tab.overflows_horizontally(css("html"))
+    expect are_apart(tab.bounding_boxes(css("h1, nav, .tools > *")))
+  }
 }
