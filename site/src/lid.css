@@ -27,9 +27,13 @@ h2 { margin: 0; color: inherit; font: italic 700 calc(var(--stage) * 0.115) / 1 
 p { margin: 0; }
 .flourish { font-size: calc(var(--stage) * 0.05); line-height: 1; }
 .tally { color: #fff6dc; font: max(1rem, var(--stage) * 0.04) / 1.3 var(--font-heading); }
-button { border: 0; background: linear-gradient(#f9e7b0, #e2bd66); color: #2b1d05; font-weight: 700; }
-button:hover { background: #fdf0c6; }
-a { color: inherit; font: 1.05rem var(--font-heading); text-decoration: underline; }
+
+/* The first choice is gilded, and any second one is only outlined. */
+.handfuls { display: flex; flex-wrap: wrap; justify-content: center; gap: 6px; max-width: calc(var(--stage) * 0.7); }
+.handfuls > * { border: 0; background: linear-gradient(#f9e7b0, #e2bd66); color: #2b1d05; font-weight: 700; }
+.handfuls > * + * { background: none; color: inherit; box-shadow: inset 0 0 0 1.5px #c9a24d; }
+.handfuls > :hover { background: #fdf0c6; color: #2b1d05; }
+.lid > a { color: inherit; font: 1.05rem var(--font-heading); text-decoration: underline; }
 :is(a, button):focus-visible { outline-color: white; }
 
 @media (width < 840px) {
@@ -37,5 +41,7 @@ a { color: inherit; font: 1.05rem var(--font-heading); text-decoration: underlin
   .lid::before { inset: 7px; border-width: 2px; border-radius: 20px; }
   .lid::after, .flourish { display: none; }
   h2 { font-size: 1.8rem; }
-  a { font-size: 0.95rem; }
+  .handfuls { max-width: none; }
+  .handfuls > * { padding-inline: 10px; }
+  .lid > a { font-size: 0.95rem; }
 }
