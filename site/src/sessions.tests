@@ -205,6 +205,16 @@ fn expect_dimming(tab: BrowserTab, seen: Table) {
   }
 }
 
+// This tray is listed, once, while it holds a button or a note and isn't solved.
+fn expect_listing(tab: BrowserTab, seen: Table, is_won: Bool) {
+  placed = 6 - seen.in_the_tin().size
+  is_unfinished = (placed > 0 or not seen.notes.is_empty()) and not is_won
+  tab.press_in("Unfinished", "enter")
+  expect tab.texts(css(".entry[href$='handful=1'] .placed"))
+    == if is_unfinished { ["{placed} of 6"] } else { [] }
+  tab.press("escape")
+}
+
 fn play(moves: [Move]) {
   tab = open_game()
   solved = setter.set(:thimble, 1)
@@ -214,6 +224,7 @@ fn play(moves: [Move]) {
     expect_compartments(tab, model.now)
     expect_breaches(tab, model.now, model.is_won())
     expect_dimming(tab, model.now)
+    expect_listing(tab, model.now, model.is_won())
     expect tab.is_enabled("Undo") == not model.earlier.is_empty()
     expect tab.is_enabled("Redo") == not model.undone.is_empty()
   }
