@@ -88,6 +88,7 @@ pub fn Shelf.record_move(edit self, deal: Deal, solved: Solved, seen: Board, boa
     identical(self, old self)
   }
 
+  claim spares_the_unfinished(old @games, @games, deal)
   claim never panics
 
   game = @game(deal, solved.puzzle)
@@ -102,6 +103,7 @@ pub fn Shelf.record_hint(edit self, deal: Deal, puzzle: Puzzle, seen: Board) {
     identical(self, old self)
   }
 
+  claim spares_the_unfinished(old @games, @games, deal)
   claim never panics
 
   game = @game(deal, puzzle)
@@ -122,8 +124,31 @@ spec fn is_kept(before: [Game], after: [Game], game: Game) -> Bool {
 
 spec fn are_one_kind(a: Game, b: Game) -> Bool { is_left_unfinished(a) == is_left_unfinished(b) }
 
+// Playing one game loses no other that's unfinished, unless the shelf still has 100 unfinished
+// games that were all played after it.
+spec fn spares_the_unfinished(before: [Game], after: [Game], played: Deal) -> Bool {
+  every at, game in before {
+    if is_left_unfinished(game) and game.deal != played and not after.has(game) {
+      after.count(is_left_unfinished) >= 100 and every kept in after {
+        if is_left_unfinished(kept) { kept.deal == played or before[at + 1..].has(kept) }
+      }
+    }
+  }
+}
+
+// No deal has two games, and each board is the size of its tray. Only editing a save spoils that.
+spec fn is_tidy(games: [Game]) -> Bool {
+  games.all_distinct(game => game.deal) and games.all(is_its_trays_size)
+}
+
+spec fn is_its_trays_size(game: Game) -> Bool {
+  game.board.placed.size == game.deal.level.columns * game.deal.level.rows
+}
+
 fn Shelf.keep(edit self, game: Game) {
   claim is_kept(old @games, @games, game)
+  claim spares_the_unfinished(old @games, @games, game.deal)
+  claim if is_tidy(old @games) and is_its_trays_size(game) { is_tidy(@games) }
 
   // Neither kind grows past 100.
   claim every kind: Bool {
@@ -149,10 +174,20 @@ fn Shelf.keep(edit self, game: Game) {
 
 // The unfinished games, with the last one played first.
 pub fn Shelf.unfinished(self) -> List<Game> {
+  claim if is_tidy(@games) { result == @games.filter(is_left_unfinished).reversed() }
+
+  // Whatever was saved, nothing else is listed, and nothing twice.
+  claim every game in result { @games.has(game) and is_left_unfinished(game) }
+  claim result.all_distinct(game => game.deal)
+  claim never panics
+
   // A save that was edited by hand may have a board of the wrong size, or two games for one deal.
   // Those that wouldn't be loaded are left out.
   var loaded = List<Game>()
-  for game in @games {
+  for at, game in @games {
+    invariant loaded.all_distinct(it => it.deal) and loaded.all(it => @games.has(it))
+    invariant if is_tidy(@games) { loaded == @games[..at] }
+
     has_its_size = game.board.placed.size == game.deal.level.size()
     if has_its_size and loaded.all(it => it.deal != game.deal) { loaded.push(game) }
   }
