@@ -15,7 +15,8 @@ pub view Unfinished(on.close) {
     if @games.is_empty() {
       <p>"No loose ends! Any tray that you begin and don't finish will wait for you here."</p>
     } else {
-      <ol>
+      // The list takes the focus if another tab finishes the entry that has it.
+      <ol tabindex="-1">
         for game in @games key game.deal {
           <li><Entry game={game} on.click={on.close()}/></li>
         }

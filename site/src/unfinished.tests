@@ -152,7 +152,7 @@ test "the list works by the keys alone" {
   expect occupant(tab, "A1") == blue_square and tab.is_focused("Unfinished")
 }
 
-// The page hears keys when nothing has the focus, so the list must never let go of it.
+// With the last entry gone, nothing has the focus, and the page's own keys might be heard.
 test "no key plays the tray behind the list, even when another tab takes the focused entry away" {
   set_time_limit(2m)
   other = open_tab("/?tray=heirloom&handful=1")
@@ -163,7 +163,10 @@ test "no key plays the tray behind the list, even when another tab takes the foc
   tab.click("Unfinished")
   tab.focus(entry(2))
   match each("stays", "goes", "moves up", "all go") {
-    "goes" => other.click("Start over")
+    "goes" => {
+      other.click("Start over")
+      expect tab.is_focused(css("dialog ol"))
+    }
     "moves up" => other.click("blue")
     "all go" => tab.store(:local, "games", none)
     else => {}
