@@ -31,7 +31,7 @@ The owner has also settled these:
 
 - **The list** has all sizes, with the last one played first, and marks the game on the table. An entry opens its game at its own address, and Back returns to the one before. An open list follows what other tabs save, and no key plays the tray behind it.
 - **The latest 100 unfinished games are kept, and the latest 100 others,** solved or blank. When a save would make 101 of one kind, the one of that kind that was played longest ago goes. A move that solves, unsolves, clears or begins a tray changes its kind at once.
-- **A size's link** goes on with the latest saved game of that size if that's unfinished, and otherwise opens today's handful. The bare address does the same for the size that was played last.
+- **A size's link** goes on with the latest saved game of that size if that's unfinished, and otherwise opens today's handful. The bare address does the same for the size that was played last. Only saved games count, so once a size's later solved games have been pushed off, its link goes on with an earlier unfinished one.
 - **A bookmark keeps its handful,** since the address names it. The lid of a solved handful offers "Today's handful" first, whenever today's at that size isn't solved.
 - **Start over doesn't ask first,** since Undo takes it back.
 - **The count of hints belongs to the handful.** It outlasts Start over, and a hint that's asked for again after a reload counts again.
@@ -58,9 +58,11 @@ The game's rules are stated once, as `obeys_rules` in site/src/puzzle.stet: ever
 
 - A move changes only its game's board, and is saved as a win exactly when it's one. A hint changes only its game's count of hints.
 - Neither is saved unless the saved board is the one that it was made on. That the page passes the board that was showing is only tested.
-- The other games stay as they were, except that the oldest goes when there would be more than 100.
-- A saved game is loaded exactly when it has the tray's size and its buttons belong to the handful. No game on the shelf can make loading or saving panic.
-- A size of tray goes on with its latest game whenever that's begun and unfinished.
+- The other games stay as they were and in order, except that the oldest of a kind goes when there would be more than 100 of that kind.
+- A move or a hint never loses another unfinished game, unless the shelf still has 100 unfinished games that were all played after it.
+- The games to be listed are just the saved unfinished ones, each once, with the last one played first. If a save was edited to hold a handful twice, or a board of the wrong size, it's only proved that nothing else is listed, and nothing twice. Drawing the list is only tested.
+- A saved game is loaded exactly when it has the tray's size and its buttons belong to the handful. No game on the shelf can make loading, saving or finding the unfinished games panic.
+- A size of tray goes on with its latest saved game whenever that's begun and unfinished.
 
 **Proved about hints**
 
@@ -71,7 +73,7 @@ The game's rules are stated once, as `obeys_rules` in site/src/puzzle.stet: ever
 
 **Proved about every handler** (in app.stet, and resting on Stet's experimental model of a page)
 
-- Only the two functions that save a move and count a hint can save a game, and a hint is counted only if one was found.
+- Only the two functions that save a move and count a hint can save a game, and a hint is counted only if one was found. That opening the list, or a game from it, calls neither is only tested.
 - Every move that's saved came from Undo's history. How long the history is kept is only tested.
 - Which move a click or a key makes is only tested, since the prover can't read a page's vars.
 
@@ -84,7 +86,10 @@ The game's rules are stated once, as `obeys_rules` in site/src/puzzle.stet: ever
 - Every seed keeps the puzzle that it first gave. The tests compare 200 whole puzzles, 50 at each level, and load a game as the first version saved it. slow/seeds.stet compares 12,464.
 - A separate search of every arrangement agrees that 48 sample puzzles each have one solution.
 - A hint's words, counts and tags are right. Over whole games at every level, each is compared with what a separate, plain model can see on the table.
-- The page agrees with a plain model over random sessions in one small tray: buttons, notes, dimming, broken clues, the win, Undo, reloading and a second tab.
+- The page agrees with a plain model over random sessions in one small tray: buttons, notes, dimming, broken clues, the win, Undo, the list of unfinished games, reloading and a second tab.
+- The shelf agrees with a plain model that has a pile for each kind, over long runs that fill both.
+- An open list follows another tab, works by the keys, keeps them from the tray, and fits a phone with 100 entries.
+- A lid offers today's handful just while that's unsolved.
 - After every event in any page test, what's chosen can still be played, the saved win is right, and the hint that's showing is about this board.
 - Numbers and pins are drawn where they apply. Buttons, pins, notes and the pad are drawn in their own colors, which test/pictures.mjs reads from the built page's pixels. It also checks the buttons' shapes and sizes, that dimming shows, and that a number turns green or red. The page's other colors were only checked by eye.
 - A damaged game doesn't take the other saved games with it, and a key that changes nothing saves nothing.
@@ -101,10 +106,12 @@ It's all in site/src, where a view's styles and a file's tests are beside it.
 | Reasoning | counting and deduction make single steps, solver runs them to the end, and route finds the few that the next button needs. progress is the proof that nobody gets stuck |
 | Setting and hinting | setter, hint, explaining, words |
 | State | shelf (what's saved), deals, play, advice, hand (dragging), keys |
-| Views | app, masthead, tray, marks, tin, lid, notepad, guide, help, pictures |
+| Views | app, masthead, tray, marks, tin, lid, notepad, guide, help, unfinished, pictures |
 
 Links and saved games hold only a level and a seed. So a change to the setter, or to the order of the solver's steps, can change what they open, which must never happen. After touching either, also run `stet build slow/seeds.stet && tmp/seeds`, which takes a minute or two. Never rewrite its digests or site/src/seeds.txt to make them pass.
 
-The page uses Stet's look, icons, dialog, toasts, tooltips, shortcuts, extra/undo and extra/sortable's dragging. It leaves out `Sortable` itself, which reorders a list, since a tray has fixed places that may be empty. It also leaves out widgets/list_keys, which moves along one axis, and widgets/tabs, since the four sizes are links to addresses.
+The page uses Stet's look, icons, dialog, toasts, tooltips, shortcuts, extra/undo and extra/sortable's dragging. It leaves out `Sortable` itself, which reorders a list, since a tray has fixed places that may be empty. It also leaves out widgets/list_keys, which moves along one axis, and widgets/tabs, since the four sizes are links to addresses. The list of unfinished games is plain links in a dialog. It leaves out extra/data_table, since it has one fixed order and nothing to sort or filter, and widgets/menus, since it also has to show a heading, or a sentence in place of entries.
+
+The list doesn't set each game's puzzle, which would be slow for 100. So a save that was edited by hand to hold another handful's buttons is listed, and opens blank.
 
 `stet test` says that a few lines of play.stet are "partly tested". Those are its own generated tries of `Board`'s claims on the closures there, and the claims are proved.

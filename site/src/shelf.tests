@@ -60,6 +60,16 @@ test "a game that changes its kind pushes off the oldest of its new kind, and on
   }
 }
 
+test "a level goes on with an earlier unfinished game once its later solved one is pushed off" {
+  var shelf = Shelf {}
+  shelf.keep(begun(:heirloom, 1))
+  shelf.keep(Game { ..begun(:heirloom, 2), is_won: true })
+  for seed in 0..99 { shelf.keep(left_with(:solved, seed)) }
+  expect shelf.resume(:heirloom, today).seed == today
+  shelf.keep(left_with(:solved, 99))
+  expect shelf.resume(:heirloom, today).seed == 1
+}
+
 // Generated lists are too short to fill a shelf, so these are long runs from a few seeds.
 test "the shelf agrees with a plain model that has a pile for each kind" {
   var rng = random.new(each(0..4))
