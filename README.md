@@ -4,6 +4,8 @@ A logic puzzle in a web page. Sort a handful of buttons into a tray, where the n
 
 - Choose a compartment, and the tin dims to show what still fits. Choose a button or drag it to place it.
 - Note a feature on the pad before you know the button: once for yes, and twice for no.
+- **Cross out** a button that can't go in the chosen compartment: press Cross out on the pad, or **X**, and then the button. A right click on the button does it in one go. The same again takes the cross off.
+- **Try an idea** when you want to test a guess. All that you add is tacked in, until you **Keep** it or **Unpick** it.
 - **Hint** says where to look, then explains one step, and then makes it for you. If you've made a mistake, it shows you that first.
 - There are four sizes of tray, each with a handful of the day and as many others as you like. The address names the handful, so you can send it to a friend. Your games are kept in the browser, and **Unfinished** lists those that you've begun and not solved.
 - **Undo** is kept for each handful until you reload, or until another tab changes that tray. If two tabs move on one tray at once, the later move is dropped.
@@ -17,9 +19,35 @@ It's written in Stet, whose pages are experimental. It has been tried only in Ch
     stet test --scripts    # runs the tests, which need Chromium and Node 22.15 or later
     stet release           # writes the site to site/dist
 
+## Crosses and trials
+
+These must always hold:
+
+- Unpick brings back exactly the buttons, notes and crosses on which the trial began, whatever happened in between.
+- While your buttons, notes and crosses are right, the right button is never dimmed, and Hint has a true next step until the tray is solved.
+- Every link and every saved game opens just what it did before there were crosses and trials.
+
+**Crosses**
+
+- Any button in the tin can be crossed out for an empty compartment. It then doesn't fit there, for the page or for a hint, however the dimming switch is set.
+- Cross out stays on until it's pressed again, the compartment is let go, or a trial begins or ends. Otherwise a click places a button, and a drag always does.
+- An empty compartment shows how many crosses it has. That includes any whose button is now in another compartment, which can be taken off once that button is back in the tin.
+- A cross counts as a note for saving, Undo, Start over and unfinished games. Placing or moving a button never removes one.
+- A button can still be put where it's crossed out. The cross then clashes, and doesn't prevent a win.
+- Hint shows a wrong button first, then a wrong note, and then a wrong cross, all before any deduction. Its reason mentions your crosses when one of them rules out a button that would otherwise fit where it's looking.
+
+**Trials**
+
+- An unsolved tray can have one trial at a time. Each button, note or cross in the tray that wasn't in that place when the trial began is **tacked in**, and is drawn with a dashed thread round it.
+- **Keep** ends the trial and leaves the tray as it is. **Unpick** ends it and brings back the tray on which it began.
+- **Unpick and cross out** is offered if the trial's first move put a button from the tin into an empty compartment. It also crosses out that button there, right or not. A move that was undone isn't the first, but one that was reversed by hand is.
+- Beginning a trial is one move for Undo and Redo, and so is each way of ending it. Solving the tray keeps the trial, and Start over ends it and clears the tray. Undo brings it back after either.
+- A trial is saved with its game, and other tabs follow it. Its entry in the list says "Trying an idea".
+- In a trial, hints go by the tray as it stands, and following one is a move of the trial. Unpicking never lowers the count of hints.
+
 ## Saved games
 
-A game is **unfinished** when its tray holds a button or a note and isn't solved. So a full but wrong tray is unfinished, and one that was started over, or where hints were only looked at, isn't. **Playing** a game means making a move or taking a counted hint.
+A game is **unfinished** when it isn't solved, and its tray holds a button, a note or a cross, or has a trial on. So a full but wrong tray is unfinished, and one that was started over, or where hints were only looked at, isn't. **Playing** a game means making a move or taking a counted hint.
 
 These must always hold:
 
