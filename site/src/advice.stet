@@ -36,6 +36,7 @@ tested claim match @hint {
     follows(play.puzzle, play.board, step) and step.is_news(play.puzzle, play.board)
   some(:wrong_button(at, button)) => play.board.placed[at] == button
   some(:wrong_note(note)) => play.board.notes.has(note)
+  some(:wrong_cross(cross)) => play.board.crosses.has(cross)
 }
 
 // The divider that the hint is about.

@@ -1,7 +1,7 @@
-// What a player has done to a tray: the buttons that they've placed, and the notes that they've
-// made.
+// What a player has done to a tray: the buttons that they've placed, and the notes and crosses
+// that they've made.
 import json { Json }
-import ./button { Button, Trait }
+import ./button { Button, Trait, whole_tin }
 
 // Says that the button in compartment `at` has this trait, or that it hasn't.
 pub data Note { at: Size, trait: Trait, is_present: Bool }
@@ -9,7 +9,26 @@ pub Note is Json
 
 pub fn Note.is_true_of(self, button: Button) -> Bool { button.has(@trait) == @is_present }
 
-pub type Board { pub readonly placed: List<Button?>, pub readonly notes: List<Note> }
+// Says that this button doesn't go in compartment `at`.
+pub data Cross { at: Size, button: Button }
+
+// A tray can have 256 crosses. With their buttons spelled out, a full shelf of them wouldn't fit
+// the browser's storage, so each is saved as its compartment and its button's place in the tin.
+pub Cross is StandIn {
+  fn stand_in(self) -> (Size, Size) {
+    (@at, whole_tin.find(@button) else panic("the tin has every kind of button"))
+  }
+
+  fn from_stand_in(take saved: (Size, Size)) -> Cross? {
+    Cross { at: saved.0, button: try whole_tin.get(saved.1) }
+  }
+}
+
+pub type Board {
+  pub readonly placed: List<Button?>,
+  pub readonly notes: List<Note>,
+  pub readonly crosses: List<Cross> = [],
+}
   // No button is ever in two compartments.
   // allow(slow-guard): a tray has at most 16 compartments.
   claim every later in 0..@placed.size {
@@ -25,6 +44,7 @@ pub type Board { pub readonly placed: List<Button?>, pub readonly notes: List<No
       @notes[earlier].at != @notes[later].at or @notes[earlier].trait != @notes[later].trait
     }
   }
+  claim every cross in @crosses { cross.at < @placed.size }
 
 pub Board is Json
 
@@ -34,7 +54,9 @@ pub fn Board.new(size: Size) -> Board {
   Board { placed: List.filled(size, none), notes: [] }
 }
 
-pub fn Board.is_blank(self) -> Bool { @notes.is_empty() and @placed.all(it => it is none) }
+pub fn Board.is_blank(self) -> Bool {
+  @notes.is_empty() and @crosses.is_empty() and @placed.all(it => it is none)
+}
 
 // The buttons in order, or none while a compartment is empty.
 pub fn Board.full_tray(self) -> List<Button>? {
@@ -55,6 +77,7 @@ pub spec fn agrees(board: Board, tray: [Button]) -> Bool {
       board.placed[at] is none or board.placed[at] == some(tray[at])
     })
     and (every note in board.notes { note.is_true_of(tray[note.at]) })
+    and (every cross in board.crosses { cross.button != tray[cross.at] })
 }
 
 pub fn Board.occupant(self, at: Size) -> Button? {
@@ -69,7 +92,7 @@ pub fn Board.home_of(self, button: Button) -> Size? { @placed.find(button) }
 // sends that back to the spill.
 pub fn Board.place(edit self, at: Size, button: Button) {
   require at < @placed.size
-  claim @placed.size == old @placed.size and @notes == old @notes
+  claim @placed.size == old @placed.size and @notes == old @notes and @crosses == old @crosses
   claim @placed[at] == some(button)
   claim every other, was in old @placed {
     if other != at {
@@ -82,12 +105,13 @@ pub fn Board.place(edit self, at: Size, button: Button) {
 
 pub fn Board.put_back(edit self, at: Size) {
   require at < @placed.size
-  claim @placed == (old @placed).with_item_at(at, none) and @notes == old @notes
+  claim @placed == (old @placed).with_item_at(at, none)
+  claim @notes == old @notes and @crosses == old @crosses
 
   @placed[at] = none
 }
 
-// Returns true for a trait that's noted as present, and false for one that's crossed out.
+// Returns true for a trait that's noted as present, and false for one that's noted as absent.
 pub fn Board.noted(self, at: Size, trait: Trait) -> Bool? {
   claim every is_present: Bool {
     (result == is_present) == @notes.has(Note { at, trait, is_present })
@@ -109,7 +133,7 @@ pub spec fn contradicts(a: Note, b: Note) -> Bool {
 // A note replaces any that it contradicts.
 pub fn Board.write(edit self, note: Note) {
   require note.at < @placed.size
-  claim @placed == old @placed and @notes.has(note)
+  claim @placed == old @placed and @crosses == old @crosses and @notes.has(note)
   claim every kept in @notes { kept == note or (old @notes).has(kept) }
   claim every other in old @notes { @notes.has(other) == not contradicts(note, other) }
 
@@ -130,10 +154,27 @@ fn replaces(note: Note, other: Note) -> Bool {
 }
 
 pub fn Board.rub_out(edit self, at: Size, trait: Trait) {
-  claim @placed == old @placed and @noted(at, trait) is none
+  claim @placed == old @placed and @crosses == old @crosses and @noted(at, trait) is none
   claim every note: Note {
     if note.at != at or note.trait != trait { @notes.has(note) == (old @notes).has(note) }
   }
 
   @notes.retain(note => note.at != at or note.trait != trait)
+}
+
+pub fn Board.cross_out(edit self, cross: Cross) {
+  require cross.at < @placed.size
+  claim @placed == old @placed and @notes == old @notes
+  claim @crosses == if (old @crosses).has(cross) { old @crosses } else { old @crosses + [cross] }
+
+  if not @crosses.has(cross) { @crosses.push(cross) }
+}
+
+pub fn Board.take_off(edit self, cross: Cross) {
+  claim @placed == old @placed and @notes == old @notes
+  claim every other: Cross {
+    @crosses.has(other) == (other != cross and (old @crosses).has(other))
+  }
+
+  @crosses.retain(other => other != cross)
 }

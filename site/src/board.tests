@@ -38,3 +38,34 @@ test "rubbing out a note leaves the same note in another compartment" {
   board.rub_out(0, :small)
   expect board.notes == [Note { at: 1, trait: :small, is_present: true }]
 }
+
+test "a cross is made once, outlasts every move of a button, and comes off alone" {
+  (first, second) = (Cross { at: 0, button: cherry }, Cross { at: 1, button: cherry })
+  var board = Board(2)
+  for cross in [first, second, first] { board.cross_out(cross) }
+  expect not board.is_blank()
+
+  board.place(0, cherry)
+  board.place(1, cherry)
+  board.put_back(1)
+  expect board.crosses == [first, second]
+  board.take_off(first)
+  expect board.crosses == [second]
+}
+
+test "every cross reads back as it was saved" (at: Size) {
+  for button in whole_tin {
+    cross = Cross { at, button }
+    expect json.try_decode<Cross>(json.encode(cross)) == cross
+  }
+}
+
+// Saved crosses go by the order of `whole_tin`, so that can't change.
+test "a saved cross names the button that it always has" {
+  expect json.try_decode<List<Cross>>("[[4,0],[0,54],[15,35]]") == [
+    Cross { at: 4, button: cherry },
+    Cross { at: 0, button: berry },
+    Cross { at: 15, button: daisy },
+  ]
+  expect json.try_decode<Cross>("[0,72]") is none
+}

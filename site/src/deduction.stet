@@ -133,7 +133,7 @@ pub spec fn Step.is_shown_on(self, board: Board) -> Bool {
 
 pub fn Step.apply(self, edit board: Board) {
   require @at < board.placed.size
-  claim board.placed.size == old board.placed.size
+  claim board.placed.size == old board.placed.size and board.crosses == old board.crosses
   claim @is_shown_on(board)
   claim every answer: List<Button> {
     if agrees(old board, answer) and @finding.is_true_of(answer[@at]) and has_no_repeats(answer) {

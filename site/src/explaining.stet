@@ -34,6 +34,7 @@ pub fn explain(puzzle: Puzzle, board: Board, hint: Hint) -> Text {
     :wrong_button(_, button) => "The {button_name(button)} doesn't belong in {place}."
     :wrong_note(note) =>
       "Your note “{note_name(note.trait, note.is_present)}” in {place} is mistaken."
+    :wrong_cross(cross) => "Your cross on the {button_name(cross.button)} in {place} is mistaken."
     :step(step) => "{grounds(puzzle, board, step)} {conclusion(place, step.finding)}"
   }
 }

@@ -1,5 +1,5 @@
 // Which buttons still fit a compartment, going by what can be seen in the tray.
-import ./board { Board, agrees }
+import ./board { Board, Cross, agrees }
 import ./button { Button, shared_count }
 import ./puzzle { Divider, Puzzle, has_no_repeats, obeys_rules }
 
@@ -7,6 +7,7 @@ import ./puzzle { Divider, Puzzle, has_no_repeats, obeys_rules }
 pub spec fn defies_a_mark(puzzle: Puzzle, board: Board, at: Size, button: Button) -> Bool {
   (any anchor in puzzle.anchors { anchor.at == at and not button.has(anchor.trait) })
     or (any note in board.notes { note.at == at and button.has(note.trait) != note.is_present })
+    or (any cross in board.crosses { cross.at == at and cross.button == button })
 }
 
 pub spec fn defies_a_number(puzzle: Puzzle, board: Board, at: Size, button: Button) -> Bool {
@@ -20,12 +21,13 @@ spec fn miscounts(button: Button, neighbor: Button?, count: Int) -> Bool {
   neighbor is some(other) and shared_count(button, other) != count
 }
 
-// Whether the button has all that's anchored and noted in the compartment.
-pub fn suits_notes(puzzle: Puzzle, board: Board, at: Size, button: Button) -> Bool {
+// Whether the button has all that's anchored and noted in the compartment, and isn't crossed out.
+pub fn suits_marks(puzzle: Puzzle, board: Board, at: Size, button: Button) -> Bool {
   claim result == not defies_a_mark(puzzle, board, at, button)
 
   puzzle.anchors.all(anchor => anchor.at != at or button.has(anchor.trait))
     and board.notes.all(note => note.at != at or note.is_true_of(button))
+    and not board.crosses.has(Cross { at, button })
 }
 
 // Whether the button shares the right number of features with each neighbor that's been placed.
@@ -45,7 +47,7 @@ pub fn fits(puzzle: Puzzle, board: Board, at: Size, button: Button) -> Bool {
   claim result
     == not (defies_a_mark(puzzle, board, at, button) or defies_a_number(puzzle, board, at, button))
 
-  suits_notes(puzzle, board, at, button) and suits_neighbors(puzzle, board, at, button)
+  suits_marks(puzzle, board, at, button) and suits_neighbors(puzzle, board, at, button)
 }
 
 // The buttons that aren't in the tray.
@@ -77,7 +79,7 @@ pub fn shortlist(puzzle: Puzzle, board: Board, at: Size) -> List<Button> {
 // While the player has made no mistake, the right button is never dimmed.
 pub proof fn the_right_button_fits(puzzle: Puzzle, board: Board, answer: [Button], at: Size) {
   require obeys_rules(puzzle, answer) and agrees(board, answer) and at < answer.size
-  claim suits_notes(puzzle, board, at, answer[at])
+  claim suits_marks(puzzle, board, at, answer[at])
   claim fits(puzzle, board, at, answer[at])
   claim shortlist(puzzle, board, at).has(answer[at])
 }

@@ -23,3 +23,11 @@ test "a placed button leaves the spill, and its numbers narrow the compartments 
   expect shortlist(sample, board, 2) == [daisy]
   expect shortlist(sample, board, 3) == [tile]
 }
+
+test "a cross rules out its one button, in its one compartment" {
+  var board = Board(4)
+  board.cross_out(Cross { at: 1, button: daisy })
+  expect shortlist(sample, board, 1) == [tile, cherry, berry]
+  expect shortlist(sample, board, 2) == [tile, daisy, cherry, berry]
+  expect not suits_marks(sample, board, 1, daisy)
+}

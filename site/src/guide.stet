@@ -51,7 +51,7 @@ fn hint_button_label() -> Text {
   if advice.stage == :nudged { return "Explain" }
   match hint {
     :wrong_button(_, _) => "Put it back"
-    :wrong_note(_) => "Rub it out"
+    :wrong_note(_) | :wrong_cross(_) => "Rub it out"
     :step(step) => if step.finding is :button(_) { "Place it" } else { "Note it" }
   }
 }

@@ -1,17 +1,22 @@
 // Chooses what to tell a player who's stuck.
-import ./board { Board, Note, agrees }
+import ./board { Board, Cross, Note, agrees }
 import ./button { Button }
 import ./deduction { Step }
 import ./puzzle { has_no_repeats }
 import ./route { is_open, route_to_next_button }
 import ./solver { Solved }
 
-pub type Hint = wrong_button(at: Size, button: Button) | wrong_note(Note) | step(Step)
+pub type Hint =
+  | wrong_button(at: Size, button: Button)
+  | wrong_note(Note)
+  | wrong_cross(Cross)
+  | step(Step)
 
 pub fn Hint.at(self) -> Size {
   match self {
     :wrong_button(at, _) => at
     :wrong_note(note) => note.at
+    :wrong_cross(cross) => cross.at
     :step(step) => step.at
   }
 }
@@ -20,7 +25,10 @@ pub fn Hint.at(self) -> Size {
 pub fn next_hint(solved: Solved, board: Board) -> Hint? {
   require board.placed.size == solved.puzzle.size()
   claim if result is some(hint) { is_truthful(hint, board, solved.answer) }
-  claim if not agrees(board, solved.answer) { result is some(:wrong_button(_, _) | :wrong_note(_)) }
+  claim if not agrees(board, solved.answer) {
+    result is some(:wrong_button(_, _) | :wrong_note(_) | :wrong_cross(_))
+  }
+
   claim (result is none) == (agrees(board, solved.answer) and not board.placed.has(none))
   claim if result is some(:step(step)) { is_open(solved.puzzle, board, step) }
   claim never panics
@@ -36,6 +44,7 @@ spec fn is_truthful(hint: Hint, board: Board, answer: [Button]) -> Bool {
     :wrong_button(at, button) =>
       at < board.placed.size and board.placed[at] == some(button) and button != answer[at]
     :wrong_note(note) => board.notes.has(note) and not note.is_true_of(answer[note.at])
+    :wrong_cross(cross) => board.crosses.has(cross) and cross.button == answer[cross.at]
     :step(step) => step.finding.is_true_of(answer[step.at])
   }
 }
@@ -47,7 +56,11 @@ fn first_mistake(board: Board, answer: [Button]) -> Hint? {
     if occupant is some(button) and button != answer[at] { return :wrong_button(at, button) }
   }
 
-  Hint.wrong_note(try board.notes.first_where(note => not note.is_true_of(answer[note.at])))
+  for note in board.notes {
+    if not note.is_true_of(answer[note.at]) { return :wrong_note(note) }
+  }
+
+  Hint.wrong_cross(try board.crosses.first_where(cross => cross.button == answer[cross.at]))
 }
 
 // Does what a hint advises.
@@ -58,6 +71,7 @@ pub fn Hint.apply(self, edit board: Board) {
   claim match self {
     :wrong_button(at, _) => board.placed[at] is none
     :wrong_note(note) => not board.notes.has(note)
+    :wrong_cross(cross) => not board.crosses.has(cross)
     :step(step) => step.is_shown_on(board)
   }
 
@@ -69,7 +83,7 @@ pub fn Hint.apply(self, edit board: Board) {
     }
   }
 
-  // Following a hint never costs the player a right button or a right note.
+  // Following a hint never costs the player a right button, note or cross.
   claim every answer: List<Button> {
     if answer.size == board.placed.size
         and has_no_repeats(answer)
@@ -81,6 +95,7 @@ pub fn Hint.apply(self, edit board: Board) {
   match self {
     :wrong_button(at, _) => board.put_back(at)
     :wrong_note(note) => board.rub_out(note.at, note.trait)
+    :wrong_cross(cross) => board.take_off(cross)
     :step(step) => step.apply(edit board)
   }
 }
@@ -91,6 +106,9 @@ spec fn keeps_what_is_right(before: Board, after: Board, answer: [Button]) -> Bo
   })
     and (every note in before.notes {
       if note.is_true_of(answer[note.at]) { after.notes.has(note) }
+    })
+    and (every cross in before.crosses {
+      if cross.button != answer[cross.at] { after.crosses.has(cross) }
     })
 }
 

@@ -20,7 +20,20 @@ test "a wrong button is pointed out first, then a wrong note, and then a step" {
   expect sample_hint(board) is some(:step(_))
 }
 
-type Scribble = place(at: u8, button: u8) | note(at: u8, trait: Trait, is_present: Bool)
+test "a wrong cross is pointed out before any step, even under its button, and comes off alone" {
+  (right, wrong) = (Cross { at: 0, button: tile }, Cross { at: 0, button: cherry })
+  var board = Board(4)
+  for cross in [right, wrong] { board.cross_out(cross) }
+  if each(false, true) { board.place(0, cherry) }
+  expect sample_hint(board) == :wrong_cross(wrong)
+  Hint.wrong_cross(wrong).apply(edit board)
+  expect board.crosses == [right] and sample_hint(board) is some(:step(_))
+}
+
+type Scribble =
+  | place(at: u8, button: u8)
+  | note(at: u8, trait: Trait, is_present: Bool)
+  | cross(at: u8, button: u8)
 
 test "hints finish any tray, whatever the player has done to it" (
   level: Level,
@@ -35,6 +48,8 @@ test "hints finish any tray, whatever the player has done to it" (
     match scribble {
       :place(at, button) => board.place(at % size, solved.puzzle.handful[button % size])
       :note(at, trait, is_present) => board.write(Note { at: at % size, trait, is_present })
+      :cross(at, button) =>
+        board.cross_out(Cross { at: at % size, button: solved.puzzle.handful[button % size] })
     }
   }
 

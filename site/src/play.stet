@@ -82,7 +82,7 @@ pub fn fits(at: Size, button: Button) -> Bool {
   if @counts_for_me {
     fitting.fits(@puzzle, @board, at, button)
   } else {
-    fitting.suits_notes(@puzzle, @board, at, button)
+    fitting.suits_marks(@puzzle, @board, at, button)
   }
 }
 

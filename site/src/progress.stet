@@ -7,11 +7,13 @@ part of deduction
 
 // Whether `ahead` has filled all that `behind` has, and has ruled out all that it has.
 pub spec fn is_ahead(puzzle: Puzzle, ahead: Board, behind: Board) -> Bool {
-  ahead.placed.size == behind.placed.size and every at in 0..ahead.placed.size {
-    (behind.placed[at] is none or ahead.placed[at] is not none) and every trait: Trait {
-      if is_possible(puzzle, ahead, at, trait) { is_possible(puzzle, behind, at, trait) }
+  ahead.placed.size == behind.placed.size
+    and (every cross in behind.crosses { ahead.crosses.has(cross) })
+    and every at in 0..ahead.placed.size {
+      (behind.placed[at] is none or ahead.placed[at] is not none) and every trait: Trait {
+        if is_possible(puzzle, ahead, at, trait) { is_possible(puzzle, behind, at, trait) }
+      }
     }
-  }
 }
 
 // Whether no way of looking at any empty compartment shows anything new.

@@ -20,9 +20,10 @@ fn Game.is_unfinished(self) -> Bool {
   not @is_won and not @board.is_blank()
 }
 
-// Its tray holds at least one button or note, and isn't solved.
+// Its tray holds at least one button, note or cross, and isn't solved.
 spec fn is_left_unfinished(game: Game) -> Bool {
-  (game.board.placed.any(it => it is not none) or game.board.notes.size > 0) and not game.is_won
+  marks = game.board.notes.size + game.board.crosses.size
+  (game.board.placed.any(it => it is not none) or marks > 0) and not game.is_won
 }
 
 // The game that was played last is at the end.

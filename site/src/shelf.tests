@@ -1,5 +1,5 @@
 import random
-import ./board { Note }
+import ./board { Cross, Note }
 import ./button { Button }
 import ./samples { cherry, sample }
 
@@ -30,12 +30,13 @@ test "a full shelf drops the game that was played longest ago" {
   expect seeds.size == 100 and seeds.has(0) and not seeds.has(1)
 }
 
-type Tray = buttons | notes | solved | blank
+type Tray = buttons | notes | crosses | solved | blank
 
 fn left_with(tray: Tray, seed: Seed) -> Game {
   var board = Board(6)
   if tray is :buttons | :solved { board.place(0, cherry) }
   if tray == :notes { board.write(Note { at: 0, trait: :red, is_present: false }) }
+  if tray == :crosses { board.cross_out(Cross { at: 0, button: cherry }) }
   Game { deal: Deal { level: :thimble, seed }, board, hints_taken: 1, is_won: tray == :solved }
 }
 
@@ -55,7 +56,7 @@ test "a game that changes its kind pushes off the oldest of its new kind, and on
     shelf.keep(left_with(each(Tray.solved, Tray.blank), 99))
     expect seeds_of(shelf.games) == seeds_from(0, 98) + seeds_from(101, 199) + [99]
   } else {
-    shelf.keep(left_with(each(Tray.buttons, Tray.notes), 199))
+    shelf.keep(left_with(each(Tray.buttons, Tray.notes, Tray.crosses), 199))
     expect seeds_of(shelf.games) == seeds_from(1, 199)
   }
 }
@@ -75,13 +76,13 @@ test "the shelf agrees with a plain model that has a pile for each kind" {
   var rng = random.new(each(0..4))
   var shelf = Shelf {}, unfinished = List<Game>(), others = List<Game>(), dropped = 0
   for _ in 0..800 {
-    tray = Tray.all[rng.below(4)]
+    tray = Tray.all[rng.below(Tray.all.size)]
     game = left_with(tray, rng.below(400))
     shelf.keep(game)
 
     unfinished.retain(it => it.deal != game.deal)
     others.retain(it => it.deal != game.deal)
-    edit pile = if tray is :buttons | :notes { unfinished } else { others }
+    edit pile = if tray is :solved | :blank { others } else { unfinished }
     pile.push(game)
     if pile.size == 101 {
       _ = pile.remove(0)
