@@ -1,5 +1,5 @@
 // Puts a hint into words: first a nudge that says where to look, and then the whole reasoning.
-import ./board { Board, agrees }
+import ./board { Board, Cross, agrees }
 import ./button { Button, Feature, Trait, shared_count }
 import ./counting { Outline, covers, must_differ, must_match, outline, verdict }
 import ./deduction { Finding, Step, with_a_partner }
@@ -50,7 +50,7 @@ fn grounds(puzzle: Puzzle, board: Board, step: Step) -> Text {
   match step.reason {
     :spill => from_spill(puzzle, board, step)
     :counting(divider) => from_counting(puzzle, board, step, divider)
-    :last_home => "Every button has to go somewhere, and the tagged one fits no other compartment."
+    :last_home => from_last_home(puzzle, board, step)
     :pairing(divider) => from_pairing(puzzle, board, step, divider)
   }
 }
@@ -74,6 +74,7 @@ fn clues_at(puzzle: Puzzle, board: Board, at: Size) -> List<Text> {
   var clues = List<Text>()
   if puzzle.anchors.any(it => it.at == at) { clues.push("what's pinned") }
   if board.notes.any(it => it.at == at) { clues.push("your notes") }
+  if is_narrowed_by_crosses(puzzle, board, at) { clues.push("your crosses") }
   for divider in puzzle.dividers {
     across = divider.across_from(at) else continue
     if board.placed[across] is not none {
@@ -82,6 +83,26 @@ fn clues_at(puzzle: Puzzle, board: Board, at: Size) -> List<Text> {
   }
 
   clues
+}
+
+fn is_narrowed_by_crosses(puzzle: Puzzle, board: Board, at: Size) -> Bool {
+  board.crosses.any(cross => cross.at == at and makes_a_difference(puzzle, board, cross))
+}
+
+// Whether the button would be a choice for its compartment, but for this cross.
+fn makes_a_difference(puzzle: Puzzle, board: Board, cross: Cross) -> Bool {
+  var without = copy board
+  without.take_off(cross)
+  board.placed[cross.at] is none and shortlist(puzzle, without, cross.at).has(cross.button)
+}
+
+fn from_last_home(puzzle: Puzzle, board: Board, step: Step) -> Text {
+  uses_crosses = board.crosses.any(cross => {
+    step.finding == :button(cross.button) and makes_a_difference(puzzle, board, cross)
+  })
+
+  "Every button has to go somewhere, and {if uses_crosses { "with your crosses, " } else { "" }}"
+    + "the tagged one fits no other compartment."
 }
 
 fn in_common(finding: Finding) -> Text {
@@ -146,8 +167,20 @@ fn from_pairing(puzzle: Puzzle, board: Board, step: Step, divider: Divider) -> T
   partners = shortlist(puzzle, board, across).size
   count = with_a_partner(puzzle, board, step.at, divider).size
   needed = if count == 1 { "the one" } else { "one of the {count}" }
-  "Only the {partners} buttons tagged {other} fit there. To share {shared_amount(divider.count)} "
-    + "with one of those, {place} needs {needed} tagged {place}{in_common(step.finding)}."
+  only = if is_narrowed_by_crosses(puzzle, board, across) {
+    "With your crosses, only"
+  } else {
+    "Only"
+  }
+
+  also = if is_narrowed_by_crosses(puzzle, board, step.at) {
+    "and going by your crosses, "
+  } else {
+    ""
+  }
+
+  "{only} the {partners} buttons tagged {other} fit there. To share {shared_amount(divider.count)} "
+    + "with one of those, {also}{place} needs {needed} tagged {place}{in_common(step.finding)}."
 }
 
 fn other_side(step: Step, divider: Divider) -> Size {

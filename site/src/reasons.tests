@@ -1,6 +1,7 @@
 // Reads every hint of whole games as a doubtful player would. Each fact that a hint gives has to be
 // one that can be seen on the table, and together they have to lead to its conclusion.
-import ./board { Board, Note }
+import random
+import ./board { Board, Cross, Note }
 import ./button { Button, Trait }
 import ./deduction { Finding, Step }
 import ./explaining { Tag, explain, nudge, tags }
@@ -80,6 +81,7 @@ fn by_the_spill(seen: Table, step: Step) -> Grounds {
   var clues = List<Text>()
   if seen.puzzle.anchors.any(it => it.at == at) { clues.push("what's pinned") }
   if seen.notes.any(it => it.at == at) { clues.push("your notes") }
+  if not seen.only_crossed(at).is_empty() { clues.push("your crosses") }
   for (other, count) in seen.filled_neighbors(at) {
     clues.push("the {count} with {seen.place(other)}")
   }
@@ -141,9 +143,11 @@ fn by_the_last_home(seen: Table, step: Step) -> Grounds {
     expect (occupant is none and seen.fitting(at).has(button)) == (at == step.at)
   }
 
+  is_crossed = seen.puzzle.compartments().any(at => seen.only_crossed(at).has(button))
+  joint = if is_crossed { "and with your crosses," } else { "and" }
   Grounds {
     nudge: "One of the buttons that fit {seen.place(step.at)} has nowhere else to go.",
-    reason: "Every button has to go somewhere, and the tagged one fits no other compartment.",
+    reason: "Every button has to go somewhere, {joint} the tagged one fits no other compartment.",
     tags: tagged([button], step.at),
   }
 }
@@ -160,10 +164,17 @@ fn by_pairing(seen: Table, step: Step, divider: Divider) -> Grounds {
   paired = seen.fitting(step.at).filter(a => partners.any(b => matches(a, b) == divider.count))
   needed = if paired.size == 1 { "the one" } else { "one of the {paired.size}" }
   place = seen.place(step.at)
+  only = if seen.only_crossed(across).is_empty() { "Only" } else { "With your crosses, only" }
+  those = if seen.only_crossed(step.at).is_empty() {
+    "those,"
+  } else {
+    "those, and going by your crosses,"
+  }
+
   Grounds {
     nudge: "{think_about(seen, step)}. Which pairs could make the {divider.count} between {sides(seen, divider)}?",
-    reason: "Only the {partners.size} buttons tagged {seen.place(across)} fit there. "
-      + "To share {amounts[divider.count]} with one of those, "
+    reason: "{only} the {partners.size} buttons tagged {seen.place(across)} fit there. "
+      + "To share {amounts[divider.count]} with one of {those} "
       + "{place} needs {needed} tagged {place}{settles(paired, step.finding)}.",
     tags: tagged(paired, step.at) + tagged(partners, across),
   }
@@ -175,7 +186,7 @@ fn read_every_hint(solved: Solved, take board: Board) -> List<Text> {
   var explanations = List<Text>()
   while next_hint(solved, board) is some(hint) {
     :step(step) = hint else panic("the player has made no mistake")
-    seen = Table { puzzle, placed: board.placed, notes: board.notes }
+    seen = Table { puzzle, placed: board.placed, notes: board.notes, crosses: board.crosses }
     expect seen.placed[step.at] is none
 
     grounds = match step.reason {
@@ -219,7 +230,32 @@ test "every reason in these games can be seen on the table, and they have every 
   }
 }
 
-type RightMove = place(at: u8) | note(at: u8, trait: Trait)
+test "so can every reason that rests on right crosses, and each kind of reason says so" {
+  set_time_limit(3m)
+  var rng = random.new(0), explanations = List<Text>()
+  for level in Level.all {
+    for seed in 0..8 {
+      solved = setter.set(level, seed)
+      var board = Board(level.size())
+      for at, right in solved.answer {
+        for button in solved.answer {
+          if button != right and rng.below(20) <= seed { board.cross_out(Cross { at, button }) }
+        }
+      }
+
+      explanations.extend(read_every_hint(solved, board))
+    }
+  }
+
+  for wording in [
+    "your crosses, just one button fits", "with your crosses, the tagged one",
+    "With your crosses, only", "and going by your crosses",
+  ] {
+    expect (wording, explanations.any(it => it.contains(wording))) == (wording, true)
+  }
+}
+
+type RightMove = place(at: u8) | note(at: u8, trait: Trait) | cross(at: u8, button: u8)
 
 test "so can every reason that follows a player's own right moves" (
   level: Level,
@@ -235,6 +271,10 @@ test "so can every reason that follows a player's own right moves" (
       :note(spot, trait) => {
         at = spot % level.size()
         board.write(Note { at, trait, is_present: traits_of(solved.answer[at]).has(trait) })
+      }
+      :cross(spot, index) => {
+        (at, button) = (spot % level.size(), solved.answer[index % level.size()])
+        if button != solved.answer[at] { board.cross_out(Cross { at, button }) }
       }
     }
   }
