@@ -11,8 +11,9 @@
   --lining: #f3e7cc;
   --gold: #f0b429;
   --wrong: #b3261e;
+  --cross: #5c120d;
   --right: #2c6e49;
-  --slash: linear-gradient(to top left, transparent 44%, var(--paper) 45% 47%, #5c120d 48% 52%, var(--paper) 53% 55%, transparent 56%);
+  --slash: linear-gradient(to top left, transparent 44%, var(--paper) 45% 47%, var(--cross) 48% 52%, var(--paper) 53% 55%, transparent 56%);
   --cast-shadow: 4px 18px 26px rgb(40 30 10 / 0.34);
 
   /* The width of the tin, and the most room that the tray may take. */

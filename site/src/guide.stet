@@ -76,6 +76,7 @@ fn prompt() -> Text {
   match play.choice {
     :nothing => "Each number counts what two buttons share, out of color, shape, size and holes. A pinned tag gives one feature away. Choose a compartment to see what fits."
     :compartment(at) => about_compartment(at)
+    :crossing(at) => "{how_many_fit(at)}. Choose any button to cross it out, or to take its cross off."
     :button(button) => {
       homes = play.homes_for(button).size
       places = if homes == 0 {
@@ -92,9 +93,19 @@ fn prompt() -> Text {
 fn about_compartment(at: Size) -> Text {
   place = place_name(play.puzzle, at)
   if play.board.placed[at] is some(button) { return "{place} holds the {button_name(button)}." }
+  suspects = if play.board.crosses.any(it => it.at == at) { "a note, a cross" } else { "a note" }
   match play.buttons_for(at).size {
-    0 => "Nothing in the tin fits {place}, so a note or a button must be wrong."
-    1 => "Just one button fits {place}. Choose it from the tin."
-    count => "{count} buttons fit {place}. Choose one, or note a feature."
+    0 => "{how_many_fit(at)}, so {suspects} or a button must be wrong."
+    1 => "{how_many_fit(at)}. Choose it from the tin."
+    else => "{how_many_fit(at)}. Choose one, or note a feature."
+  }
+}
+
+fn how_many_fit(at: Size) -> Text {
+  place = place_name(play.puzzle, at)
+  match play.buttons_for(at).size {
+    0 => "Nothing in the tin fits {place}"
+    1 => "Just one button fits {place}"
+    count => "{count} buttons fit {place}"
   }
 }

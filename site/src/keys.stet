@@ -11,6 +11,7 @@ pub type Action =
   | note(Trait)
   | place_only_fit
   | put_back
+  | toggle_crossing
   | next_number
   | hint
   | undo
@@ -22,6 +23,7 @@ pub fn general() -> List<Command<Action>> {
   [
     Command { id: :place_only_fit, label: "Place the only button that fits", keys: "p" },
     Command { id: :put_back, label: "Put a button back", keys: "backspace" },
+    Command { id: :toggle_crossing, label: "Cross out buttons, or stop", keys: "x" },
     Command { id: :next_number, label: "Explain each number in turn", keys: "n" },
     Command { id: :hint, label: "Hint", keys: "h" },
     Command { id: :let_go, label: "Let go", keys: "escape" },
@@ -82,6 +84,7 @@ pub fn press(event: KeyEvent) {
     :note(trait) => play.cycle_note(trait)
     :place_only_fit => place_only_fit()
     :put_back => if play.chosen_compartment is some(at) { play.put_back(at) }
+    :toggle_crossing => play.toggle_crossing()
     :next_number => focus_next_number()
     :hint => advice.go_on()
     :undo => play.undo()

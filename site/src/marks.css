@@ -1,4 +1,5 @@
 .marks { --spread: 0.2; }
+.making-room { --spread: 0.285; }
 .pushed-aside { --spread: 0.345; }
 
 /* Each feature has its own corner, so a glance across a divider compares like with like. */
@@ -18,6 +19,7 @@
   translate: calc(var(--across) * var(--spread) * var(--cell)) calc(var(--down) * var(--spread) * var(--cell));
   transition: translate 0.2s, scale 0.2s;
 }
+.making-room .corner { scale: 0.74; }
 .pushed-aside .corner { scale: 0.62; }
 
 .anchor {
@@ -47,6 +49,13 @@
 .crossings { display: grid; grid-template-columns: 76%; place-content: center; }
 .crossings.several { grid-template-columns: 58% 58%; }
 .crossings .note { margin: 4%; }
+
+.crosses { position: absolute; inset: 0; display: flex; align-items: center; justify-content: center; gap: 0.2em; color: var(--cross); font: 700 max(11px, var(--cell) * 0.16) / 1 var(--font-sans); }
+.cross-count { display: flex; align-items: center; gap: 0.12em; animation: jot 0.18s; }
+.stitch { --thickness: 22; width: 0.62em; height: 0.62em; }
+
+/* This sits between a button's holes and the number above it. */
+.defied { --thickness: 22; position: absolute; inset: 17% 41.5% 66%; padding: 3%; border-radius: 12%; background: var(--lining); box-shadow: 0 0 0 calc(var(--cell) * 0.05) var(--paper); }
 
 .uncovered { display: grid; border-radius: 12%; background: var(--lining); }
 .clashing { outline: calc(var(--cell) * 0.035) solid var(--wrong); }

@@ -1,12 +1,25 @@
-// The pins and pencil notes in the corners of a compartment.
+// The pins and pencil notes in the corners of a compartment, and the crosses in its middle.
 import ./button { Feature, Trait }
 import ./counting { outline }
-import ./pictures { TraitPicture }
+import ./pictures { CrossPicture, TraitPicture }
 import ./play
 import ./words { note_name }
 
 pub view Marks(at: Size) {
-  <span class="marks" class.pushed-aside={play.board.placed[at] is not none}>
+  occupant = play.board.placed[at]
+  crosses = play.board.crosses.filter(cross => cross.at == at)
+
+  <span class="marks" class.making-room={not crosses.is_empty()} class.pushed-aside={occupant is not none}>
+    if occupant is some(button) {
+      // A button covers every cross but its own.
+      if crosses.any(cross => cross.button == button) {
+        <span class="defied clashing"><CrossPicture/></span>
+      }
+    } else if not crosses.is_empty() {
+      <span class="crosses">
+        <span class="cross-count"><span class="stitch"><CrossPicture/></span>"{crosses.size}"</span>
+      </span>
+    }
     for feature in Feature.all { <Corner at={at} feature={feature}/> }
   </span>
 }

@@ -1,7 +1,27 @@
 .notepad { display: grid; grid-template-rows: auto 1fr; gap: 6px; }
-header { display: flex; align-items: baseline; justify-content: space-between; gap: 8px; }
-h2 { margin: 0; font: 700 1.08rem / 1.3 var(--font-heading); }
-small { color: var(--pencil); font-size: 0.8rem; }
+header { display: flex; align-items: center; gap: 8px; }
+h2 { margin: 0; font: 700 1.08rem / 1.3 var(--font-heading); white-space: nowrap; }
+small { flex: 1; color: var(--pencil); font-size: 0.8rem; line-height: 1; }
+
+.crosser {
+  display: flex;
+  align-items: center;
+  gap: 3px;
+  width: auto;
+  min-height: 30px;
+  margin-block: -4px -2px;
+  padding: 0 9px 0 6px;
+  border-radius: 7px;
+  background: #f4edda;
+  color: var(--cross);
+  font-size: 0.8rem;
+  font-weight: 700;
+  white-space: nowrap;
+  touch-action: manipulation;
+}
+.crosser:enabled:hover { background: #ece1c2; }
+.crosser:disabled { opacity: 0.5; }
+.crosser[aria-pressed="true"], .crosser[aria-pressed="true"]:hover { background: var(--cross); color: var(--paper); }
 
 /* The four features are laid out as they are in a compartment's corners. */
 .features { display: grid; grid-template-columns: 1fr 1fr; gap: 6px 14px; }
@@ -36,6 +56,8 @@ small { color: var(--pencil); font-size: 0.8rem; }
 @media (width < 840px) {
   .notepad { gap: 3px; }
   h2 { font-size: 0.95rem; }
+  small { font-size: 0.75rem; }
+  .crosser { margin-block: -4px 0; }
   .features { gap: 3px 8px; }
   .chip { min-height: 42px; }
   .glyph { width: 21px; height: 21px; }

@@ -1,4 +1,5 @@
-// The pad on which a player notes features of the chosen compartment.
+// The pad on which a player notes features of the chosen compartment, or starts crossing out.
+import icons { Icon }
 import ./button { Feature, Trait }
 import ./pictures { TraitPicture }
 import ./play
@@ -14,6 +15,15 @@ pub view Notepad() {
         <h2>"Notes"</h2>
         <small>"Choose a compartment first"</small>
       }
+      <button
+        class="crosser plain"
+        aria-pressed={play.is_crossing}
+        disabled={not play.can_cross}
+        on.click={play.toggle_crossing()}
+      >
+        <Icon name={icons.x}/>
+        "Cross out"
+      </button>
     </header>
     <div class="features">
       for feature in Feature.all {

@@ -37,6 +37,9 @@
 .color-green .molding { stroke: #e2f7ea; stroke-width: 3.4; stroke-dasharray: 0 8.333; stroke-linecap: round; }
 .color-blue .molding { stroke: #b4ccff; stroke-width: 1.6; r: 32px; }
 
+.cross-picture { display: block; width: 100%; height: 100%; overflow: visible; fill: none; stroke: var(--cross); stroke-width: var(--thickness, 8); stroke-linecap: round; }
+.halo { stroke: var(--paper); stroke-width: calc(var(--thickness, 8) + 5); }
+
 .trait-picture { display: block; width: 100%; height: 100%; }
 .wound { fill: var(--body); }
 .strands { stroke: var(--dish); stroke-width: 5; }

@@ -39,6 +39,16 @@ pub view ButtonPicture(button: Button, is_sewn: Bool = false) {
   </svg>
 }
 
+// A cross stitch, which has a pale edge so that it shows on any button.
+pub view CrossPicture() {
+  <svg class="cross-picture" viewBox="-50 -50 100 100" aria-hidden="true">
+    <path class="halo" d={cross_stitch}/>
+    <path d={cross_stitch}/>
+  </svg>
+}
+
+const cross_stitch = "M-38-38L38 38M38-38L-38 38"
+
 pub view TraitPicture(trait: Trait) {
   <svg class="trait-picture color-{trait.name}" viewBox="-50 -50 100 100" aria-hidden="true">
     match trait.feature {

@@ -2,7 +2,7 @@
 import router
 import storage
 import extra/undo { History }
-import ./board { Board, Note }
+import ./board { Board, Cross, Note }
 import ./button { Button, Feature, Trait }
 import ./checking
 import ./deals
@@ -12,7 +12,12 @@ import ./setter
 import ./shelf { Deal, Shelf }
 
 // A move takes two choices, a compartment and a button, in either order. This is the first of them.
-pub type Choice = nothing | compartment(at: Size) | button(Button)
+pub type Choice =
+  | nothing
+  | compartment(at: Size)
+  // An empty compartment, for which the buttons that are chosen get crossed out, and not placed.
+  | crossing(at: Size)
+  | button(Button)
 
 live saved = storage.slot("games", Shelf(), from_text: Shelf.from_text)
 pub live shelf = @saved.value
@@ -58,6 +63,7 @@ var latest_choice: (Deal, Choice)? = none
 pub live choice: Choice = match @latest_choice {
   some((deal, _)) if deal != @deal or @is_won => :nothing
   some((_, :button(button))) if @board.home_of(button) is not none => :nothing
+  some((_, :crossing(at))) if @board.placed[at] is not none => :compartment(at)
   some((_, choice)) => choice
   none => :nothing
 }
@@ -66,7 +72,9 @@ pub live board = @game.board
 pub live hints_taken = @game.hints_taken
 pub live puzzle = @solved.puzzle
 pub live is_won = checking.is_won(@solved, @board)
-pub live chosen_compartment: Size? = if @choice is :compartment(at) { at } else { none }
+pub live chosen_compartment: Size? = if @choice is :compartment(at) | :crossing(at) { at } else { none }
+pub live is_crossing = @choice is :crossing(_)
+pub live can_cross = @chosen_compartment is some(at) and @board.placed[at] is none
 
 // The tests check these after every event.
 tested claim @game.is_won == @is_won
@@ -74,6 +82,7 @@ tested claim @game.is_won == @is_won
 tested claim match @choice {
   :nothing => true
   :compartment(at) => at < @puzzle.size() and not @is_won
+  :crossing(at) => @board.placed[at] is none
   :button(button) => fitting.spill(@puzzle, @board).has(button)
 }
 
@@ -97,19 +106,26 @@ pub fn homes_for(button: Button) -> List<Size> {
 }
 
 pub fn choose_compartment(at: Size) {
-  if @choice is :button(button) { place(at, button) } else { toggle(:compartment(at)) }
+  if @choice is :button(button) { return place(at, button) }
+  if @chosen_compartment == at { choose(:nothing) } else { go_to(at) }
 }
 
 pub fn choose_button(button: Button) {
-  if @choice is :compartment(at) { place(at, button) } else { toggle(:button(button)) }
+  match @choice {
+    :compartment(at) => place(at, button)
+    :crossing(_) => toggle_cross(button)
+    :button(held) if held == button => choose(:nothing)
+    else => choose(:button(button))
+  }
 }
 
 pub fn go_to(at: Size) { choose(:compartment(at)) }
 
 pub fn choose(wanted: Choice) { @latest_choice = (@deal, wanted) }
 
-fn toggle(wanted: Choice) {
-  choose(if @choice == wanted { :nothing } else { wanted })
+pub fn toggle_crossing() {
+  at = @chosen_compartment else return
+  if @can_cross and not @is_crossing { choose(:crossing(at)) } else { go_to(at) }
 }
 
 pub fn place(at: Size, button: Button) {
@@ -118,6 +134,21 @@ pub fn place(at: Size, button: Button) {
 }
 
 pub fn put_back(at: Size) { change(it => it.put_back(at)) }
+
+// The cross that a button has for the chosen compartment.
+pub fn cross_on(button: Button) -> Cross? {
+  cross = Cross { at: try @chosen_compartment, button }
+  if @board.crosses.has(cross) { cross } else { none }
+}
+
+pub fn toggle_cross(button: Button) {
+  at = @chosen_compartment else return
+  if not @can_cross { return }
+  match cross_on(button) {
+    some(cross) => change(it => it.take_off(cross))
+    none => change(it => it.cross_out(Cross { at, button }))
+  }
+}
 
 // There's nothing to note about a feature that's pinned.
 pub fn can_note(feature: Feature) -> Bool {

@@ -38,6 +38,14 @@ pub fn put(tab: BrowserTab, button: Str, place: Str) {
   tab.click(compartment(place))
 }
 
+// Crosses buttons out for a compartment, or takes their crosses off, and then lets go.
+pub fn cross(tab: BrowserTab, buttons: [Text], place: Str) {
+  tab.click(compartment(place))
+  tab.click("Cross out")
+  for button in buttons { tab.click(button) }
+  tab.click(compartment(place))
+}
+
 // Puts all but the last button where it belongs.
 pub fn nearly_solve(tab: BrowserTab) {
   for at, button in answer[..5] { put(tab, button, places[at]) }
@@ -54,6 +62,19 @@ pub fn occupant(tab: BrowserTab, place: Str) -> Text {
 // The buttons in the tin that aren't dimmed, in the order of the solved tray.
 pub fn lit(tab: BrowserTab) -> List<Text> {
   answer.filter(name => tab.count(css(".piece[aria-label='{name}']:not(.dimmed)")) == 1)
+}
+
+// The buttons in the tin that are drawn with a cross, in the order of the solved tray.
+pub fn crossed(tab: BrowserTab) -> List<Text> {
+  answer.filter(name => tab.count(css(".piece[aria-label='{name}'] + .cross")) == 1)
+}
+
+// Opens the list of unfinished games, and gives all that it says after each one's name.
+pub fn progress_listed(tab: BrowserTab) -> List<Text> {
+  tab.click("Unfinished")
+  found = tab.texts(css(".entry > :not(b):not(.handful):not(.mark)"))
+  tab.press("escape")
+  found
 }
 
 pub fn prompt(tab: BrowserTab) -> Text { tab.texts(css(".prompt")).join(" ") }

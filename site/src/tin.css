@@ -53,9 +53,18 @@
 }
 .piece:hover { background: none; rotate: 0deg; }
 .piece.dimmed { opacity: 0.2; filter: saturate(0.5); }
+.piece.dimmed.crossed-out { opacity: 0.5; filter: saturate(0.8); }
 .piece.dimmed:is(:hover, :focus-visible) { opacity: 0.55; }
 .piece[aria-pressed="true"] { rotate: 0deg; background: #fff3b8; box-shadow: 0 0 0 3px #fff3b8, 0 0 0 6px #1b3275; }
 .piece.lifted { opacity: 0; transition: none; }
+
+.crossing .piece { cursor: crosshair; }
+.crossing .floor { outline: 3px solid var(--cross); }
+
+/* A cross fades at its middle, so that the button's holes can still be counted. */
+.cross { position: absolute; inset: 4%; pointer-events: none; }
+.cross.tucked { inset: 18%; }
+.cross > :global(svg) { mask: radial-gradient(closest-side, rgb(0 0 0 / 0.12) 36%, black 48%); }
 
 .tags { position: absolute; inset: auto 0 -7px; z-index: 1; display: flex; justify-content: center; gap: 2px; pointer-events: none; }
 .tags.tucked { bottom: calc(20% - 12px); }

@@ -1,17 +1,24 @@
 // The open tin, with the spill of buttons in it.
 import ./advice
+import ./board { Cross }
 import ./button { Button }
 import ./hand
 import ./keys
 import ./lid { Lid }
-import ./pictures { ButtonPicture }
+import ./pictures { ButtonPicture, CrossPicture }
 import ./play
 import ./words { button_name, place_name }
 
 pub view Tin() {
   handful = play.puzzle.handful
 
-  <div class="tin" role="group" aria-label="Spill" style.--piece={piece_width(handful.size)}>
+  <div
+    class="tin"
+    class.crossing={play.is_crossing}
+    role="group"
+    aria-label="Spill"
+    style.--piece={piece_width(handful.size)}
+  >
     <div class="floor">
       for index, button in handful key button { <Piece button={button} index={index}/> }
     </div>
@@ -31,19 +38,27 @@ view Piece(button: Button, index: Int) {
   >
     if play.board.home_of(button) is none {
       is_dimmed = is_ruled_out(button)
+      cross = play.cross_on(button)
       <button
         class="piece plain"
         class.dimmed={is_dimmed}
+        class.crossed-out={cross is not none}
         class.lifted={hand.carried == button}
         aria-label={button_name(button)}
-        aria-description={if is_dimmed { "doesn't fit" }}
+        aria-description={
+          if cross is some(it) { about_cross(it) } else if is_dimmed { "doesn't fit" }
+        }
         aria-pressed={play.choice == :button(button)}
         on.pointerdown={hand.press(button, event)}
-        tabindex={if is_dimmed { -1 }}
+        tabindex={if is_dimmed and not play.is_crossing { -1 }}
         on.click={pick(button, event)}
+        on.contextmenu={cross_at_once(button, event)}
       >
         <ButtonPicture button={button}/>
       </button>
+      if cross is not none and hand.carried != button {
+        <span class="cross" class.tucked={button.size == :small}><CrossPicture/></span>
+      }
       <span class="tags" class.tucked={button.size == :small}>
         for tag in advice.tags if tag.button == button key tag.at {
           <span class="tag" class.across={tag.at != advice.hint?.at()}>
@@ -57,9 +72,18 @@ view Piece(button: Button, index: Int) {
 
 fn pick(button: Button, event: PointerEvent) {
   // A click that has no count came from the keyboard, whose next move is in the tray.
-  if event.click_count == 0 { keys.focus_tray() }
+  if event.click_count == 0 and not play.is_crossing { keys.focus_tray() }
   play.choose_button(button)
 }
+
+fn cross_at_once(button: Button, event: PointerEvent) {
+  // A finger that rests on a button counts as a right click, but may be about to drag it.
+  if event.touch or not play.can_cross { return }
+  event.prevent_default()
+  play.toggle_cross(button)
+}
+
+fn about_cross(cross: Cross) -> Text { "crossed out for {place_name(play.puzzle, cross.at)}" }
 
 fn is_ruled_out(button: Button) -> Bool {
   at = play.chosen_compartment else return false

@@ -71,11 +71,12 @@ fn describe(at: Size) -> Text {
   notes = play.board.notes
     .filter(it => it.at == at)
     .map(it => "noted {note_name(it.trait, it.is_present)}")
+  crosses = play.board.crosses.filter(it => it.at == at).map(it => "crossed out {button_name(it.button)}")
   numbers = puzzle.dividers.filter_map(divider => {
     "shares {divider.count} with {place_name(puzzle, try divider.across_from(at))}"
   })
 
-  ([place_name(puzzle, at), occupant] + pins + notes + numbers).join(", ")
+  ([place_name(puzzle, at), occupant] + pins + notes + crosses + numbers).join(", ")
 }
 
 view Number(divider: Divider) {
