@@ -2,7 +2,6 @@ import extra/undo { History }
 import widgets/toasts { ToastList }
 import widgets/tooltips { Tooltips }
 import ./advice
-import ./board { Board }
 import ./hint
 import ./guide { Guide }
 import ./hand { Carried }
@@ -14,19 +13,20 @@ import ./play
 import ./shelf { Shelf }
 import ./tin { Tin }
 import ./tray { Tray }
+import ./trial { Position }
 
 // These cover every handler, action and task, including those that are added later.
 
 // A game is saved only by a move, or to count a hint.
-claim never uses Storage.set except [play.set_board, play.count_hint, play.set_counts_for_me]
-claim never uses Shelf.record_move except [play.set_board]
+claim never uses Storage.set except [play.set_position, play.count_hint, play.set_counts_for_me]
+claim never uses Shelf.record_move except [play.set_position]
 claim never uses Shelf.record_hint except [play.count_hint]
 
 // Every move is one that Undo can take back, or is itself an Undo or a Redo.
 claim before Shelf.record_move(_, _, _, _, changed) {
-  (any History<Board>.change(_, board, _) returned _ { board == changed })
-    or (any History<Board>.undo(_, board) returned true { board == changed })
-    or (any History<Board>.redo(_, board) returned true { board == changed })
+  (any History<Position>.change(_, position, _) returned _ { position == changed })
+    or (any History<Position>.undo(_, position) returned true { position == changed })
+    or (any History<Position>.redo(_, position) returned true { position == changed })
 }
 
 // Hints are worked out in one place, and only one that was found is counted.

@@ -10,6 +10,7 @@ import ./fitting
 import ./hint { Hint }
 import ./setter
 import ./shelf { Deal, Shelf }
+import ./trial { Position }
 
 // A move takes two choices, a compartment and a button, in either order. This is the first of them.
 pub type Choice =
@@ -36,15 +37,17 @@ task put_the_deal_in_the_address {
   router.replace(deals.link(@deal))
 }
 
-// A history leads back from one board. If another tab has changed that, Undo would erase its move.
-data Trail { board: Board, history: History<Board> }
+// A history leads back from one position. If another tab has changed that, Undo would erase its
+// move.
+data Trail { position: Position, history: History<Position> }
 
 var trails = Map<Deal, Trail>()
 
-live history: History<Board> = if @trails.get(@deal) is some(trail) and trail.board == @board {
+live history: History<Position> = if @trails.get(@deal) is some(trail)
+    and trail.position == @position {
   trail.history
 } else {
-  History<Board>.new()
+  History<Position>.new()
 }
 
 pub live can_undo = @history.can_undo()
@@ -68,11 +71,18 @@ pub live choice: Choice = match @latest_choice {
   none => :nothing
 }
 
+pub live position = @game.position()
 pub live board = @game.board
 pub live hints_taken = @game.hints_taken
 pub live puzzle = @solved.puzzle
 pub live is_won = checking.is_won(@solved, @board)
-pub live chosen_compartment: Size? = if @choice is :compartment(at) | :crossing(at) { at } else { none }
+
+pub live chosen_compartment: Size? = if @choice is :compartment(at) | :crossing(at) {
+  at
+} else {
+  none
+}
+
 pub live is_crossing = @choice is :crossing(_)
 pub live can_cross = @chosen_compartment is some(at) and @board.placed[at] is none
 
@@ -190,28 +200,34 @@ pub fn follow(hint: Hint) {
 }
 
 pub fn start_over() {
-  change(it => it = Board(it.placed.size))
+  make_move(it => it.start_over())
   choose(:nothing)
 }
 
 pub fn undo() {
-  var earlier = copy @board, steps = copy @history
-  if steps.undo(edit earlier) { set_board(earlier, steps) }
+  var earlier = copy @position, steps = copy @history
+  if steps.undo(edit earlier) { set_position(earlier, steps) }
 }
 
 pub fn redo() {
-  var later = copy @board, steps = copy @history
-  if steps.redo(edit later) { set_board(later, steps) }
+  var later = copy @position, steps = copy @history
+  if steps.redo(edit later) { set_position(later, steps) }
 }
 
 fn change(make_change: fn(edit Board)) {
-  var changed = copy @board, steps = copy @history
-  steps.change(edit changed, make_change)
-  if changed != @board { set_board(changed, steps) }
+  var changed = copy @board
+  make_change(edit changed)
+  make_move(it => it.move_to(@solved, changed))
 }
 
-fn set_board(changed: Board, steps: History<Board>) {
-  @trails[@deal] = Trail { board: changed, history: steps }
-  (current, solution, seen) = (@deal, @solved, @board)
+fn make_move(make_change: fn(edit Position)) {
+  var changed = copy @position, steps = copy @history
+  steps.change(edit changed, make_change)
+  if changed != @position { set_position(changed, steps) }
+}
+
+fn set_position(changed: Position, steps: History<Position>) {
+  @trails[@deal] = Trail { position: changed, history: steps }
+  (current, solution, seen) = (@deal, @solved, @position)
   @saved.change(it => it.record_move(current, solution, seen, changed))
 }

@@ -5,25 +5,36 @@ import ./checking { is_won }
 import ./puzzle { Puzzle }
 import ./setter { Level }
 import ./solver { Solved }
+import ./trial { Position, Trial }
 
 pub type Seed = Int where 0 <= it <= 99_999_999
 
 pub data Deal { level: Level, seed: Seed }
 pub Deal is Json
 
-pub data Game { deal: Deal, board: Board, hints_taken: Size = 0, is_won: Bool = false }
+pub data Game {
+  deal: Deal,
+  board: Board,
+  trial: Trial? = none,
+  hints_taken: Size = 0,
+  is_won: Bool = false,
+}
+
 pub Game is Json
+
+pub fn Game.position(self) -> Position { Position(@board, trial: @trial) }
 
 fn Game.is_unfinished(self) -> Bool {
   claim result == is_left_unfinished(self)
 
-  not @is_won and not @board.is_blank()
+  not @is_won and (not @board.is_blank() or @trial is not none)
 }
 
-// Its tray holds at least one button, note or cross, and isn't solved.
+// Its tray holds at least one button, note or cross, or has a trial on, and isn't solved.
 spec fn is_left_unfinished(game: Game) -> Bool {
   marks = game.board.notes.size + game.board.crosses.size
-  (game.board.placed.any(it => it is not none) or marks > 0) and not game.is_won
+  (game.board.placed.any(it => it is not none) or marks > 0 or game.trial is not none)
+    and not game.is_won
 }
 
 // The game that was played last is at the end.
@@ -53,25 +64,35 @@ pub fn Shelf.game(self, deal: Deal, puzzle: Puzzle) -> Game {
     if occupant is some(button) { puzzle.handful.has(button) }
   }
 
+  claim if result.trial is some(trial) { is_for(trial.start, puzzle) }
+
   // A saved game is never passed over, and nothing else is made up.
   claim if @games.any(game => is_playable(game, deal, puzzle)) {
     @games.has(result)
   } else {
-    result.board.is_blank() and result.hints_taken == 0 and not result.is_won
+    result.position().is_blank() and result.hints_taken == 0 and not result.is_won
   }
 
   claim never panics
 
-  @games.first_where(game => game.deal == deal and belongs(game.board, puzzle))
+  @games.first_where(game => game.deal == deal and game.belongs_to(puzzle))
     else Game { deal, board: Board(puzzle.size()) }
 }
 
 spec fn is_playable(game: Game, deal: Deal, puzzle: Puzzle) -> Bool {
   game.deal == deal
-    and game.board.placed.size == puzzle.handful.size
-    and every occupant in game.board.placed {
-      if occupant is some(button) { puzzle.handful.has(button) }
-    }
+    and is_for(game.board, puzzle)
+    and if game.trial is some(trial) { is_for(trial.start, puzzle) }
+}
+
+spec fn is_for(board: Board, puzzle: Puzzle) -> Bool {
+  board.placed.size == puzzle.handful.size and every occupant in board.placed {
+    if occupant is some(button) { puzzle.handful.has(button) }
+  }
+}
+
+fn Game.belongs_to(self, puzzle: Puzzle) -> Bool {
+  belongs(@board, puzzle) and (@trial.map(trial => belongs(trial.start, puzzle)) else true)
 }
 
 fn belongs(board: Board, puzzle: Puzzle) -> Bool {
@@ -79,12 +100,17 @@ fn belongs(board: Board, puzzle: Puzzle) -> Bool {
     and board.placed.all(occupant => occupant.map(button => puzzle.handful.has(button)) else true)
 }
 
-// `seen` is the board that the player was looking at. If another tab has changed it since, nothing
-// is saved, since that would erase the other tab's move.
-pub fn Shelf.record_move(edit self, deal: Deal, solved: Solved, seen: Board, board: Board) {
+// `seen` is what the player was looking at. If another tab has changed its board or its trial
+// since, nothing is saved, since that would erase the other tab's move.
+pub fn Shelf.record_move(edit self, deal: Deal, solved: Solved, seen: Position, next: Position) {
   spec was = (old self).game(deal, solved.puzzle)
-  claim if was.board == seen {
-    is_kept(old @games, @games, Game { ..was, board, is_won: is_won(solved, board) })
+  claim if was.board == seen.board and was.trial == seen.trial {
+    is_kept(old @games, @games, Game {
+      ..was,
+      board: next.board,
+      trial: next.trial,
+      is_won: is_won(solved, next.board),
+    })
   } else {
     identical(self, old self)
   }
@@ -93,7 +119,8 @@ pub fn Shelf.record_move(edit self, deal: Deal, solved: Solved, seen: Board, boa
   claim never panics
 
   game = @game(deal, solved.puzzle)
-  if game.board == seen { @keep(Game { ..game, board, is_won: is_won(solved, board) }) }
+  if game.position() != seen { return }
+  @keep(Game { ..game, board: next.board, trial: next.trial, is_won: is_won(solved, next.board) })
 }
 
 pub fn Shelf.record_hint(edit self, deal: Deal, puzzle: Puzzle, seen: Board) {
@@ -208,7 +235,7 @@ pub fn Shelf.resume(self, level: Level, today: Seed) -> Deal {
   // An unfinished game is never passed over, unless a later one at its level has been played.
   claim every at, game in @games {
     is_latest = game.deal.level == level and @games[at + 1..].all(it => it.deal.level != level)
-    if is_latest and not game.is_won and not game.board.is_blank() { result == game.deal }
+    if is_latest and is_left_unfinished(game) { result == game.deal }
   }
 
   if @games.last_where(game => game.deal.level == level) is some(game) {

@@ -2,6 +2,7 @@ import random
 import ./board { Cross, Note }
 import ./button { Button }
 import ./samples { cherry, sample }
+import ./solver { solve }
 
 const today = 20270108
 
@@ -30,14 +31,29 @@ test "a full shelf drops the game that was played longest ago" {
   expect seeds.size == 100 and seeds.has(0) and not seeds.has(1)
 }
 
-type Tray = buttons | notes | crosses | solved | blank
+type Tray = buttons | notes | crosses | trial | solved | blank
+
+fn solved_sample() -> Solved { solve(sample, 0) else panic("the sample can be solved") }
+
+fn trying(board: Board) -> Position {
+  var position = Position(board)
+  position.try_an_idea(solved_sample())
+  position
+}
 
 fn left_with(tray: Tray, seed: Seed) -> Game {
   var board = Board(6)
   if tray is :buttons | :solved { board.place(0, cherry) }
   if tray == :notes { board.write(Note { at: 0, trait: :red, is_present: false }) }
   if tray == :crosses { board.cross_out(Cross { at: 0, button: cherry }) }
-  Game { deal: Deal { level: :thimble, seed }, board, hints_taken: 1, is_won: tray == :solved }
+  trial = if tray == :trial { trying(board).trial } else { none }
+  Game {
+    deal: Deal { level: :thimble, seed },
+    board,
+    trial,
+    hints_taken: 1,
+    is_won: tray == :solved,
+  }
 }
 
 fn seeds_of(games: [Game]) -> List<Int> { games.map(game => Int(game.deal.seed)) }
@@ -56,7 +72,7 @@ test "a game that changes its kind pushes off the oldest of its new kind, and on
     shelf.keep(left_with(each(Tray.solved, Tray.blank), 99))
     expect seeds_of(shelf.games) == seeds_from(0, 98) + seeds_from(101, 199) + [99]
   } else {
-    shelf.keep(left_with(each(Tray.buttons, Tray.notes, Tray.crosses), 199))
+    shelf.keep(left_with(each(Tray.buttons, Tray.notes, Tray.crosses, Tray.trial), 199))
     expect seeds_of(shelf.games) == seeds_from(1, 199)
   }
 }
@@ -128,4 +144,19 @@ test "a hint can be taken whatever count was saved" {
   var shelf = Shelf { games: [game] }
   shelf.record_hint(game.deal, sample, game.board)
   expect shelf.games == [game]
+}
+
+test "a move isn't saved over a trial that another tab has just begun" {
+  deal = Deal { level: :thimble, seed: 7 }
+  blank = Position(Board(4))
+  var shelf = Shelf {}
+  shelf.record_move(deal, solved_sample(), blank, trying(Board(4)))
+  shelf.record_move(deal, solved_sample(), blank, begun(:thimble, 7).position())
+  expect shelf.game(deal, sample).position() == trying(Board(4))
+  expect shelf.resume(:thimble, today) == deal
+}
+
+test "a saved trial that began on another size of tray is set aside" {
+  game = Game { ..begun(:thimble, 7), trial: trying(Board(6)).trial }
+  expect Shelf { games: [game] }.game(game.deal, sample).position().is_blank()
 }

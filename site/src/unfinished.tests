@@ -7,6 +7,7 @@ import ./player {
 }
 import ./setter { Level }
 import ./shelf { Deal, Seed, Shelf }
+import ./trial { Position }
 import ./words { button_name }
 
 with test_tabs
@@ -204,7 +205,7 @@ fn play_elsewhere(tab: BrowserTab, level: Level, first: Seed, last: Seed, solves
       board.write(Note { at: 0, trait: :blue, is_present: true })
     }
 
-    games.record_move(Deal { level, seed }, solved, Board(level.size()), board)
+    games.record_move(Deal { level, seed }, solved, Position(Board(level.size())), Position(board))
   }
 
   tab.store(:local, "games", json.encode(games))
