@@ -12,12 +12,13 @@
   --gold: #f0b429;
   --wrong: #b3261e;
   --cross: #5c120d;
+  --tacking: #74256f;
   --right: #2c6e49;
   --slash: linear-gradient(to top left, transparent 44%, var(--paper) 45% 47%, var(--cross) 48% 52%, var(--paper) 53% 55%, transparent 56%);
   --cast-shadow: 4px 18px 26px rgb(40 30 10 / 0.34);
 
   /* The width of the tin, and the most room that the tray may take. */
-  --stage: clamp(330px, min(45vw, 100dvh - 278px), 620px);
+  --stage: clamp(330px, min(45vw, 100dvh - 304px), 620px);
   --tray-height: var(--stage);
 }
 

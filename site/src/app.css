@@ -19,7 +19,7 @@ main {
 
 .tray-area { grid-area: tray; place-self: center; }
 .tin-area { grid-area: tin; place-self: center; }
-.guide-area { grid-area: guide; display: grid; min-height: 150px; }
+.guide-area { grid-area: guide; display: grid; min-height: 176px; }
 .notepad-area { grid-area: notepad; display: grid; }
 
 @media (width < 840px) {

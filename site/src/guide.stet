@@ -35,11 +35,36 @@ pub view Guide() {
       <Tool
         name="Start over"
         icon={icons.eraser}
-        disabled={play.board.is_blank()}
+        disabled={play.position.is_blank()}
         on.click={play.start_over()}
       />
     </div>
+    <Idea/>
   </section>
+}
+
+// The row takes the focus when the button that had it goes.
+view Idea() {
+  <div class="idea" class.trying={play.is_trying} role="group" aria-label="Trial" tabindex="-1">
+    if play.is_trying {
+      <button on.click={play.keep()}><Icon name={icons.check}/>"Keep"</button>
+      <button on.click={play.unpick()}><Icon name={icons.scissors}/>"Unpick"</button>
+      if play.position.guess() is some(guess) {
+        <button
+          data-tip="Crosses out the {button_name(guess.button)} for {place_name(play.puzzle, guess.at)}"
+          on.click={play.unpick_and_cross_out()}
+        >
+          "Unpick and cross out"
+        </button>
+      }
+    } else {
+      <button disabled={play.is_won} on.click={play.try_an_idea()}>
+        <Icon name={icons.spline}/>
+        "Try an idea"
+      </button>
+      <small>"You can unpick it all in one go"</small>
+    }
+  </div>
 }
 
 view Tool(name: Str, icon: icons.Drawing, ...button) {
@@ -74,9 +99,11 @@ fn prompt() -> Text {
   }
 
   match play.choice {
+    :nothing if play.is_trying => "You're trying an idea, so all that you add is only tacked in. Keep it, or unpick it to get back the tray that you began with."
     :nothing => "Each number counts what two buttons share, out of color, shape, size and holes. A pinned tag gives one feature away. Choose a compartment to see what fits."
     :compartment(at) => about_compartment(at)
-    :crossing(at) => "{how_many_fit(at)}. Choose any button to cross it out, or to take its cross off."
+    :crossing(at) =>
+      "{how_many_fit(at)}. Choose any button to cross it out, or to take its cross off."
     :button(button) => {
       homes = play.homes_for(button).size
       places = if homes == 0 {

@@ -14,6 +14,10 @@ pub type Action =
   | toggle_crossing
   | next_number
   | hint
+  | try_an_idea
+  | keep
+  | unpick
+  | unpick_and_cross_out
   | undo
   | redo
   | let_go
@@ -26,6 +30,10 @@ pub fn general() -> List<Command<Action>> {
     Command { id: :toggle_crossing, label: "Cross out buttons, or stop", keys: "x" },
     Command { id: :next_number, label: "Explain each number in turn", keys: "n" },
     Command { id: :hint, label: "Hint", keys: "h" },
+    Command { id: :try_an_idea, label: "Try an idea", keys: "t" },
+    Command { id: :keep, label: "Keep the idea", keys: "k" },
+    Command { id: :unpick, label: "Unpick it", keys: "u" },
+    Command { id: :unpick_and_cross_out, label: "Unpick and cross out", keys: "c" },
     Command { id: :let_go, label: "Let go", keys: "escape" },
     Command { id: :undo, label: "Undo", keys: "mod+z" },
     Command { id: :redo, label: "Redo", keys: "mod+shift+z" },
@@ -87,6 +95,10 @@ pub fn press(event: KeyEvent) {
     :toggle_crossing => play.toggle_crossing()
     :next_number => focus_next_number()
     :hint => advice.go_on()
+    :try_an_idea => play.try_an_idea()
+    :keep => play.keep()
+    :unpick => play.unpick()
+    :unpick_and_cross_out => play.unpick_and_cross_out()
     :undo => play.undo()
     :redo => play.redo()
     :let_go => let_go()

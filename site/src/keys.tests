@@ -90,14 +90,14 @@ test "a solved tray has no hint to give, even if a note under it is wrong" {
   expect tab.count(css(".hint")) == 0 and tab.count(css(".lid")) == 1
 }
 
-test "whatever a key does, it saves a game only if it changes the tray or takes a hint" {
+test "whatever a key does, it saves a game only if it changes the tray, takes a hint or begins a trial" {
   tab = open_game()
   blank = described(tab, "A1")
   is_chosen = each(false, true)
   for command in commands() {
     if is_chosen { tab.press_in(compartment("A1"), "enter") }
     tab.press(command.keys.replace("mod", "ctrl"))
-    is_played = described(tab, "A1") != blank or tab.count(css(".hint")) == 1
+    is_played = described(tab, "A1") != blank or tab.count(css(".hint, .ribbon")) == 1
     expect (command.keys, tab.stored(:local, "games") is not none) == (command.keys, is_played)
     tab.press("escape")
     tab.store(:local, "games", none)

@@ -73,6 +73,7 @@ pub live choice: Choice = match @latest_choice {
 
 pub live position = @game.position()
 pub live board = @game.board
+pub live is_trying = @game.trial is not none
 pub live hints_taken = @game.hints_taken
 pub live puzzle = @solved.puzzle
 pub live is_won = checking.is_won(@solved, @board)
@@ -88,6 +89,8 @@ pub live can_cross = @chosen_compartment is some(at) and @board.placed[at] is no
 
 // The tests check these after every event.
 tested claim @game.is_won == @is_won
+
+tested claim not (@is_won and @is_trying)
 
 tested claim match @choice {
   :nothing => true
@@ -197,6 +200,27 @@ pub fn count_hint() {
 pub fn follow(hint: Hint) {
   change(it => hint.apply(edit it))
   if @board.placed[hint.at()] is none { go_to(hint.at()) } else { choose(:nothing) }
+}
+
+pub fn try_an_idea() {
+  make_move(it => it.try_an_idea(@solved))
+
+  // An idea usually begins by placing a button.
+  if @choice is :crossing(at) { go_to(at) }
+}
+
+pub fn keep() { end_trial(it => it.keep()) }
+
+pub fn unpick() { end_trial(it => it.unpick()) }
+
+pub fn unpick_and_cross_out() {
+  if @position.guess() is not none { end_trial(it => it.unpick_and_cross_out()) }
+}
+
+fn end_trial(end: fn(edit Position)) {
+  if not @is_trying { return }
+  make_move(end)
+  choose(:nothing)
 }
 
 pub fn start_over() {

@@ -77,4 +77,12 @@ pub fn progress_listed(tab: BrowserTab) -> List<Text> {
   found
 }
 
+// Whether a trial is on, which the tray and the guide have to agree about.
+pub fn is_trying(tab: BrowserTab) -> Bool {
+  is_on = tab.texts(css(".tray .ribbon")) == ["Trying an idea"]
+  expect tab.is_visible("Keep") == is_on and tab.is_visible("Unpick") == is_on
+  expect tab.is_visible("Try an idea") != is_on
+  is_on
+}
+
 pub fn prompt(tab: BrowserTab) -> Text { tab.texts(css(".prompt")).join(" ") }

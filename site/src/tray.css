@@ -22,11 +22,10 @@
 .letters { inset: 3px var(--frame) auto; height: var(--frame); grid-auto-flow: column; grid-auto-columns: 1fr; }
 .numerals { inset: var(--frame) auto var(--frame) 3px; width: var(--frame); grid-auto-rows: 1fr; }
 
-.plate {
-  position: absolute;
-  inset: auto 0 calc(var(--frame) * 0.2);
-  width: fit-content;
-  margin: 0 auto;
+.labels { position: absolute; inset: auto 0 calc(var(--frame) * 0.2); display: flex; justify-content: center; white-space: nowrap; }
+
+.plate, .ribbon {
+  margin: 0;
   padding: 0 1.1em;
   border-radius: 3px;
   background: linear-gradient(#f6e2a6, #d8b25c);
@@ -34,6 +33,10 @@
   font: italic 700 max(11px, var(--frame) * 0.48) / 1.4 var(--font-heading);
   box-shadow: 0 1px 2px rgb(60 30 0 / 0.6);
 }
+
+/* In a trial, a line of tacking runs round the whole tray. */
+.tray.trying { outline: 3px dashed var(--tacking); outline-offset: 3px; }
+.ribbon { margin-inline-start: 6px; background: var(--tacking); color: white; }
 
 .compartments {
   position: relative;

@@ -15,6 +15,7 @@ pub view Tray() {
 
   <div
     class="tray"
+    class.trying={play.is_trying}
     role="group"
     aria-label="Tray"
     style.--columns={puzzle.columns}
@@ -26,7 +27,10 @@ pub view Tray() {
     <div class="numerals" aria-hidden="true">
       for row in 1..=puzzle.rows() { <span>"{row}"</span> }
     </div>
-    <p class="plate">{deals.name(play.deal)}</p>
+    <div class="labels">
+      <p class="plate">{deals.name(play.deal)}</p>
+      <div aria-live="polite">if play.is_trying { <p class="ribbon">"Trying an idea"</p> }</div>
+    </div>
     <div class="compartments" id="compartments">
       for at in 0..puzzle.size() { <Compartment at={at}/> }
       for divider in puzzle.dividers key (divider.first, divider.second) {

@@ -39,8 +39,7 @@ li { margin: 0; }
 .placed { grid-area: placed; justify-self: end; }
 .mark { grid-area: mark; color: #1b3275; font: 700 0.75rem var(--font-sans); }
 
-.handful {
-  grid-area: handful;
+.handful, .ribbon {
   justify-self: start;
   padding: 0 0.7em;
   border-radius: 3px;
@@ -49,6 +48,8 @@ li { margin: 0; }
   font: italic 700 0.85rem / 1.45 var(--font-heading);
   box-shadow: 0 1px 2px rgb(60 30 0 / 0.6);
 }
+.handful { grid-area: handful; }
+.ribbon { grid-area: 3 / 1; background: var(--tacking); color: white; }
 
 @media (width < 375px) {
   .unfinished { padding-inline: 12px; }

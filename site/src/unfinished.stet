@@ -33,6 +33,7 @@ view Entry(game: Game, ...a) {
     <b>{game.deal.level.label}</b>
     <span class="handful">{deals.name(game.deal)}</span>
     <span class="placed">"{placed} of {game.deal.level.size()}"</span>
+    if game.trial is not none { <span class="ribbon">"Trying an idea"</span> }
     if is_on_the_table { <span class="mark">"On the table"</span> }
   </a>
 }

@@ -174,7 +174,7 @@ test "no key plays the tray behind the list, even when another tab takes the foc
   }
 
   saved = tab.stored(:local, "games")
-  for key in "h r backspace ctrl+z right p n".words() { tab.press(key) }
+  for key in "h r backspace ctrl+z right p n t".words() { tab.press(key) }
   expect tab.stored(:local, "games") == saved
   tab.press("escape")
   expect tab.count(role(:dialog)) == 0 and tab.is_visible("Notes for A1")
