@@ -18,7 +18,7 @@
   --cast-shadow: 4px 18px 26px rgb(40 30 10 / 0.34);
 
   /* The width of the tin, and the most room that the tray may take. */
-  --stage: clamp(330px, min(45vw, 100dvh - 304px), 620px);
+  --stage: clamp(330px, min(45vw, 100dvh - 308px), 620px);
   --tray-height: var(--stage);
 }
 
@@ -47,6 +47,16 @@ html {
   border-radius: 6px;
   background: var(--paper);
   box-shadow: 0 1px 2px rgb(60 40 10 / 0.25), 2px 6px 14px rgb(60 40 10 / 0.16);
+}
+
+/* In a trial, a thread is tacked round each new note and cross. */
+.tacked::before {
+  content: "";
+  position: absolute;
+  inset: var(--tacking-inset, -2px);
+  border: var(--tacking-width, 2px) dashed var(--tacking);
+  border-radius: var(--tacking-radius, 4px);
+  pointer-events: none;
 }
 
 @media (width < 840px) {

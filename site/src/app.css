@@ -19,7 +19,7 @@ main {
 
 .tray-area { grid-area: tray; place-self: center; }
 .tin-area { grid-area: tin; place-self: center; }
-.guide-area { grid-area: guide; display: grid; min-height: 176px; }
+.guide-area { grid-area: guide; display: grid; min-height: 180px; }
 .notepad-area { grid-area: notepad; display: grid; }
 
 @media (width < 840px) {
@@ -27,6 +27,6 @@ main {
   main { grid-template: "tray" "tin" "notepad" "guide" / 100%; gap: 14px; }
   .guide-area { min-height: 0; margin-top: -6px; }
 
-  /* A hint has to be read with the tray in sight. */
-  .guide-area:has(:global(.hinting)) { position: sticky; bottom: 4px; z-index: 5; }
+  /* A hint has to be read with the tray in sight, so a trial's buttons hang below the screen. */
+  .guide-area:has(:global(.hinting)) { position: sticky; bottom: -46px; z-index: 5; }
 }

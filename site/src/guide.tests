@@ -2,7 +2,7 @@
 import test_tabs { BrowserTab, css, open_tab, wait }
 import ./player {
   blue_flower, blue_square, compartment, crossed, described, green_flower, is_trying, lit,
-  nearly_solve, occupant, open_game, progress_listed, put, red_flower, red_square,
+  nearly_solve, occupant, open_game, progress_listed, put, red_flower, red_square, tacked_buttons,
 }
 
 with test_tabs
@@ -19,7 +19,9 @@ test "a trial outlasts a reload, and its guess is unpicked and crossed out as on
   tab.click(compartment("B1"))
   tab.click("red")
   tab.reload()
-  expect is_trying(tab)
+  expect is_trying(tab) and tacked_buttons(tab) == ["A2"]
+  expect tab.count(css("#compartment-1 .tacked[data-tip='red']")) == 1
+  expect described(tab, "B1").starts_with("B1, empty, noted red (tacked in), shares")
   expect tab.attribute("Unpick and cross out", "data-tip") == "Crosses out the {red_square} for A2"
 
   tab.click("Unpick and cross out")
@@ -43,6 +45,7 @@ test "a trial on an empty tray is listed, and Undo brings it back after Start ov
   tab.click("Try an idea")
   tab.drag(compartment("A1"), compartment("B1"))
   expect occupant(tab, "A1") == blue_flower and not tab.is_visible("Unpick and cross out")
+  expect tacked_buttons(tab) == ["A1", "B1"]
   for place in ["A1", "B1"] { tab.drag(compartment(place), css(".floor")) }
   expect progress_listed(tab) == ["0 of 6", "Trying an idea"]
 
@@ -50,6 +53,7 @@ test "a trial on an empty tray is listed, and Undo brings it back after Start ov
   expect not is_trying(tab) and progress_listed(tab) == []
   for label in ["Undo", "Unpick"] { tab.click(label) }
   expect occupant(tab, "A1") == blue_square and occupant(tab, "B1") == blue_flower
+  expect tacked_buttons(tab) == []
 }
 
 test "Unpick doesn't lower the count of hints, and solving the tray ends a trial until Undo" {
@@ -59,12 +63,12 @@ test "Unpick doesn't lower the count of hints, and solving the tray ends a trial
   for label in ["Try an idea", "Hint", "Unpick", "Try an idea"] { tab.click(label) }
   put(tab, red_flower, "C2")
   wait(2s)
-  expect tab.texts(css(".tally")) == ["6 buttons, with 1 hint"]
+  expect tab.texts(css(".tally")) == ["6 buttons, with 1 hint"] and tacked_buttons(tab) == []
   tab.press("t")
   expect not is_trying(tab) and tab.is_disabled("Try an idea")
 
   tab.click("Undo")
-  expect is_trying(tab) and tab.count(css(".occupant")) == 5
+  expect is_trying(tab) and tab.count(css(".occupant")) == 5 and tacked_buttons(tab) == []
 }
 
 test "another tab follows a trial and can end it, and a move that was undone isn't its first" {
@@ -76,6 +80,7 @@ test "another tab follows a trial and can end it, and a move that was undone isn
   expect is_trying(first) and not first.is_visible("Unpick and cross out")
   put(first, red_square, "C1")
   expect is_trying(second) and occupant(second, "C1") == red_square
+  expect tacked_buttons(second) == ["C1"]
 
   second.click("Unpick and cross out")
   for tab in [first, second] {

@@ -49,13 +49,20 @@
 .crossings { display: grid; grid-template-columns: 76%; place-content: center; }
 .crossings.several { grid-template-columns: 58% 58%; }
 .crossings .note { margin: 4%; }
+.several .note { --tacking-inset: -1px; --tacking-width: 1px; }
 
 .crosses { position: absolute; inset: 0; display: flex; align-items: center; justify-content: center; gap: 0.2em; color: var(--cross); font: 700 max(11px, var(--cell) * 0.16) / 1 var(--font-sans); }
-.cross-count { display: flex; align-items: center; gap: 0.12em; animation: jot 0.18s; }
+.cross-count { position: relative; display: flex; align-items: center; gap: 0.12em; animation: jot 0.18s; }
+.cross-count.tacked { --tacking-width: max(1px, var(--cell) * 0.02); --tacking-inset: -0.25em 0; padding-inline: 0.35em; }
+.cross-count + .cross-count .stitch { display: none; }
 .stitch { --thickness: 22; width: 0.62em; height: 0.62em; }
 
 /* This sits between a button's holes and the number above it. */
-.defied { --thickness: 22; position: absolute; inset: 17% 41.5% 66%; padding: 3%; border-radius: 12%; background: var(--lining); box-shadow: 0 0 0 calc(var(--cell) * 0.05) var(--paper); }
+.defied { --thickness: 22; position: absolute; inset: 14% 42.5% 71%; padding: 2.5%; border-radius: 12%; background: var(--lining); box-shadow: 0 0 0 calc(var(--cell) * 0.05) var(--paper); }
 
 .uncovered { display: grid; border-radius: 12%; background: var(--lining); }
 .clashing { outline: calc(var(--cell) * 0.035) solid var(--wrong); }
+
+/* There's no room for two lines round a mark, so a clash's own line becomes the tacking. */
+.clashing.tacked, .clashing:has(> .tacked) { outline-style: dashed; }
+.clashing.tacked::before, .clashing > .tacked::before { content: none; }

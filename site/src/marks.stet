@@ -1,4 +1,5 @@
 // The pins and pencil notes in the corners of a compartment, and the crosses in its middle.
+import ./board { Note }
 import ./button { Feature, Trait }
 import ./counting { outline }
 import ./pictures { CrossPicture, TraitPicture }
@@ -9,18 +10,35 @@ pub view Marks(at: Size) {
   occupant = play.board.placed[at]
   crosses = play.board.crosses.filter(cross => cross.at == at)
 
-  <span class="marks" class.making-room={not crosses.is_empty()} class.pushed-aside={occupant is not none}>
+  <span
+    class="marks"
+    class.making-room={not crosses.is_empty()}
+    class.pushed-aside={occupant is not none}
+  >
     if occupant is some(button) {
       // A button covers every cross but its own.
-      if crosses.any(cross => cross.button == button) {
-        <span class="defied clashing"><CrossPicture/></span>
+      if crosses.first_where(cross => cross.button == button) is some(cross) {
+        <span class="defied clashing" class.tacked={play.position.has_tacked_cross(cross)}>
+          <CrossPicture/>
+        </span>
       }
     } else if not crosses.is_empty() {
+      tacked = crosses.count(cross => play.position.has_tacked_cross(cross))
       <span class="crosses">
-        <span class="cross-count"><span class="stitch"><CrossPicture/></span>"{crosses.size}"</span>
+        if tacked < crosses.size {
+          <CrossCount count={crosses.size - tacked} is_tacked={false}/>
+        }
+        if tacked > 0 { <CrossCount count={tacked} is_tacked={true}/> }
       </span>
     }
     for feature in Feature.all { <Corner at={at} feature={feature}/> }
+  </span>
+}
+
+view CrossCount(count: Int, is_tacked: Bool) {
+  <span class="cross-count" class.tacked={is_tacked}>
+    <span class="stitch"><CrossPicture/></span>
+    "{count}"
   </span>
 }
 
@@ -41,23 +59,31 @@ view Corner(at: Size, feature: Feature) {
       // A button covers the notes that it agrees with.
       if notes.first_where(note => not note.is_true_of(button)) is some(note) {
         <span class="uncovered clashing">
-          <Pencil trait={note.trait} is_present={note.is_present}/>
+          <Pencil note={note} is_tacked={play.position.has_tacked_note(note)}/>
         </span>
       }
     } else if outline(play.puzzle, play.board, at).settled(feature) is some(trait) {
-      <Pencil trait={trait} is_present={true}/>
+      // The trait was either noted, or is all that the notes leave.
+      shown = Note { at, trait, is_present: true }
+      grounds: List<Note> = if notes.has(shown) { [shown] } else { notes }
+      <Pencil note={shown} is_tacked={grounds.any(note => play.position.has_tacked_note(note))}/>
     } else {
       <span class="crossings" class.several={notes.size > 1}>
         for note in notes key note.trait {
-          <Pencil trait={note.trait} is_present={note.is_present}/>
+          <Pencil note={note} is_tacked={play.position.has_tacked_note(note)}/>
         }
       </span>
     }
   </span>
 }
 
-view Pencil(trait: Trait, is_present: Bool) {
-  <span class="note" class.crossed={not is_present} data-tip={note_name(trait, is_present)}>
-    <TraitPicture trait={trait}/>
+view Pencil(note: Note, is_tacked: Bool) {
+  <span
+    class="note"
+    class.crossed={not note.is_present}
+    class.tacked={is_tacked}
+    data-tip={note_name(note.trait, note.is_present)}
+  >
+    <TraitPicture trait={note.trait}/>
   </span>
 }

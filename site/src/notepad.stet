@@ -1,9 +1,10 @@
 // The pad on which a player notes features of the chosen compartment, or starts crossing out.
 import icons { Icon }
+import ./board { Note }
 import ./button { Feature, Trait }
 import ./pictures { TraitPicture }
 import ./play
-import ./words { place_name }
+import ./words { place_name, with_tacking }
 
 pub view Notepad() {
   <section class="notepad slip" aria-label="Notes">
@@ -38,8 +39,9 @@ pub view Notepad() {
 view Chip(trait: Trait) {
   <button
     class="chip plain mark-{mark_of(trait).name}"
+    class.tacked={is_tacked(trait)}
     disabled={not play.can_note(trait.feature)}
-    aria-description={mark_of(trait).label}
+    aria-description={mark_of(trait).label.map(it => with_tacking(it, is_tacked(trait)))}
     on.click={play.cycle_note(trait)}
     on.contextmenu.prevent={play.cross_out(trait)}
   >
@@ -60,4 +62,10 @@ fn mark_of(trait: Trait) -> Mark {
   if play.puzzle.anchored(at, trait.feature) == trait { return :pinned }
   is_present = play.board.noted(at, trait) else return :blank
   if is_present { :yes } else { :no }
+}
+
+fn is_tacked(trait: Trait) -> Bool {
+  at = play.chosen_compartment else return false
+  is_present = play.board.noted(at, trait) else return false
+  play.position.has_tacked_note(Note { at, trait, is_present })
 }

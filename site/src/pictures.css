@@ -32,6 +32,9 @@
 }
 @keyframes sew { from { stroke-dashoffset: 1.1; opacity: 0; } }
 
+.tacking { fill: none; stroke: var(--tacking); stroke-width: 3.4; stroke-dasharray: 1.7 1.3; scale: 1.17; }
+.size-small .tacking { stroke-width: 5; scale: 1.3; }
+
 .molding { fill: none; }
 .color-yellow .molding { stroke: var(--edge); stroke-opacity: 0.5; stroke-width: 6; stroke-dasharray: 0.7 2.425; }
 .color-green .molding { stroke: #e2f7ea; stroke-width: 3.4; stroke-dasharray: 0 8.333; stroke-linecap: round; }

@@ -21,12 +21,13 @@ pub view Paints() {
 }
 
 // Each color has its own molding on the rim, for people who can't tell the colors apart.
-pub view ButtonPicture(button: Button, is_sewn: Bool = false) {
+pub view ButtonPicture(button: Button, is_sewn: Bool = false, is_tacked: Bool = false) {
   <svg
     class="button-picture color-{button.color.name} size-{button.size.name}"
     viewBox="-50 -50 100 100"
     aria-hidden="true"
   >
+    if is_tacked { <path class="tacking" d={edge(button.shape)} pathLength="36"/> }
     <path class="body" d={edge(button.shape)}/>
     <path class="gloss" d={edge(button.shape)}/>
     <circle class="molding" r="33.5" pathLength="100"/>

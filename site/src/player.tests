@@ -85,4 +85,16 @@ pub fn is_trying(tab: BrowserTab) -> Bool {
   is_on
 }
 
+// The compartments whose button is drawn as tacked in. A screen reader has to be told the same.
+pub fn tacked_buttons(tab: BrowserTab) -> List<Text> {
+  var found = List<Text>()
+  for at, place in places {
+    is_tacked = tab.count(css("#compartment-{at} .tacking")) == 1
+    expect described(tab, place).contains(", tacked in") == is_tacked
+    if is_tacked { found.push(place) }
+  }
+
+  found
+}
+
 pub fn prompt(tab: BrowserTab) -> Text { tab.texts(css(".prompt")).join(" ") }

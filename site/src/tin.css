@@ -62,7 +62,7 @@
 .crossing .floor { outline: 3px solid var(--cross); }
 
 /* A cross fades at its middle, so that the button's holes can still be counted. */
-.cross { position: absolute; inset: 4%; pointer-events: none; }
+.cross { --tacking-inset: 0; --tacking-radius: 50%; position: absolute; inset: 4%; pointer-events: none; }
 .cross.tucked { inset: 18%; }
 .cross > :global(svg) { mask: radial-gradient(closest-side, rgb(0 0 0 / 0.12) 36%, black 48%); }
 

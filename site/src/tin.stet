@@ -7,7 +7,7 @@ import ./keys
 import ./lid { Lid }
 import ./pictures { ButtonPicture, CrossPicture }
 import ./play
-import ./words { button_name, place_name }
+import ./words { button_name, place_name, with_tacking }
 
 pub view Tin() {
   handful = play.puzzle.handful
@@ -56,8 +56,8 @@ view Piece(button: Button, index: Int) {
       >
         <ButtonPicture button={button}/>
       </button>
-      if cross is not none and hand.carried != button {
-        <span class="cross" class.tucked={button.size == :small}><CrossPicture/></span>
+      if cross is some(it) and hand.carried != button {
+        <span class="cross" class.tacked={play.position.has_tacked_cross(it)} class.tucked={button.size == :small}><CrossPicture/></span>
       }
       <span class="tags" class.tucked={button.size == :small}>
         for tag in advice.tags if tag.button == button key tag.at {
@@ -83,7 +83,10 @@ fn cross_at_once(button: Button, event: PointerEvent) {
   play.toggle_cross(button)
 }
 
-fn about_cross(cross: Cross) -> Text { "crossed out for {place_name(play.puzzle, cross.at)}" }
+fn about_cross(cross: Cross) -> Text {
+  place = place_name(play.puzzle, cross.at)
+  with_tacking("crossed out for {place}", play.position.has_tacked_cross(cross))
+}
 
 fn is_ruled_out(button: Button) -> Bool {
   at = play.chosen_compartment else return false

@@ -8,7 +8,7 @@ import ./marks { Marks }
 import ./pictures { ButtonPicture }
 import ./play
 import ./puzzle { Divider }
-import ./words { about_divider, button_name, column_name, note_name, place_name }
+import ./words { about_divider, button_name, column_name, note_name, place_name, with_tacking }
 
 pub view Tray() {
   puzzle = play.puzzle
@@ -60,7 +60,7 @@ view Compartment(at: Size) {
   >
     if occupant is some(button) {
       <span class="occupant" class.lifted={hand.carried == button} key={button} style.--index={at}>
-        <ButtonPicture button={button} is_sewn={play.is_won}/>
+        <ButtonPicture button={button} is_sewn={play.is_won} is_tacked={play.position.has_tacked_button(at)}/>
       </span>
     }
     if not play.is_won { <Marks at={at}/> }
@@ -69,18 +69,23 @@ view Compartment(at: Size) {
 
 // All that a compartment shows, for a screen reader.
 fn describe(at: Size) -> Text {
-  puzzle = play.puzzle
+  (puzzle, position) = (play.puzzle, play.position)
   occupant = play.board.placed[at].map(button => button_name(button)) else "empty"
+  tacking: List<Text> = if position.has_tacked_button(at) { ["tacked in"] } else { [] }
   pins = puzzle.anchors.filter(it => it.at == at).map(it => "pinned {it.trait.label}")
-  notes = play.board.notes
-    .filter(it => it.at == at)
-    .map(it => "noted {note_name(it.trait, it.is_present)}")
-  crosses = play.board.crosses.filter(it => it.at == at).map(it => "crossed out {button_name(it.button)}")
+  notes = play.board.notes.filter(it => it.at == at).map(it => {
+    with_tacking("noted {note_name(it.trait, it.is_present)}", position.has_tacked_note(it))
+  })
+
+  crosses = play.board.crosses.filter(it => it.at == at).map(it => {
+    with_tacking("crossed out {button_name(it.button)}", position.has_tacked_cross(it))
+  })
+
   numbers = puzzle.dividers.filter_map(divider => {
     "shares {divider.count} with {place_name(puzzle, try divider.across_from(at))}"
   })
 
-  ([place_name(puzzle, at), occupant] + pins + notes + crosses + numbers).join(", ")
+  ([place_name(puzzle, at), occupant] + tacking + pins + notes + crosses + numbers).join(", ")
 }
 
 view Number(divider: Divider) {

@@ -1,6 +1,6 @@
 // Trying an idea: a trial remembers the board on which it began, so that it can be unpicked.
 import json { Json }
-import ./board { Board, Cross }
+import ./board { Board, Cross, Note }
 import ./checking { is_won }
 import ./solver { Solved }
 
@@ -91,6 +91,21 @@ pub fn Position.guess(self) -> Cross? {
   if @trial?.first_move is some(:guess(cross)) { cross } else { none }
 }
 
+// In a trial, whatever wasn't in its place at the start is only tacked in.
+pub fn Position.has_tacked_button(self, at: Size) -> Bool {
+  @trial is some(trial)
+    and @board.occupant(at) is not none
+    and @board.occupant(at) != trial.start.occupant(at)
+}
+
+pub fn Position.has_tacked_note(self, note: Note) -> Bool {
+  @trial is some(trial) and @board.notes.has(note) and not trial.start.notes.has(note)
+}
+
+pub fn Position.has_tacked_cross(self, cross: Cross) -> Bool {
+  @trial is some(trial) and @board.crosses.has(cross) and not trial.start.crosses.has(cross)
+}
+
 pub fn Position.keep(edit self) {
   claim @board == old @board and @trial is none
 
@@ -125,6 +140,17 @@ pub fn Position.start_over(edit self) {
 
   @board = Board(@board.placed.size)
   @trial = none
+}
+
+// What looks tacked in is just what Unpick would take away.
+pub proof fn unpicking_takes_what_is_tacked(position: Position) {
+  spec (now, then) = (position.board, unpicked(position).board)
+  claim every at, occupant in now.placed {
+    position.has_tacked_button(at) == (occupant is not none and then.occupant(at) != occupant)
+  }
+
+  claim every note in now.notes { position.has_tacked_note(note) == not then.notes.has(note) }
+  claim every cross in now.crosses { position.has_tacked_cross(cross) == not then.crosses.has(cross) }
 }
 
 // Unpick brings back the board on which the trial began, whatever moves were made in between.

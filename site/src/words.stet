@@ -20,6 +20,11 @@ pub fn note_name(trait: Trait, is_present: Bool) -> Text {
   if is_present { trait.label } else { "not {trait.label}" }
 }
 
+// For a screen reader, which can't see the thread.
+pub fn with_tacking(words: Str, is_tacked: Bool) -> Text {
+  if is_tacked { "{words} (tacked in)" } else { words }
+}
+
 // Such as "is red", "isn't a flower" or "has two holes".
 pub fn predicate(trait: Trait, is_present: Bool) -> Text {
   if trait.feature == :holes {
