@@ -28,6 +28,14 @@ pub view Help(on.close) {
         " Choose a compartment, and press a feature once for yes or twice for no. The tin dims to show what still fits."
       </li>
       <li>
+        <strong>"Cross out a button"</strong>
+        " that can't go in an empty compartment. Choose the compartment, press Cross out on the pad, and then choose buttons, or just right-click one. The same again takes a cross off."
+      </li>
+      <li>
+        <strong>"Try an idea"</strong>
+        " to see where it leads. All that you add is tacked in with a dashed thread. Keep leaves it there, and Unpick brings back the tray that you began with. If you began by putting a button in an empty compartment, Unpick and cross out also rules that button out there."
+      </li>
+      <li>
         <strong>"Start at the 0s and 3s."</strong>
         " Across a 0 everything differs, and across a 3 just one thing does."
       </li>
@@ -73,7 +81,9 @@ view Example() {
 view Keys() {
   <details>
     <summary>"Keys"</summary>
-    <p>"The arrows move round the tray, and Tab goes on to the tin. These keys make notes:"</p>
+    <p>
+      "The arrows move round the tray, and Tab goes on to the tin. There Enter places a button, or crosses it out after X. These keys make notes:"
+    </p>
     <div class="note-keys">
       for trait in Trait.all {
         <span role="group" aria-label={trait.label}>

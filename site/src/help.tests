@@ -30,3 +30,13 @@ test "dimming can leave the numbers to the player, and that's remembered" {
   tab.click(compartment("A2"))
   expect lit(tab) == [red_square, green_flower, red_flower]
 }
+
+test "the help explains crosses and trials, and lists their keys" {
+  tab = open_game()
+  for label in ["How to play", "Keys"] { tab.click(label) }
+  topics = tab.texts(css("li strong"))
+  expect topics.has("Cross out a button") and topics.has("Try an idea")
+  for command in ["Cross out buttons, or stop", "Try an idea", "Unpick and cross out"] {
+    expect tab.has_text(css("dl.shortcuts"), command)
+  }
+}
