@@ -1,0 +1,130 @@
+// Crosses and a trial in the largest tray, on a phone's screen.
+import test_tabs { BrowserTab, css, open_blank_tab, wait }
+import ./boxes { are_apart, encloses }
+import ./onlooker { name_of }
+import ./player { is_trying, prompt }
+import ./setter
+
+with test_tabs
+
+const small_square = "small blue square button with two holes"
+const large_square = "large blue square button with two holes"
+const green_flower = "large green flower button with four holes"
+
+fn open_phone(width: Int) -> BrowserTab {
+  tab = open_blank_tab()
+  tab.add_touch_screen()
+  tab.set_reduced_motion(true)
+  tab.resize(width, 800)
+  tab.visit("/?tray=heirloom&handful=1")
+  tab
+}
+
+// The 14 buttons to cross out for D4, in the order that they lie in the tin.
+fn the_rest() -> List<Text> {
+  setter.set(:heirloom, 1).puzzle.handful
+    .map(name_of)
+    .filter(it => it != large_square and it != green_flower)
+}
+
+fn expect_room_for_everything(tab: BrowserTab) {
+  expect not tab.overflows_horizontally(css("html"))
+  expect are_apart(tab.bounding_boxes(css(".count, .cross-count, .plate, .ribbon")))
+  expect are_apart(tab.bounding_boxes(css(".cross-count, .making-room .corner")))
+  expect are_apart(tab.bounding_boxes(css(".notepad header > *, .chip, .message, .guide button")))
+
+  // tray.tests checks that these spots, which are round, keep clear of one another.
+  spots = tab.bounding_boxes(css(".spot"))
+  expect tab.bounding_boxes(css(".cross")).all(cross => spots.any(spot => encloses(spot, cross)))
+}
+
+fn expect_tacked(tab: BrowserTab) {
+  expect is_trying(tab) and prompt(tab).starts_with("Just one button fits D4.")
+  expect tab.count(css(".tacking")) == 1 and tab.count(css(".cross.tacked")) == 14
+  expect tab.texts(css(".cross-count.tacked")) == ["14"]
+}
+
+fn expect_kept(tab: BrowserTab) {
+  expect not is_trying(tab) and tab.count(css(".tacked, .tacking")) == 0
+  expect tab.name_of(css("#compartment-12"))
+    .starts_with("A4, {large_square}, pinned square, crossed out {small_square}, shares")
+  expect tab.texts(css(".cross-count")) == ["14"]
+}
+
+test "a finger can cross out and try an idea, which shows without scrolling and hides nothing" {
+  set_time_limit(3m)
+  tab = open_phone(390)
+  for target in [css("#compartment-12"), "Cross out", small_square] { tab.tap(target) }
+  expect prompt(tab).starts_with("Just one button fits A4.")
+  for target in ["Try an idea", large_square, css("#compartment-15"), "Cross out"] {
+    tab.tap(target)
+  }
+
+  for button in the_rest() { tab.tap(button) }
+  expect_tacked(tab)
+  expect_room_for_everything(tab)
+  expect are_apart(tab.bounding_boxes(css(".cross")))
+
+  // The ribbon is in sight from the top of the page, and from its foot.
+  ribbon = tab.bounding_box(css(".ribbon"))
+  (top, foot) = (tab.bounding_box(css(".page")).y, tab.bounding_box(css(".idea")))
+  expect ribbon.y + ribbon.height - top < 800.0 and foot.y + foot.height - ribbon.y < 780.0
+
+  tab.tap("Keep")
+  expect_kept(tab)
+}
+
+fn tab_to(tab: BrowserTab, button: Str) {
+  for _ in 0..16 {
+    if tab.is_focused(button) { break }
+    tab.press("tab")
+  }
+
+  expect tab.is_focused(button)
+}
+
+test "the keys can do the same" {
+  set_time_limit(3m)
+  tab = open_phone(390)
+  for key in "down down down down x".words() { tab.press(key) }
+  tab_to(tab, small_square)
+  for key in "enter t p right right right x".words() { tab.press(key) }
+  for button in the_rest() {
+    tab_to(tab, button)
+    tab.press("enter")
+  }
+
+  expect_tacked(tab)
+  tab.press("k")
+  expect_kept(tab)
+}
+
+test "a compartment has room for both counts of crosses, among its notes and its numbers" {
+  set_time_limit(3m)
+  tab = open_phone(each(320, 390, 1280))
+  for key in "down down down right r o s 2 x".words() { tab.press(key) }
+  for index, button in the_rest() {
+    if index == 4 {
+      for key in "t x".words() { tab.press(key) }
+    }
+
+    tab.press_in(button, "enter")
+  }
+
+  expect tab.texts(css("#compartment-9 .cross-count")) == ["4", "10"]
+  expect_room_for_everything(tab)
+  compartment = tab.bounding_box(css("#compartment-9"))
+  expect tab.bounding_boxes(css("#compartment-9 .note")).all(note => encloses(compartment, note))
+}
+
+test "a finger that rests on a button doesn't cross it out" {
+  set_time_limit(2m)
+  tab = open_phone(390)
+  tab.tap(css("#compartment-12"))
+  tab.finger_down(large_square, 20.0, 20.0)
+  wait(2s)
+  tab.finger_move(css("#compartment-0"), 20.0, 20.0)
+  tab.finger_up()
+  expect tab.name_of(css("#compartment-0")).starts_with("A1, {large_square}")
+  expect tab.count(css(".cross-count")) == 0
+}
