@@ -51,6 +51,7 @@ spec fn is_truthful(hint: Hint, board: Board, answer: [Button]) -> Bool {
 
 fn first_mistake(board: Board, answer: [Button]) -> Hint? {
   require board.placed.size == answer.size
+  claim (result is none) == agrees(board, answer)
 
   for at, occupant in board.placed {
     if occupant is some(button) and button != answer[at] { return :wrong_button(at, button) }
