@@ -91,6 +91,11 @@ view Situation() {
     </p>
   }
   if problems.is_empty() or play.choice != :nothing { <p class="prompt">{prompt()}</p> }
+
+  // Crossing out a button that was already dimmed changes nothing else that's read aloud.
+  if play.choice is :crossing(at) {
+    <p class="sr-only">"{play.board.crosses.count(it => it.at == at)} crossed out."</p>
+  }
 }
 
 fn prompt() -> Text {

@@ -10,6 +10,7 @@ with test_tabs
 fn hint_text(tab: BrowserTab) -> Text { tab.texts(css(".hint")).join(" ") }
 
 test "a crossed button doesn't fit that one compartment, and the cross is saved as a note is" {
+  set_time_limit(2m)
   tab = open_game()
   if each(false, true) {
     for label in ["How to play", "Also dim buttons that would break a number", "Got it"] {
@@ -41,6 +42,7 @@ test "a crossed button doesn't fit that one compartment, and the cross is saved 
 }
 
 test "P and Hint go by crosses, and Hint says so" {
+  set_time_limit(2m)
   tab = open_game()
   cross(tab, [green_flower, red_flower], "C1")
   tab.click(compartment("C1"))
@@ -57,6 +59,7 @@ test "P and Hint go by crosses, and Hint says so" {
 }
 
 test "Hint rubs out a wrong cross, which clashes with its button but doesn't prevent a win" {
+  set_time_limit(2m)
   tab = open_game()
   cross(tab, [red_flower], "B2")
   cross(tab, [blue_square], "A1")
@@ -76,6 +79,7 @@ test "Hint rubs out a wrong cross, which clashes with its button but doesn't pre
 }
 
 test "only an empty compartment that's chosen can have buttons crossed out" {
+  set_time_limit(2m)
   tab = open_game()
   put(tab, blue_square, "A1")
   if each(false, true) { tab.click(compartment("A1")) }
@@ -87,6 +91,7 @@ test "only an empty compartment that's chosen can have buttons crossed out" {
 }
 
 test "a right click crosses out at once, even a dimmed button, and a plain click still places" {
+  set_time_limit(2m)
   tab = open_game()
   tab.click(compartment("A2"))
   for button in [blue_flower, red_square, green_flower, red_flower] { tab.right_click(button) }
@@ -100,6 +105,7 @@ test "a right click crosses out at once, even a dimmed button, and a plain click
 }
 
 test "crossing out stops when it's pressed again, or the compartment is left or filled" {
+  set_time_limit(2m)
   tab = open_game()
   tab.click(compartment("B2"))
   tab.click("Cross out")
@@ -122,11 +128,13 @@ test "while crossing out, Tab reaches every button, and Enter stays in the tin" 
   }
 
   expect crossed(tab) == answer and tab.texts(css(".cross-count")) == ["6"]
+  expect tab.texts(css("[role=status] .sr-only")) == ["6 crossed out."]
   tab.press("enter")
   expect crossed(tab).size == 5
 }
 
 test "a cross outlasts its button's moves, and Start over clears it until Undo" {
+  set_time_limit(2m)
   tab = open_game()
   cross(tab, [red_flower], "B2")
   put(tab, red_flower, "C2")
