@@ -134,6 +134,26 @@ async function checkSignals(tab) {
   }
 }
 
+// A cross and a line of tacking each have to change what's drawn, and by more than a color.
+async function checkCrossesAndTacking(tab) {
+  const flower = "[aria-label='large red flower button with four holes']";
+  const drawn = (selector, pseudo, property) =>
+    tab.run((...args) => getComputedStyle(document.querySelector(args[0]), args[1])[args[2]], selector, pseudo, property);
+
+  for (const target of [".idea button", "#compartment-4", chip("blue"), ".crosser", flower]) await tab.click(target);
+  const [crossed] = await look(tab, ".crossed-out .body", 0.5);
+  assert(crossed.shares.red > 0.1, `a crossed button should stand out, but is ${JSON.stringify(crossed.shares)}`);
+  for (const selector of [".cross", ".cross-count", ".note", ".chip.mark-yes"]) {
+    assert.equal(await drawn(selector, "::before", "borderTopStyle"), "dashed", selector);
+  }
+
+  for (const target of [".crosser", flower]) await tab.click(target);
+  assert.notEqual(await drawn(".tacking", null, "strokeDasharray"), "none");
+  for (const selector of [".tray", ".defied", ".uncovered"]) {
+    assert.equal(await drawn(selector, null, "outlineStyle"), "dashed", selector);
+  }
+}
+
 await withSite(async (open) => {
   for (const device of [
     { width: 1280, height: 900, scheme: "light" },
@@ -143,5 +163,6 @@ await withSite(async (open) => {
     await checkColors(tab);
     await checkShapesAndSizes(tab);
     await checkSignals(await open("/?tray=thimble&handful=1", device));
+    await checkCrossesAndTacking(await open("/?tray=thimble&handful=1", device));
   }
 });

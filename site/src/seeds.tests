@@ -4,7 +4,7 @@
 // never the file. slow/seeds.stet tries many more.
 import test_tabs { BrowserTab, css, open_blank_tab, open_tab, wait }
 import ./button { Trait }
-import ./player { answer, blue_square, described, occupant, put }
+import ./player { answer, blue_square, described, occupant, put, red_flower }
 import ./puzzle { Puzzle }
 import ./setter { Level }
 import ./words { button_name }
@@ -90,4 +90,20 @@ test "a game that the first version saved goes on where it stopped" with test_ta
   for at, place in ["B1", "C1", "A2", "B2", "C2"] { put(tab, answer[at + 1], place) }
   wait(2s)
   expect tab.texts(css(".tally")) == ["6 buttons, with 2 hints"]
+}
+
+const first_save_with_a_trial = `{"games":[{"deal":{"level":"thimble","seed":1},"board":{"placed":[`
+  + `{"color":"blue","shape":"square","size":"large","holes":"three_holes"},`
+  + `null,null,null,null,null],"notes":[],"crosses":[[4,17]]},"trial":{"start":{"placed":[`
+  + `null,null,null,null,null,null],"notes":[],"crosses":[[4,17]]},"first_move":{"guess":[0,64]}},`
+  + `"hints_taken":0,"is_won":false}]}`
+
+test "crosses and a trial go on as they were first saved" with test_tabs {
+  tab = open_blank_tab()
+  tab.store(:local, "games", first_save_with_a_trial)
+  tab.visit("/")
+  expect described(tab, "A1").starts_with("A1, {blue_square}, tacked in")
+  tab.click("Unpick and cross out")
+  expect described(tab, "A1").starts_with("A1, empty, pinned large, crossed out {blue_square}, ")
+  expect described(tab, "B2").starts_with("B2, empty, crossed out {red_flower}, shares")
 }

@@ -1,6 +1,6 @@
 import random
 import ./board { Cross, Note }
-import ./button { Button }
+import ./button { Button, Trait }
 import ./samples { cherry, sample }
 import ./solver { solve }
 
@@ -159,4 +159,20 @@ test "a move isn't saved over a trial that another tab has just begun" {
 test "a saved trial that began on another size of tray is set aside" {
   game = Game { ..begun(:thimble, 7), trial: trying(Board(6)).trial }
   expect Shelf { games: [game] }.game(game.deal, sample).position().is_blank()
+}
+
+// A browser gives a site about 5 MB, and only unfinished games can have a trial.
+test "a full shelf of the fullest trays fits the browser's storage" {
+  solved = setter.set(:heirloom, 1)
+  var board = Board(16)
+  for at, button in solved.puzzle.handful {
+    board.place(at, button)
+    for trait in Trait.all { board.write(Note { at, trait, is_present: false }) }
+    for other in solved.answer { board.cross_out(Cross { at, button: other }) }
+  }
+
+  other = Game { deal: Deal { level: :heirloom, seed: 99_999_999 }, board }
+  unfinished = Game { ..other, trial: trying(board).trial }
+  expect unfinished.trial is not none and board.crosses.size == 256
+  expect 100 * (json.encode(other).size + json.encode(unfinished).size) < 4_000_000
 }
