@@ -4,7 +4,12 @@ import ./board { Cross, Note }
 import ./button { Button, Trait, whole_tin }
 import ./puzzle { Puzzle }
 
-pub data Table { puzzle: Puzzle, placed: List<Button?>, notes: List<Note>, crosses: List<Cross> = [] }
+pub data Table {
+  puzzle: Puzzle,
+  placed: List<Button?>,
+  notes: List<Note>,
+  crosses: List<Cross> = [],
+}
 
 pub const feature_names: List<Text> = ["color", "shape", "size", "holes"]
 
@@ -42,9 +47,11 @@ pub fn Table.filled_neighbors(self, at: Size) -> List<(Size, Int)> {
 // The buttons in the tin that fit a compartment.
 pub fn Table.fitting(self, at: Size) -> List<Button> {
   @in_the_tin().filter(button => {
-    @bears_out_marks(at, button) and not @crosses.has(Cross { at, button }) and @filled_neighbors(at).all(((other, count)) => {
-      @placed[other] is some(neighbor) and matches(button, neighbor) == count
-    })
+    @bears_out_marks(at, button)
+      and not @crosses.has(Cross { at, button })
+      and @filled_neighbors(at).all(((other, count)) => {
+        @placed[other] is some(neighbor) and matches(button, neighbor) == count
+      })
   })
 }
 
@@ -54,7 +61,8 @@ pub fn Table.only_crossed(self, at: Size) -> List<Button> {
   Table { ..self, crosses: [] }.fitting(at).filter(it => not @fitting(at).has(it))
 }
 
-// Every kind of button that a compartment's pins and notes allow, whether or not it's in the handful.
+// Every kind of button that a compartment's pins and notes allow, whether or not it's in the
+// handful.
 pub fn Table.imaginable(self, at: Size) -> List<Button> {
   if @placed[at] is some(button) { return [button] }
   whole_tin.filter(it => @bears_out_marks(at, it))

@@ -27,7 +27,9 @@ pub view ButtonPicture(button: Button, is_sewn: Bool = false, is_tacked: Bool = 
     viewBox="-50 -50 100 100"
     aria-hidden="true"
   >
-    if is_tacked { <path class="tacking" d={edge(button.shape)} pathLength="36"/> }
+    if is_tacked {
+      <path class="tacking" d={edge(button.shape)} pathLength="36"/>
+    }
     <path class="body" d={edge(button.shape)}/>
     <path class="gloss" d={edge(button.shape)}/>
     <circle class="molding" r="33.5" pathLength="100"/>

@@ -57,7 +57,13 @@ view Piece(button: Button, index: Int) {
         <ButtonPicture button={button}/>
       </button>
       if cross is some(it) and hand.carried != button {
-        <span class="cross" class.tacked={play.position.has_tacked_cross(it)} class.tucked={button.size == :small}><CrossPicture/></span>
+        <span
+          class="cross"
+          class.tacked={play.position.has_tacked_cross(it)}
+          class.tucked={button.size == :small}
+        >
+          <CrossPicture/>
+        </span>
       }
       <span class="tags" class.tucked={button.size == :small}>
         for tag in advice.tags if tag.button == button key tag.at {

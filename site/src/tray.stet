@@ -29,7 +29,9 @@ pub view Tray() {
     </div>
     <div class="labels">
       <p class="plate">{deals.name(play.deal)}</p>
-      <div aria-live="polite">if play.is_trying { <p class="ribbon">"Trying an idea"</p> }</div>
+      <div aria-live="polite">
+        if play.is_trying { <p class="ribbon">"Trying an idea"</p> }
+      </div>
     </div>
     <div class="compartments" id="compartments">
       for at in 0..puzzle.size() { <Compartment at={at}/> }
@@ -60,7 +62,11 @@ view Compartment(at: Size) {
   >
     if occupant is some(button) {
       <span class="occupant" class.lifted={hand.carried == button} key={button} style.--index={at}>
-        <ButtonPicture button={button} is_sewn={play.is_won} is_tacked={play.position.has_tacked_button(at)}/>
+        <ButtonPicture
+          button={button}
+          is_sewn={play.is_won}
+          is_tacked={play.position.has_tacked_button(at)}
+        />
       </span>
     }
     if not play.is_won { <Marks at={at}/> }

@@ -88,6 +88,8 @@ fn first_move_from(start: Board, board: Board) -> FirstMove {
 
 // What "Unpick and cross out" would cross out, or none if it isn't offered.
 pub fn Position.guess(self) -> Cross? {
+  claim if @trial?.first_move is none | some(:unmade) { result is none }
+
   if @trial?.first_move is some(:guess(cross)) { cross } else { none }
 }
 
@@ -136,7 +138,8 @@ pub fn Position.unpick_and_cross_out(edit self) {
 }
 
 pub fn Position.start_over(edit self) {
-  claim @is_blank() and @board.placed.size == old @board.placed.size
+  claim @trial is none and @board.notes.is_empty() and @board.crosses.is_empty()
+  claim @board.placed.size == old @board.placed.size and @board.placed.all(it => it is none)
 
   @board = Board(@board.placed.size)
   @trial = none
@@ -150,7 +153,9 @@ pub proof fn unpicking_takes_what_is_tacked(position: Position) {
   }
 
   claim every note in now.notes { position.has_tacked_note(note) == not then.notes.has(note) }
-  claim every cross in now.crosses { position.has_tacked_cross(cross) == not then.crosses.has(cross) }
+  claim every cross in now.crosses {
+    position.has_tacked_cross(cross) == not then.crosses.has(cross)
+  }
 }
 
 // Unpick brings back the board on which the trial began, whatever moves were made in between.
