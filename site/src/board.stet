@@ -46,7 +46,8 @@ pub type Board {
   }
   claim every cross in @crosses { cross.at < @placed.size }
 
-pub Board is Json
+// A board with no crosses is saved just as it was before there were any.
+pub Board is Json { omits_defaults = true }
 
 pub fn Board.new(size: Size) -> Board {
   claim result.placed.size == size and result.is_blank()
