@@ -5,7 +5,7 @@ A logic puzzle in a web page. Sort a handful of buttons into a tray, where the n
 - Choose a compartment, and the tin dims to show what still fits. Choose a button or drag it to place it.
 - Note a feature on the pad before you know the button: once for yes, and twice for no.
 - **Cross out** a button that can't go in the chosen compartment: press Cross out on the pad, or **X**, and then the button. A right click on the button does it in one go. The same again takes the cross off.
-- **Try an idea** when you want to test a guess. All that you add is tacked in, until you **Keep** it or **Unpick** it.
+- **Try an idea** when you want to test a guess. All that you add is tacked in, until you **Keep** it or **Unpick** it. The keys are **T**, **K** and **U**, and **C** for Unpick and cross out.
 - **Hint** says where to look, then explains one step, and then makes it for you. If you've made a mistake, it shows you that first.
 - There are four sizes of tray, each with a handful of the day and as many others as you like. The address names the handful, so you can send it to a friend. Your games are kept in the browser, and **Unfinished** lists those that you've begun and not solved.
 - **Undo** is kept for each handful until you reload, or until another tab changes that tray. If two tabs move on one tray at once, the later move is dropped.
@@ -30,8 +30,8 @@ These must always hold:
 **Crosses**
 
 - Any button in the tin can be crossed out for an empty compartment. It then doesn't fit there, for the page or for a hint, however the dimming switch is set.
-- Cross out stays on until it's pressed again, the compartment is let go, or a trial begins or ends. Otherwise a click places a button, and a drag always does.
-- An empty compartment shows how many crosses it has. That includes any whose button is now in another compartment, which can be taken off once that button is back in the tin.
+- Cross out stays on until it's pressed again, the compartment is let go or filled, or a trial begins or ends. Otherwise a click places a button, and a drag always does.
+- An empty compartment shows how many crosses it has, with any tacked ones counted apart. That includes any whose button is now in another compartment, which can be taken off once that button is back in the tin.
 - A cross counts as a note for saving, Undo, Start over and unfinished games. Placing or moving a button never removes one.
 - A button can still be put where it's crossed out. The cross then clashes, and doesn't prevent a win.
 - Hint shows a wrong button first, then a wrong note, and then a wrong cross, all before any deduction. Its reason mentions your crosses when one of them rules out a button that would otherwise fit where it's looking.
@@ -77,27 +77,34 @@ The game's rules are stated once, as `obeys_rules` in site/src/puzzle.stet: ever
 **Proved about playing**
 
 - A tray counts as won exactly when it holds the solution. One that holds the whole handful is either won or has a broken clue.
-- A button fits a compartment exactly when it goes against no pin, note or number there, counting the numbers whose other button is placed. While your notes and buttons are right, the right button always fits. That the tin dims by this is only tested.
+- A button fits a compartment exactly when it goes against no pin, note, cross or number there, counting the numbers whose other button is placed. While your buttons, notes and crosses are right, the right button always fits. That the tin dims by this is only tested.
 - A number or a pin counts as broken exactly when the buttons in the tray go against it, and so never while they're right.
 - No button is ever in two compartments, and no compartment has two notes about one trait.
-- Placing a button, putting one back and rubbing out a note change nothing else, except that a button from the tray swaps places. A new note removes just the notes that it contradicts.
+- Placing a button, putting one back and rubbing out a note change nothing else, except that a button from the tray swaps places. A new note removes just the notes that it contradicts. None of these touches a cross, and making a cross or taking one off changes nothing else.
+
+**Proved about trials** (which stops short of the page's buttons and keys, and of Undo)
+
+- A trial begins only on an unsolved tray that has none, and nothing changes the tray that it remembers. So after any moves that don't solve the tray, Unpick brings back exactly the buttons, notes and crosses on which it began.
+- Keep leaves the tray as it is, and Start over leaves no trial and a blank tray. Any other move on the tray ends the trial exactly when it solves it.
+- There's a button to cross out if the first move put it from the tin into an empty compartment, and not otherwise, and later moves don't change which. "Unpick and cross out" adds just that cross to the tray on which the trial began.
+- What counts as tacked is just what Unpick would take away. Drawing it is only tested.
 
 **Proved about saving** (which stops short of the browser's storage, and of reading its text)
 
-- A move changes only its game's board, and is saved as a win exactly when it's one. A hint changes only its game's count of hints.
-- Neither is saved unless the saved board is the one that it was made on. That the page passes the board that was showing is only tested.
+- A move changes only its game's board and trial, so Unpick can't lower the count of hints. It is saved as a win exactly when it's one. A hint changes only its game's count of hints.
+- Neither is saved unless the saved board is the one that it was made on, and for a move the saved trial too. That the page passes what was showing is only tested.
 - The other games stay as they were and in order, except that the oldest of a kind goes when there would be more than 100 of that kind.
 - A move or a hint never loses another unfinished game, unless the shelf still has 100 unfinished games that were all played after it.
 - The games to be listed are just the saved unfinished ones, each once, with the last one played first. If a save was edited to hold a handful twice, or a board of the wrong size, it's only proved that nothing else is listed, and nothing twice. Drawing the list is only tested.
-- A saved game is loaded exactly when it has the tray's size and its buttons belong to the handful. No game on the shelf can make loading, saving or finding the unfinished games panic.
+- A saved game is loaded exactly when its board, and any on which its trial began, has the tray's size and holds only the handful's buttons. No game on the shelf can make loading, saving or finding the unfinished games panic.
 - A size of tray goes on with its latest saved game whenever that's begun and unfinished.
 
 **Proved about hints**
 
 - There's always a hint, unless the tray is finished and has no mistake. Working it out never panics. That it ends, and that hints finish a tray, is only tested.
 - What a hint concludes is true of the solution, follows from the tray as it is, and isn't shown there already. What it calls a mistake is one. If you've made a mistake, the hint is about a mistake.
-- Following a hint makes the move that it describes, and never removes a right button or a right note. A tray that had no mistake still has none.
-- The features that a hint finds to "already match", or to "differ", are just those that do in the solution. The buttons that it tags for a compartment include the right one. Putting these into sentences is only tested.
+- Following a hint makes the move that it describes, and never removes a right button, note or cross. A tray that had no mistake still has none.
+- The features that a hint finds to "already match", or to "differ", are just those that do in the solution. The buttons that it tags for a compartment include the right one. Putting these into sentences, and saying when they rest on crosses, is only tested.
 
 **Proved about every handler** (in app.stet, and resting on Stet's experimental model of a page)
 
@@ -111,15 +118,17 @@ The game's rules are stated once, as `obeys_rules` in site/src/puzzle.stet: ever
 
 **Only tested**
 
-- Every seed keeps the puzzle that it first gave. The tests compare 200 whole puzzles, 50 at each level, and load a game as the first version saved it. slow/seeds.stet compares 12,464.
+- Every seed keeps the puzzle that it first gave. The tests compare 200 whole puzzles, 50 at each level, and load a game as the first version saved it, and one with crosses and a trial. slow/seeds.stet compares 12,464.
 - A separate search of every arrangement agrees that 48 sample puzzles each have one solution.
-- A hint's words, counts and tags are right. Over whole games at every level, each is compared with what a separate, plain model can see on the table.
-- The page agrees with a plain model over random sessions in one small tray: buttons, notes, dimming, broken clues, the win, Undo, the list of unfinished games, reloading and a second tab.
+- A hint's words, counts and tags are right. Over whole games at every level, with crosses and without, each is compared with what a separate, plain model can see on the table.
+- The page agrees with a plain model over random sessions in one small tray: buttons, notes, crosses, trials, what's tacked, dimming, broken clues, the win, Undo, the list of unfinished games, reloading and a second tab.
 - The shelf agrees with a plain model that has a pile for each kind, over long runs that fill both.
 - An open list follows another tab, works by the keys, keeps them from the tray, and fits a phone with 100 entries.
+- Crosses and trials work by mouse, by touch and by keys, and a screen reader's labels name them. On a phone, a trial shows without scrolling, and crosses cover no number.
+- Every cross reads back as it was saved, and a full shelf of the fullest trays takes under 4 MB.
 - A lid offers today's handful just while that's unsolved.
-- After every event in any page test, what's chosen can still be played, the saved win is right, and the hint that's showing is about this board.
-- Numbers and pins are drawn where they apply. Buttons, pins, notes and the pad are drawn in their own colors, which test/pictures.mjs reads from the built page's pixels. It also checks the buttons' shapes and sizes, that dimming shows, and that a number turns green or red. The page's other colors were only checked by eye.
+- After every event in any page test, what's chosen can still be played, the saved win is right, no solved tray has a trial on, and the hint that's showing is about this board.
+- Numbers and pins are drawn where they apply. Buttons, pins, notes and the pad are drawn in their own colors, which test/pictures.mjs reads from the built page's pixels. It also checks the buttons' shapes and sizes, that dimming and crossing out show, that tacking is dashed, and that a number turns green or red. The page's other colors were only checked by eye.
 - A damaged game doesn't take the other saved games with it, and a key that changes nothing saves nothing.
 - The keys can show every tooltip but those of pins and notes, which the pad names.
 - The rest of what the page does: dragging, keys, saving, links and layout.
@@ -130,15 +139,15 @@ It's all in site/src, where a view's styles and a file's tests are beside it.
 
 | Part | Files |
 |-|-|
-| The rules | button, puzzle, board, fitting, checking |
+| The rules | button, puzzle, board, fitting, checking, trial |
 | Reasoning | counting and deduction make single steps, solver runs them to the end, and route finds the few that the next button needs. progress is the proof that nobody gets stuck |
 | Setting and hinting | setter, hint, explaining, words |
 | State | shelf (what's saved), deals, play, advice, hand (dragging), keys |
 | Views | app, masthead, tray, marks, tin, lid, notepad, guide, help, unfinished, pictures |
 
-Links and saved games hold only a level and a seed. So a change to the setter, or to the order of the solver's steps, can change what they open, which must never happen. After touching either, also run `stet build slow/seeds.stet && tmp/seeds`, which takes a minute or two. Never rewrite its digests or site/src/seeds.txt to make them pass.
+Links and saved games hold only a level and a seed. So a change to the setter, or to the order of the solver's steps, can change what they open, which must never happen. After touching either, also run `stet build slow/seeds.stet && tmp/seeds`, which takes a minute or two. Never rewrite its digests or site/src/seeds.txt to make them pass. A saved cross names its button by its place in `whole_tin`, so that order can't change either.
 
-The page uses Stet's look, icons, dialog, toasts, tooltips, shortcuts, extra/undo and extra/sortable's dragging. It leaves out `Sortable` itself, which reorders a list, since a tray has fixed places that may be empty. It also leaves out widgets/list_keys, which moves along one axis, and widgets/tabs, since the four sizes are links to addresses. The list of unfinished games is plain links in a dialog. It leaves out extra/data_table, since it has one fixed order and nothing to sort or filter, and widgets/menus, since it also has to show a heading, or a sentence in place of entries.
+The page uses Stet's look, icons, dialog, toasts, tooltips, shortcuts, extra/undo and extra/sortable's dragging. It leaves out `Sortable` itself, which reorders a list, since a tray has fixed places that may be empty. It also leaves out widgets/list_keys, which moves along one axis, and widgets/tabs, since the four sizes are links to addresses. The list of unfinished games is plain links in a dialog. It leaves out extra/data_table, since it has one fixed order and nothing to sort or filter, and widgets/menus, since it also has to show a heading, or a sentence in place of entries. A trial's three endings are plain buttons and not a menu, so that they're always in sight.
 
 The list doesn't set each game's puzzle, which would be slow for 100. So a save that was edited by hand to hold another handful's buttons is listed, and opens blank.
 
