@@ -147,8 +147,8 @@ It's all in site/src, where a view's styles and a file's tests are beside it.
 
 Links and saved games hold only a level and a seed. So a change to the setter, or to the order of the solver's steps, can change what they open, which must never happen. After touching either, also run `stet build slow/seeds.stet && tmp/seeds`, which takes a minute or two. Never rewrite its digests or site/src/seeds.txt to make them pass. A saved cross names its button by its place in `whole_tin`, so that order can't change either.
 
-The page uses Stet's look, icons, dialog, toasts, tooltips, shortcuts, extra/undo and extra/sortable's dragging. It leaves out `Sortable` itself, which reorders a list, since a tray has fixed places that may be empty. It also leaves out widgets/list_keys, which moves along one axis, and widgets/tabs, since the four sizes are links to addresses. The list of unfinished games is plain links in a dialog. It leaves out extra/data_table, since it has one fixed order and nothing to sort or filter, and widgets/menus, since it also has to show a heading, or a sentence in place of entries. A trial's three endings are plain buttons and not a menu, so that they're always in sight.
+The page uses Stet's look, icons, dialog, toasts, tooltips, shortcuts, extra/undo and extra/sortable's dragging. It leaves out `Sortable` itself, which reorders a list, since a tray has fixed places that may be empty. It also leaves out widgets/list_keys, which moves along one axis, and widgets/tabs, since the four sizes are links to addresses. The list of unfinished games is plain links in a dialog. It leaves out extra/data_table, since it has one fixed order and nothing to sort or filter, and widgets/menus, since it also has to show a heading, or a sentence in place of entries. A trial's three endings are plain buttons and not a menu, so that each takes one press.
 
 The list doesn't set each game's puzzle, which would be slow for 100. So a save that was edited by hand to hold another handful's buttons is listed, and opens blank.
 
-`stet test` says that a few lines of play.stet are "partly tested". Those are its own generated tries of `Board`'s claims on the closures there, and the claims are proved.
+`stet test` says that a few lines of play.stet are "partly tested". Those are its own generated tries of `Board`'s and `Position`'s claims on the closures there, and the claims are proved.
