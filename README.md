@@ -45,6 +45,27 @@ These must always hold:
 - A trial is saved with its game, and other tabs follow it. Its entry in the list says "Trying an idea".
 - In a trial, hints go by the tray as it stands, and following one is a move of the trial. Unpicking never lowers the count of hints.
 
+## Links that carry a tray
+
+These must always hold:
+
+- The link carries exactly the buttons, notes and crosses that the tray held when it was copied.
+- No link, however damaged, breaks the page or lays out a tray that couldn't be made by playing.
+- A link never replaces a tray that you've begun or solved, unless you say so.
+
+**Copying**
+
+- **Copy link with my tray** is on offer while the tray holds a button, a note or a cross, and isn't solved. It says what it copied, or shows the link if the browser won't copy it. Copying isn't a move.
+- The link is the handful's ordinary one, and then `&with=` and the tray, in 400 more characters at most. It needs no server.
+- What's tacked in is sent along with the rest. The trial, the count of hints and the order in which things were added aren't sent.
+
+**Opening**
+
+- The link's tray is laid out, mistakes included, as one move that Undo takes back. It's saved and listed like any other game, and the address becomes the handful's ordinary one. Your own count of hints stays as it was.
+- If you've begun or solved that handful, the page asks first, which the ticket left open. Undo alone wouldn't do, since it's gone after a reload. Taking the link's tray ends your trial, as Start over does, and Escape keeps your own tray.
+- If your tray already holds just what the link does, nothing is asked and nothing changes, so any trial goes on.
+- If the tray's part is cut short, altered or meant for another handful, the handful opens as by its ordinary link, and the page says that the tray couldn't be read. So it does for a blank or a solved tray, which the page never sends.
+
 ## Saved games
 
 A game is **unfinished** when it isn't solved, and its tray holds a button, a note or a cross, or has a trial on. So a full but wrong tray is unfinished, and one that was started over, or where hints were only looked at, isn't. **Playing** a game means making a move or taking a counted hint.
