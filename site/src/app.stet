@@ -1,4 +1,5 @@
 import extra/undo { History }
+import widgets/dialog { ConfirmDialog }
 import widgets/toasts { ToastList }
 import widgets/tooltips { Tooltips }
 import ./advice
@@ -10,6 +11,7 @@ import ./masthead { Masthead }
 import ./notepad { Notepad }
 import ./pictures { Paints }
 import ./play
+import ./sharing
 import ./shelf { Shelf }
 import ./tin { Tin }
 import ./tray { Tray }
@@ -44,6 +46,7 @@ view Page() {
       <div class="guide-area"><Guide/></div>
     </main>
     <Carried/>
+    <ConfirmDialog/>
     <ToastList/>
     <Tooltips/>
   </div>

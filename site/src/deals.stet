@@ -30,6 +30,21 @@ pub fn in_address() -> Deal? {
 
 pub fn link(deal: Deal) -> Href { "?tray={deal.level.name}&handful={deal.seed}" }
 
+// What comes between a handful's link and the parcel that holds a tray.
+const parcel_lead = "&with="
+
+pub fn parcel_in_address() -> Text? {
+  if router.query("with") is some(parcel) { return parcel }
+
+  // A link that was cut short before its parcel began has an empty one.
+  (_, rest) = router.url.cut_text("{link(try in_address())}")
+  if rest is some(stub) and not stub.is_empty() and parcel_lead.starts_with(stub) {
+    ""
+  } else {
+    none
+  }
+}
+
 pub action copy_link(deal: Deal) {
   skip if running
 

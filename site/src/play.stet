@@ -30,9 +30,10 @@ pub live deal = deals.in_address() else @opening_deal
 pub live solved = setter.set(@deal.level, @deal.seed)
 live game = @shelf.game(@deal, @puzzle)
 
-// Otherwise a reload, Back or a friend could find another handful at this address.
+// Otherwise a reload, Back or a friend could find another handful at this address. A link that has
+// a parcel is left for sharing.stet to open.
 task put_the_deal_in_the_address {
-  run while deals.in_address() is none
+  run while deals.in_address() is none and deals.parcel_in_address() is none
 
   router.replace(deals.link(@deal))
 }
@@ -225,6 +226,11 @@ fn end_trial(end: fn(edit Position)) {
 
 pub fn start_over() {
   make_move(it => it.start_over())
+  choose(:nothing)
+}
+
+pub fn lay_out(sent: Board) {
+  make_move(it => it.lay_out(sent))
   choose(:nothing)
 }
 

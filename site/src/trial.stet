@@ -145,6 +145,14 @@ pub fn Position.start_over(edit self) {
   @trial = none
 }
 
+// Takes up a board that came in a link, in place of all that was here.
+pub fn Position.lay_out(edit self, board: Board) {
+  claim @board == board and @trial is none
+
+  @board = board
+  @trial = none
+}
+
 // What looks tacked in is just what Unpick would take away.
 pub proof fn unpicking_takes_what_is_tacked(position: Position) {
   spec (now, then) = (position.board, unpicked(position).board)

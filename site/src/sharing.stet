@@ -1,0 +1,41 @@
+// Links that carry a tray.
+import router
+import widgets/dialog
+import widgets/toasts
+import ./deals
+import ./parcel { are_alike, unpack }
+import ./play
+
+// The parcel stays in the address until it's been dealt with, so a reload asks again. If another
+// tab changes the tray first, this starts again from that tray.
+task open_the_parcel {
+  restart on deals.parcel_in_address(), play.deal, play.position
+
+  parcel = deals.parcel_in_address() else return
+  sent = unpack(play.deal, play.solved, parcel) else {
+    toasts.show(
+      "The tray in this link couldn't be read. The link may have been cut short.",
+      kind: :warning,
+      duration: 0s,
+    )
+
+    return drop_the_parcel()
+  }
+
+  if are_alike(play.puzzle, sent, play.board) { return drop_the_parcel() }
+  if not play.position.is_blank() and not await may_replace() { return drop_the_parcel() }
+  play.lay_out(sent)
+  if play.board == sent { drop_the_parcel() }
+}
+
+fn drop_the_parcel() { router.replace(deals.link(play.deal)) }
+
+fn may_replace() -> Bool {
+  await dialog.confirm(
+    "Replace your tray?",
+    detail: "You've already {if play.is_won { "solved" } else { "begun" }} this handful, and the link has a different tray. If you take it, Undo brings yours back until you reload.",
+    accept: "Take the link's tray",
+    decline: "Keep mine",
+    is_destructive: true,
+  )
+}

@@ -1,0 +1,207 @@
+import test_tabs { BrowserTab, css, open_blank_tab, open_tab }
+import ./player {
+  answer, blue_flower, blue_square, compartment, described, is_trying, lit, nearly_solve, occupant,
+  open_game, progress_listed, prompt, put, red_flower, red_square, yellow_square,
+}
+
+with test_tabs
+
+const ordinary = "/?tray=thimble&handful=1"
+
+// The blue square in A1, "not red" in B1, and the red flower crossed out for B2. Links like this
+// have been sent, so never rewrite it to make a test pass.
+const three_things = "{ordinary}&with=00400000000200000000000000000000800000000000000000ce251aef"
+
+const unreadable = "The tray in this link couldn't be read. The link may have been cut short."
+
+// All the buttons, notes and crosses in the tray, such as "B1 noted not red".
+fn contents(tab: BrowserTab) -> List<Text> {
+  var found = List<Text>()
+  for at in 0..tab.count(css(".compartment")) {
+    parts = tab.name_of(css("#compartment-{at}")).split_text(", ").map(it => "{it}")
+    for part in parts[1..] {
+      is_given = part == "empty" or part.starts_with("pinned") or part.starts_with("shares")
+      if not is_given { found.push("{parts[0]} {part}") }
+    }
+  }
+
+  found
+}
+
+const the_three_things: List<Text> = [
+  "A1 {blue_square}",
+  "B1 noted not red",
+  "B2 crossed out {red_flower}",
+]
+
+test "a link lays out its tray with no further press, lists it, and leaves the ordinary address" {
+  set_time_limit(2m)
+  tab = open_tab(three_things)
+  expect contents(tab) == the_three_things and tab.address() == ordinary
+  expect tab.count(css("dialog, .toast")) == 0
+  tab.click(compartment("B1"))
+  expect lit(tab) == [blue_flower, yellow_square]
+  tab.click(compartment("B2"))
+  expect prompt(tab).starts_with("4 buttons fit B2.")
+  expect progress_listed(tab) == ["1 of 6"]
+}
+
+test "what's played from a link outlasts a reload, and going away and back" {
+  set_time_limit(2m)
+  tab = open_tab(three_things)
+  put(tab, blue_flower, "B1")
+  if each(true, false) {
+    tab.reload()
+  } else {
+    tab.click("New handful")
+    tab.back()
+  }
+
+  expect contents(tab).sorted() == (the_three_things + ["B1 {blue_flower}"]).sorted()
+  expect progress_listed(tab) == ["2 of 6"]
+}
+
+test "a link opens even when nothing can be saved" {
+  set_time_limit(2m)
+  tab = open_tab("/")
+  tab.set_storage_full(true)
+  tab.visit(three_things)
+  expect contents(tab) == the_three_things and tab.address() == ordinary
+}
+
+// parcel.tests cuts the parcel itself at every place.
+test "a link that's cut short in its tray's part opens the handful, and says so" {
+  set_time_limit(3m)
+  tab = open_blank_tab()
+  in_the_lead = List.filled_by("&with=".size, it => ordinary.size + 1 + it)
+  for end in in_the_lead + [three_things.size - 8, three_things.size - 1] {
+    tab.visit(three_things[..end])
+    expect tab.is_visible(unreadable) and tab.address() == ordinary and contents(tab) == []
+  }
+
+  expect progress_listed(tab) == [] and tab.stored(:local, "games") is none
+}
+
+test "a damaged link leaves your own game as it was" {
+  set_time_limit(2m)
+  tab = open_game()
+  put(tab, red_square, "C1")
+  saved = tab.stored(:local, "games")
+  tab.visit(
+    each(
+      three_things.replace("004", "008"),
+      three_things.replace("004", "%ff%"),
+      three_things.replace("thimble", "vat").replace("004", "é"),
+      three_things + "0".repeat(5000),
+    )
+  )
+
+  expect tab.is_visible(unreadable) and tab.address() == ordinary
+  expect contents(tab) == ["C1 {red_square}"] and tab.stored(:local, "games") == saved
+}
+
+test "a tray isn't laid out in another handful" {
+  set_time_limit(2m)
+  tab = open_tab(three_things.replace("handful=1", each("handful=2", "handful=x", "")))
+  expect tab.is_visible(unreadable) and contents(tab) == [] and not tab.address().contains("with")
+}
+
+test "what a messenger adds to a link isn't taken for a tray, and doesn't spoil one" {
+  set_time_limit(2m)
+  extra = each("&from=a-friend", "#top")
+  tab = open_tab(ordinary + extra)
+  expect not tab.is_visible(unreadable) and tab.address() == ordinary + extra
+  expect contents(open_tab(three_things + extra)) == the_three_things
+}
+
+const question = "Replace your tray?"
+
+// A game with a hint taken, a button placed and a trial on.
+fn open_own_game() -> BrowserTab {
+  tab = open_game()
+  for key in "h escape".words() { tab.press(key) }
+  put(tab, red_square, "C1")
+  tab.click("Try an idea")
+  tab
+}
+
+test "a link asks before it replaces your own tray, and saves nothing if you keep that" {
+  set_time_limit(2m)
+  tab = open_own_game()
+  saved = tab.stored(:local, "games")
+  tab.visit(three_things)
+  for key in "u h".words() { tab.press(key) }
+  tab.reload()
+  expect tab.is_visible(question) and tab.has_text(css("dialog"), "already begun")
+  if each(true, false) { tab.click("Keep mine") } else { tab.press(each("escape", "enter")) }
+  expect not tab.is_visible(question) and tab.address() == ordinary
+  expect contents(tab) == ["C1 {red_square}"] and is_trying(tab)
+  expect tab.stored(:local, "games") == saved
+}
+
+test "taking a link's tray is one move that ends your trial, and keeps your count of hints" {
+  set_time_limit(2m)
+  tab = open_own_game()
+  tab.visit(three_things)
+  tab.click("Take the link's tray")
+  expect contents(tab) == the_three_things and not is_trying(tab) and tab.address() == ordinary
+  tab.click("Undo")
+  expect contents(tab) == ["C1 {red_square}"] and is_trying(tab) and not tab.is_visible(question)
+  tab.click("Redo")
+  for at, place in ["B1", "C1", "A2", "B2", "C2"] { put(tab, answer[at + 1], place) }
+  expect tab.texts(css(".tally")) == ["6 buttons, with 1 hint"]
+}
+
+test "it also asks about a solved tray" {
+  set_time_limit(2m)
+  tab = open_game()
+  nearly_solve(tab)
+  put(tab, red_flower, "C2")
+  tab.visit(three_things)
+  expect tab.has_text(css("dialog"), "already solved")
+  takes = each(true, false)
+  tab.click(if takes { "Take the link's tray" } else { "Keep mine" })
+  expect tab.count(css(".lid")) == Int(not takes)
+  expect progress_listed(tab) == if takes { ["1 of 6"] } else { [] }
+}
+
+test "it doesn't ask about a tray that's blank, or that holds just what the link does" {
+  set_time_limit(2m)
+  tab = open_game()
+  tab.press("h")
+  tab.visit(three_things)
+  expect contents(tab) == the_three_things
+  tab.click("Try an idea")
+  saved = tab.stored(:local, "games")
+  tab.visit(three_things)
+  expect not tab.is_visible(question) and tab.address() == ordinary
+  expect is_trying(tab) and tab.stored(:local, "games") == saved
+}
+
+test "an answer never replaces a move that another tab made while the question was open" {
+  set_time_limit(2m)
+  tab = open_own_game()
+  other = open_tab(ordinary, browser: "other")
+  other.store(:local, "games", tab.stored(:local, "games"))
+  put(other, yellow_square, "B2")
+  newer = other.stored(:local, "games")
+
+  tab.visit(three_things)
+  tab.store(:local, "games", newer, is_heard: false)
+  tab.click("Take the link's tray")
+  expect tab.stored(:local, "games") == newer and tab.is_visible(question)
+  tab.click("Take the link's tray")
+  expect contents(tab) == the_three_things
+  tab.click("Undo")
+  expect contents(tab) == contents(other)
+}
+
+test "when two tabs ask about one link, taking it in either answers both" {
+  set_time_limit(2m)
+  open_own_game().close()
+  (first, second) = (open_tab(three_things), open_tab(three_things))
+  expect second.is_visible(question)
+  first.click("Take the link's tray")
+  expect not second.is_visible(question) and second.address() == ordinary
+  expect contents(second) == the_three_things
+}
