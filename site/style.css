@@ -18,7 +18,7 @@
   --cast-shadow: 4px 18px 26px rgb(40 30 10 / 0.34);
 
   /* The width of the tin, and the most room that the tray may take. */
-  --stage: clamp(330px, min(45vw, 100dvh - 308px), 620px);
+  --stage: clamp(330px, min(45vw, 100dvh - 324px), 620px);
   --tray-height: var(--stage);
 }
 
@@ -48,6 +48,11 @@ html {
   background: var(--paper);
   box-shadow: 0 1px 2px rgb(60 40 10 / 0.25), 2px 6px 14px rgb(60 40 10 / 0.16);
 }
+
+/* A question is set like the other dialogs. */
+dialog.confirm { background: var(--paper); color: var(--ink); }
+dialog.confirm h2 { color: #1b3275; font: 700 1.6rem / 1.1 var(--font-heading); }
+dialog.confirm p { color: inherit; font: 1.08rem / 1.3 var(--font-heading); }
 
 /* In a trial, a thread is tacked round each new note and cross. */
 .tacked::before {

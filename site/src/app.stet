@@ -11,7 +11,7 @@ import ./masthead { Masthead }
 import ./notepad { Notepad }
 import ./pictures { Paints }
 import ./play
-import ./sharing
+import ./sharing { Sharing }
 import ./shelf { Shelf }
 import ./tin { Tin }
 import ./tray { Tray }
@@ -44,6 +44,7 @@ view Page() {
       <div class="tin-area"><Tin/></div>
       <div class="notepad-area"><Notepad/></div>
       <div class="guide-area"><Guide/></div>
+      <div class="sharing-area"><Sharing/></div>
     </main>
     <Carried/>
     <ConfirmDialog/>

@@ -48,9 +48,19 @@ pub fn parcel_in_address() -> Text? {
 pub action copy_link(deal: Deal) {
   skip if running
 
-  address = "{window.location.origin}{window.location.pathname}{link(deal)}"
+  await copy_address("{link(deal)}", "without your moves")
+}
+
+pub action copy_link_with(deal: Deal, parcel: Text) {
+  skip if running
+
+  await copy_address("{link(deal)}{parcel_lead}{parcel}", "with your buttons, notes and crosses")
+}
+
+fn copy_address(query: Text, contents: Text) {
+  address = "{window.location.origin}{window.location.pathname}{query}"
   if await Clipboard.write(address) {
-    toasts.show("Copied. The link opens this handful, without your moves.", kind: :success)
+    toasts.show("Copied. The link opens this handful, {contents}.", kind: :success)
   } else {
     toasts.show(
       "This browser wouldn't copy it. The link is {address}",

@@ -5,6 +5,7 @@ import ./button { Trait }
 import ./hand
 import ./play
 import ./puzzle { Divider }
+import ./sharing
 
 pub type Action =
   | move(across: Int, down: Int)
@@ -18,6 +19,7 @@ pub type Action =
   | keep
   | unpick
   | unpick_and_cross_out
+  | copy_with_tray
   | undo
   | redo
   | let_go
@@ -34,6 +36,7 @@ pub fn general() -> List<Command<Action>> {
     Command { id: :keep, label: "Keep the idea", keys: "k" },
     Command { id: :unpick, label: "Unpick it", keys: "u" },
     Command { id: :unpick_and_cross_out, label: "Unpick and cross out", keys: "c" },
+    Command { id: :copy_with_tray, label: "Copy link with my tray", keys: "m" },
     Command { id: :let_go, label: "Let go", keys: "escape" },
     Command { id: :undo, label: "Undo", keys: "mod+z" },
     Command { id: :redo, label: "Redo", keys: "mod+shift+z" },
@@ -99,6 +102,7 @@ pub fn press(event: KeyEvent) {
     :keep => play.keep()
     :unpick => play.unpick()
     :unpick_and_cross_out => play.unpick_and_cross_out()
+    :copy_with_tray => sharing.copy_with_tray()
     :undo => play.undo()
     :redo => play.redo()
     :let_go => let_go()

@@ -97,4 +97,10 @@ pub fn tacked_buttons(tab: BrowserTab) -> List<Text> {
   found
 }
 
+// The address that was last copied, without its site.
+pub fn copied_link(tab: BrowserTab) -> Text {
+  (_, query) = (tab.copied() else panic("nothing was copied")).cut('?')
+  "/?{query else panic("the link names no handful")}"
+}
+
 pub fn prompt(tab: BrowserTab) -> Text { tab.texts(css(".prompt")).join(" ") }

@@ -1,10 +1,26 @@
 // Links that carry a tray.
+import icons { Icon }
 import router
 import widgets/dialog
 import widgets/toasts
 import ./deals
-import ./parcel { are_alike, unpack }
+import ./parcel { are_alike, can_send, pack, unpack }
 import ./play
+
+live is_on_offer = can_send(play.solved, play.board)
+
+pub view Sharing() {
+  <button class="sharing plain" disabled={not @is_on_offer} on.click={copy_with_tray()}>
+    <Icon name={icons.link}/>
+    "Copy link with my tray"
+  </button>
+}
+
+pub fn copy_with_tray() {
+  if @is_on_offer {
+    deals.copy_link_with(play.deal, pack(play.deal, play.puzzle, play.board))
+  }
+}
 
 // The parcel stays in the address until it's been dealt with, so a reload asks again. If another
 // tab changes the tray first, this starts again from that tray.

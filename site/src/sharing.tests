@@ -1,7 +1,9 @@
 import test_tabs { BrowserTab, css, open_blank_tab, open_tab }
+import ./boxes { are_apart }
 import ./player {
-  answer, blue_flower, blue_square, compartment, described, is_trying, lit, nearly_solve, occupant,
-  open_game, progress_listed, prompt, put, red_flower, red_square, yellow_square,
+  answer, blue_flower, blue_square, compartment, copied_link, cross, green_flower, is_trying, lit,
+  nearly_solve, occupant, open_game, progress_listed, prompt, put, red_flower, red_square,
+  yellow_square,
 }
 
 with test_tabs
@@ -204,4 +206,111 @@ test "when two tabs ask about one link, taking it in either answers both" {
   first.click("Take the link's tray")
   expect not second.is_visible(question) and second.address() == ordinary
   expect contents(second) == the_three_things
+}
+
+const copy_with_my_tray = "Copy link with my tray"
+
+fn send_to_a_friend(tab: BrowserTab) -> BrowserTab {
+  tab.click(copy_with_my_tray)
+  open_tab(copied_link(tab), browser: "friend")
+}
+
+test "the mouse or the keys copy a link with the tray, which says so and saves nothing" {
+  set_time_limit(2m)
+  tab = open_game()
+  put(tab, blue_square, "A1")
+  tab.click(compartment("B1"))
+  tab.right_click("red")
+  cross(tab, [red_flower], "B2")
+  saved = tab.stored(:local, "games")
+  match each(0..3) {
+    0 => tab.click(copy_with_my_tray)
+    1 => tab.press_in(copy_with_my_tray, "enter")
+    else => tab.press("m")
+  }
+
+  expect copied_link(tab) == three_things
+  expect tab.is_visible(
+    "Copied. The link opens this handful, with your buttons, notes and crosses."
+  )
+  expect tab.stored(:local, "games") == saved and tab.address() == ordinary
+}
+
+test "mistakes travel too" {
+  set_time_limit(2m)
+  tab = open_game()
+  put(tab, red_square, "A1")
+  put(tab, green_flower, "B1")
+  friend = send_to_a_friend(tab)
+  expect contents(friend) == ["A1 {red_square}", "B1 {green_flower}"]
+  expect friend.texts(css(".count-broken")) == ["2"]
+  friend.click("Hint")
+  expect friend.count(css(".compartment.hinted")) == friend.count(css("#compartment-0.hinted")) == 1
+}
+
+test "what's tacked in travels, but the trial and the hints don't, and copying isn't a move" {
+  set_time_limit(2m)
+  tab = open_game()
+  tab.click("Hint")
+  tab.press("escape")
+  put(tab, blue_square, "A1")
+  tab.click("Try an idea")
+  put(tab, blue_flower, "B1")
+  friend = send_to_a_friend(tab)
+  tab.click("Undo")
+  expect contents(tab) == ["A1 {blue_square}"] and is_trying(tab)
+
+  expect contents(friend) == ["A1 {blue_square}", "B1 {blue_flower}"]
+  expect not is_trying(friend) and friend.count(css(".tacked, .tacking")) == 0
+  for at, place in ["C1", "A2", "B2", "C2"] { put(friend, answer[at + 2], place) }
+  expect friend.texts(css(".tally")) == ["6 buttons, without a hint"]
+}
+
+test "it isn't on offer for an empty tray, with a trial on or not, nor for a solved one" {
+  set_time_limit(2m)
+  tab = open_game()
+  for key in "m t m".words() { tab.press(key) }
+  expect is_trying(tab) and tab.is_disabled(copy_with_my_tray)
+  tab.press("k")
+  expect tab.is_disabled(copy_with_my_tray)
+  nearly_solve(tab)
+  expect tab.is_enabled(copy_with_my_tray)
+  put(tab, red_flower, "C2")
+  tab.press_in("Undo", "m")
+  expect tab.is_disabled(copy_with_my_tray) and tab.copied() is none
+}
+
+test "one note or one cross is enough to send" {
+  set_time_limit(2m)
+  tab = open_game()
+  if each(true, false) {
+    for key in "down r".words() { tab.press(key) }
+  } else {
+    cross(tab, [red_flower], "B2")
+  }
+
+  expect contents(tab).size == 1 and contents(send_to_a_friend(tab)) == contents(tab)
+}
+
+test "Copy link still sends only the handful" {
+  set_time_limit(2m)
+  tab = open_game()
+  put(tab, blue_square, "A1")
+  tab.click("Copy link")
+  expect tab.is_visible("Copied. The link opens this handful, without your moves.")
+  expect copied_link(tab) == ordinary and contents(open_tab(ordinary, browser: "friend")) == []
+}
+
+test "there's room for it at every width, and it's in sight on a laptop" {
+  set_time_limit(2m)
+  tab = open_tab(three_things)
+  tab.click("Try an idea")
+  put(tab, blue_flower, "B1")
+  for width in [320, 390, 839, 840, 1280] {
+    tab.resize(width, 800)
+    expect not tab.overflows_horizontally(css("html"))
+    expect are_apart(tab.bounding_boxes(css(".sharing, .guide, .notepad, .tin, .tray")))
+  }
+
+  expect tab.bounding_box(css(".page")).height <= 800.0
 }
