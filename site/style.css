@@ -54,6 +54,9 @@ dialog.confirm { background: var(--paper); color: var(--ink); }
 dialog.confirm h2 { color: #1b3275; font: 700 1.6rem / 1.1 var(--font-heading); }
 dialog.confirm p { color: inherit; font: 1.08rem / 1.3 var(--font-heading); }
 
+/* A link that the browser won't copy is shown whole, however long it is. */
+.toast { overflow-wrap: anywhere; }
+
 /* In a trial, a thread is tacked round each new note and cross. */
 .tacked::before {
   content: "";

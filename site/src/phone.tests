@@ -1,9 +1,14 @@
-// Crosses and a trial in the largest tray, on a phone's screen.
-import test_tabs { BrowserTab, css, open_blank_tab, wait }
+// Crosses, a trial and a link in the largest tray, on a phone's screen.
+import json
+import test_tabs { BrowserTab, css, open_blank_tab, open_tab, wait }
+import ./board { Board, Cross, Note }
 import ./boxes { are_apart, encloses }
+import ./button { Trait }
 import ./onlooker { name_of }
-import ./player { is_trying, prompt }
+import ./player { contents, copied_link, is_trying, prompt }
 import ./setter
+import ./shelf { Deal, Shelf }
+import ./trial { Position }
 
 with test_tabs
 
@@ -127,4 +132,43 @@ test "a finger that rests on a button doesn't cross it out" {
   tab.finger_up()
   expect tab.name_of(css("#compartment-0")).starts_with("A1, {large_square}")
   expect tab.count(css(".cross-count")) == 0
+}
+
+// Saves every cross and every "no" as another tab would. test/links.mjs makes them one at a time.
+fn mark_everything(tab: BrowserTab) {
+  solved = setter.set(:heirloom, 1)
+  var board = Board(16), games = Shelf()
+  for at in 0..16 {
+    for button in solved.puzzle.handful { board.cross_out(Cross { at, button }) }
+    for trait in Trait.all {
+      is_pinned = solved.puzzle.anchored(at, trait.feature) is not none
+      if not is_pinned { board.write(Note { at, trait, is_present: false }) }
+    }
+  }
+
+  games.record_move(
+    Deal { level: :heirloom, seed: 1 },
+    solved,
+    Position(Board(16)),
+    Position(board),
+  )
+  tab.store(:local, "games", json.encode(games))
+}
+
+test "a finger can copy a link with the fullest tray, which is short enough and loses nothing" {
+  set_time_limit(3m)
+  tab = open_phone(390)
+  mark_everything(tab)
+  for target in [css("#compartment-12"), large_square, css("#compartment-0")] { tab.tap(target) }
+  tab.tap("Copy link with my tray")
+  expect_room_for_everything(tab)
+  expect are_apart(tab.bounding_boxes(css(".sharing, .guide, .notepad, .tin, .tray")))
+
+  added = copied_link(tab).strip_prefix("/?tray=heirloom&handful=1") else panic("it's another link")
+  expect added.size <= 400
+
+  // Two shapes and a color are pinned, which leaves 182 traits to note.
+  arrived = contents(open_tab(copied_link(tab), browser: "friend"))
+  expect arrived.size == 1 + 182 + 256 and arrived.has("A4 {large_square}")
+  expect arrived == contents(tab)
 }

@@ -97,6 +97,20 @@ pub fn tacked_buttons(tab: BrowserTab) -> List<Text> {
   found
 }
 
+// All the buttons, notes and crosses in the tray, such as "B1 noted not red".
+pub fn contents(tab: BrowserTab) -> List<Text> {
+  var found = List<Text>()
+  for at in 0..tab.count(css(".compartment")) {
+    parts = tab.name_of(css("#compartment-{at}")).split_text(", ").map(it => "{it}")
+    for part in parts[1..] {
+      is_given = part == "empty" or part.starts_with("pinned") or part.starts_with("shares")
+      if not is_given { found.push("{parts[0]} {part}") }
+    }
+  }
+
+  found
+}
+
 // The address that was last copied, without its site.
 pub fn copied_link(tab: BrowserTab) -> Text {
   (_, query) = (tab.copied() else panic("nothing was copied")).cut('?')

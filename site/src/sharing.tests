@@ -1,7 +1,7 @@
 import test_tabs { BrowserTab, css, open_blank_tab, open_tab }
 import ./boxes { are_apart }
 import ./player {
-  answer, blue_flower, blue_square, compartment, copied_link, cross, green_flower, is_trying, lit,
+  answer, blue_flower, blue_square, compartment, contents, copied_link, cross, green_flower, is_trying, lit,
   nearly_solve, occupant, open_game, progress_listed, prompt, put, red_flower, red_square,
   yellow_square,
 }
@@ -15,20 +15,6 @@ const ordinary = "/?tray=thimble&handful=1"
 const three_things = "{ordinary}&with=00400000000200000000000000000000800000000000000000ce251aef"
 
 const unreadable = "The tray in this link couldn't be read. The link may have been cut short."
-
-// All the buttons, notes and crosses in the tray, such as "B1 noted not red".
-fn contents(tab: BrowserTab) -> List<Text> {
-  var found = List<Text>()
-  for at in 0..tab.count(css(".compartment")) {
-    parts = tab.name_of(css("#compartment-{at}")).split_text(", ").map(it => "{it}")
-    for part in parts[1..] {
-      is_given = part == "empty" or part.starts_with("pinned") or part.starts_with("shares")
-      if not is_given { found.push("{parts[0]} {part}") }
-    }
-  }
-
-  found
-}
 
 const the_three_things: List<Text> = [
   "A1 {blue_square}",
