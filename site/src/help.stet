@@ -36,6 +36,10 @@ pub view Help(on.close) {
         " to see where it leads. All that you add is tacked in with a dashed thread. Keep leaves it there, and Unpick brings back the tray that you began with. If you began by putting a button in an empty compartment, Unpick and cross out also rules that button out there."
       </li>
       <li>
+        <strong>"Copy link with my tray"</strong>
+        " takes your buttons, notes and crosses to another device, or to a friend. If that handful has already been played there, the page asks before it replaces anything."
+      </li>
+      <li>
         <strong>"Start at the 0s and 3s."</strong>
         " Across a 0 everything differs, and across a 3 just one thing does."
       </li>

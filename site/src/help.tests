@@ -40,3 +40,10 @@ test "the help explains crosses and trials, and lists their keys" {
     expect tab.has_text(css("dl.shortcuts"), command)
   }
 }
+
+test "the help explains the link with a tray, and lists its key" {
+  tab = open_game()
+  for label in ["How to play", "Keys"] { tab.click(label) }
+  expect tab.texts(css("li strong")).has("Copy link with my tray")
+  expect tab.has_text(css("dl.shortcuts"), "Copy link with my tray")
+}
