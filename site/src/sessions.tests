@@ -5,7 +5,7 @@ import test_tabs { BrowserTab, css, open_tab }
 import ./board { Cross, Note }
 import ./button { Button, Trait }
 import ./onlooker { Table, matches, name_of, traits_of }
-import ./player { open_game }
+import ./player { copied_link, open_game }
 import ./puzzle { Puzzle }
 import ./setter
 
@@ -28,6 +28,8 @@ type Move =
   | reload
   | play_another_handful
   | elsewhere(Visit)
+  | copy_link_with_tray
+  | open_the_link(takes_its_tray: Bool)
 
 // What's done in a second tab.
 type Visit = play_another_handful | ask_for_a_hint | place_the_right_one(at: Size) | try_an_idea
@@ -46,7 +48,13 @@ fn State.guess(self) -> Cross? {
 // Whatever isn't on this table is tacked.
 fn State.start(self) -> Table { @trial.first() else @table }
 
-data Model { answer: List<Button>, now: State, earlier: List<State> = [], undone: List<State> = [] }
+data Model {
+  answer: List<Button>,
+  now: State,
+  earlier: List<State> = [],
+  undone: List<State> = [],
+  copied: Table? = none,
+}
 
 fn blank(puzzle: Puzzle) -> Table { Table { puzzle, placed: List.filled(6, none), notes: [] } }
 
@@ -108,6 +116,15 @@ fn Model.note(edit self, at: Size, trait: Trait, answer: Bool?) {
 
   if answer is some(is_present) { next.notes.push(Note { at, trait, is_present }) }
   @go_on_to(next)
+}
+
+// A link doesn't say in what order things were added, so they arrive in the order of pad and tin.
+fn tidied(table: Table) -> Table {
+  Table {
+    ..table,
+    notes: table.notes.sorted_by(it => (it.at, Int(it.trait))),
+    crosses: table.crosses.sorted_by(it => (it.at, table.puzzle.handful.find(it.button) else 0)),
+  }
 }
 
 fn choose(tab: BrowserTab, at: Size) { tab.press_in(css("#compartment-{at}"), "enter") }
@@ -197,6 +214,25 @@ fn make(tab: BrowserTab, edit model: Model, move: Move) {
       tab.back()
     }
     :elsewhere(visit) => pay(edit model, visit)
+    :copy_link_with_tray => {
+      tab.press("m")
+      table = model.now.table
+      if table != blank(table.puzzle) and not model.is_won() { model.copied = tidied(table) }
+    }
+    :open_the_link(takes_its_tray) => {
+      sent = copy model.copied else return
+      tab.visit(copied_link(tab))
+      model.forget_history()
+      is_news = sent != tidied(model.now.table)
+      asks = is_news and model.now != State { table: blank(sent.puzzle) }
+      expect tab.is_visible("Replace your tray?") == asks
+      if asks {
+        tab.press_in(if takes_its_tray { "Take the link's tray" } else { "Keep mine" }, "enter")
+      }
+
+      if is_news and (takes_its_tray or not asks) { model.enter(State { table: sent }) }
+      expect tab.address() == "/?tray=thimble&handful=1"
+    }
   }
 
   tab.press("escape")
@@ -374,6 +410,16 @@ test "it also agrees about crosses and trials" {
   set_time_limit(10m)
   var rng = random.new(each(0..4))
   play(List.filled_by(40, _ => any_move_or_idea(edit rng)))
+}
+
+test "it also agrees when links with the tray are copied, and opened later" {
+  set_time_limit(10m)
+  var rng = random.new(each(0..2))
+  play(List.filled_by(40, _ => match rng.below(6) {
+    0 => Move.copy_link_with_tray
+    1 => :open_the_link(rng.below(3) > 0)
+    else => any_move_or_idea(edit rng)
+  }))
 }
 
 // Random moves seldom win, or come back to the same note.

@@ -1,9 +1,9 @@
 import test_tabs { BrowserTab, css, open_blank_tab, open_tab }
 import ./boxes { are_apart }
 import ./player {
-  answer, blue_flower, blue_square, compartment, contents, copied_link, cross, green_flower, is_trying, lit,
-  nearly_solve, occupant, open_game, progress_listed, prompt, put, red_flower, red_square,
-  yellow_square,
+  answer, blue_flower, blue_square, compartment, contents, copied_link, cross, green_flower,
+  is_trying, lit, nearly_solve, occupant, open_game, progress_listed, prompt, put, red_flower,
+  red_square, yellow_square,
 }
 
 with test_tabs
@@ -299,4 +299,15 @@ test "there's room for it at every width, and it's in sight on a laptop" {
   }
 
   expect tab.bounding_box(css(".page")).height <= 800.0
+}
+
+test "going back from the question changes neither game" {
+  set_time_limit(2m)
+  tab = open_own_game()
+  tab.visit("/?tray=thimble&handful=2")
+  saved = tab.stored(:local, "games")
+  tab.visit(three_things)
+  tab.back()
+  expect not tab.is_visible(question) and tab.address() == "/?tray=thimble&handful=2"
+  expect tab.stored(:local, "games") == saved
 }
