@@ -9,6 +9,7 @@ import ./hand { Carried }
 import ./keys
 import ./masthead { Masthead }
 import ./notepad { Notepad }
+import ./parcel
 import ./pictures { Paints }
 import ./play
 import ./sharing { Sharing }
@@ -34,6 +35,14 @@ claim before Shelf.record_move(_, _, _, _, changed) {
 // Hints are worked out in one place, and only one that was found is counted.
 claim never uses hint.next_hint except [advice.begin]
 claim before play.count_hint() { hint.next_hint returned some(_) }
+
+// A link lays out only a tray that was unpacked, and only over a blank one or after a yes.
+claim never uses Position.lay_out except [play.lay_out]
+claim before play.lay_out(sent) { parcel.unpack returned some(sent) }
+
+claim before play.lay_out(_) {
+  Position.is_blank returned true or dialog.confirm returned true
+}
 
 view Page() {
   <div class="page light" on.keydown={keys.press(event)}>
