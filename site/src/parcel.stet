@@ -73,7 +73,6 @@ fn possible_marks(puzzle: Puzzle) -> List<Mark> {
 
   var marks = List<Mark>()
   for at in 0..puzzle.size() {
-    invariant every mark: Mark { marks.has(mark) == (mark.at() < at and mark.suits(puzzle)) }
     invariant if puzzle.size() <= 16 { marks.size <= at * 56 }
 
     marks.extend(possible_marks_at(puzzle, at))
@@ -143,11 +142,6 @@ proof fn bits_tell_boards_apart(puzzle: Puzzle, a: Board, b: Board) {
   if could_be_played(puzzle, a)
       and could_be_played(puzzle, b)
       and bits(puzzle, a) == bits(puzzle, b) {
-    prove every mark in possible_marks(puzzle) { mark.is_on(a) == mark.is_on(b) }
-    prove every mark: Mark {
-      if mark.is_on(a) or mark.is_on(b) { possible_marks(puzzle).has(mark) }
-    }
-
     marks_tell_boards_apart(a, b)
   }
 }
@@ -298,7 +292,15 @@ pub proof fn a_tray_arrives_whole(deal: Deal, solved: Solved, board: Board) {
   laid = lay_out(puzzle, marks)
   marks_tell_boards_apart(laid, board)
   bits_tell_boards_apart(puzzle, laid, board)
-  prove can_send(solved, laid)
+  alike_boards_can_both_be_sent(solved, board, laid)
+}
+
+proof fn alike_boards_can_both_be_sent(solved: Solved, a: Board, b: Board) {
+  require can_send(solved, a) and hold_the_same(a, b)
+  claim can_send(solved, b)
+
+  prove if a.notes.size > 0 { b.notes.has(a.notes[0]) }
+  prove if a.crosses.size > 0 { b.crosses.has(a.crosses[0]) }
 }
 
 // A link that's cut short never passes for a tray with less in it.
