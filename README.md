@@ -8,6 +8,7 @@ A logic puzzle in a web page. Sort a handful of buttons into a tray, where the n
 - **Try an idea** when you want to test a guess. All that you add is tacked in, until you **Keep** it or **Unpick** it. The keys are **T**, **K** and **U**, and **C** for Unpick and cross out.
 - **Hint** says where to look, then explains one step, and then makes it for you. If you've made a mistake, it shows you that first.
 - There are four sizes of tray, each with a handful of the day and as many others as you like. The address names the handful, so you can send it to a friend. Your games are kept in the browser, and **Unfinished** lists those that you've begun and not solved.
+- **Copy link with my tray**, or **M**, makes a link that also takes your buttons, notes and crosses, to another device or to a friend.
 - **Undo** is kept for each handful until you reload, or until another tab changes that tray. If two tabs move on one tray at once, the later move is dropped.
 - Rest the pointer on a number, or press **N**, to see what its buttons really share.
 - **?** has the rules and the keys, and a switch that stops the tin from dimming by the numbers.
@@ -106,7 +107,7 @@ The game's rules are stated once, as `obeys_rules` in site/src/puzzle.stet: ever
 **Proved about trials** (which stops short of the page's buttons and keys, and of Undo)
 
 - A trial begins only on an unsolved tray that has none, and nothing changes the tray that it remembers. So after any moves that don't solve the tray, Unpick brings back exactly the buttons, notes and crosses on which it began.
-- Keep leaves the tray as it is, and Start over leaves no trial and a blank tray. Any other move on the tray ends the trial exactly when it solves it.
+- Keep leaves the tray as it is, Start over leaves no trial and a blank tray, and taking a link's tray leaves no trial and just that tray. Any other move on the tray ends the trial exactly when it solves it.
 - There's a button to cross out if the first move put it from the tin into an empty compartment, and not otherwise, and later moves don't change which. "Unpick and cross out" adds just that cross to the tray on which the trial began.
 - What counts as tacked is just what Unpick would take away. Drawing it is only tested.
 
@@ -120,6 +121,16 @@ The game's rules are stated once, as `obeys_rules` in site/src/puzzle.stet: ever
 - A saved game is loaded exactly when its board, and any on which its trial began, has the tray's size and holds only the handful's buttons. No game on the shelf can make loading, saving or finding the unfinished games panic.
 - A size of tray goes on with its latest saved game whenever that's begun and unfinished.
 
+**Proved about links** (which stops short of the clipboard, and of writing and reading the address)
+
+A *playable* tray here has only the handful's buttons, each in one place at most, no note on a pinned feature, no two notes that contradict each other, and no cross twice or on a button from outside the handful. That playing makes only such trays is only tested.
+
+- A tray can be sent exactly when it holds a button, a note or a cross, and isn't solved.
+- Any playable tray that can be sent is unpacked with exactly the buttons, notes and crosses that it was packed with. For 16 compartments or fewer, it takes 250 characters at most.
+- Whatever the text is, unpacking never panics, and gives either nothing or a playable tray that's neither blank nor solved.
+- Text that's cut short gives nothing. That rests on a check at every unpacking, that packing the tray again gives the very same text. That the checksum notices a changed character, or another handful, is only tested.
+- Two playable trays count as alike, so that nothing is asked, exactly when they hold the same buttons, notes and crosses.
+
 **Proved about hints**
 
 - There's always a hint, unless the tray is finished and has no mistake. Working it out never panics. That it ends, and that hints finish a tray, is only tested.
@@ -131,6 +142,7 @@ The game's rules are stated once, as `obeys_rules` in site/src/puzzle.stet: ever
 
 - Only the two functions that save a move and count a hint can save a game, and a hint is counted only if one was found. That opening the list, or a game from it, calls neither is only tested.
 - Every move that's saved came from Undo's history. How long the history is kept is only tested.
+- A link lays out only a tray that was unpacked, and only after a tray was found blank or the player said yes. That it's the tray on the table that was found blank is only tested.
 - Which move a click or a key makes is only tested, since the prover can't read a page's vars.
 
 **Checked each time, with a panic if it fails**
@@ -142,11 +154,13 @@ The game's rules are stated once, as `obeys_rules` in site/src/puzzle.stet: ever
 - Every seed keeps the puzzle that it first gave. The tests compare 200 whole puzzles, 50 at each level, and load a game as the first version saved it, and one with crosses and a trial. slow/seeds.stet compares 12,464.
 - A separate search of every arrangement agrees that 48 sample puzzles each have one solution.
 - A hint's words, counts and tags are right. Over whole games at every level, with crosses and without, each is compared with what a separate, plain model can see on the table.
-- The page agrees with a plain model over random sessions in one small tray: buttons, notes, crosses, trials, what's tacked, dimming, broken clues, the win, Undo, the list of unfinished games, reloading and a second tab.
+- The page agrees with a plain model over random sessions in one small tray: buttons, notes, crosses, trials, what's tacked, dimming, broken clues, the win, Undo, the list of unfinished games, links with a tray, reloading and a second tab.
 - The shelf agrees with a plain model that has a pile for each kind, over long runs that fill both.
 - An open list follows another tab, works by the keys, keeps them from the tray, and fits a phone with 100 entries.
 - Crosses and trials work by mouse, by touch and by keys, and a screen reader's labels name them. On a phone, a trial shows without scrolling, and crosses cover no number.
 - Every cross reads back as it was saved, and a full shelf of the fullest trays takes under 4 MB.
+- A link with a tray is copied by mouse, by touch and by keys, and one as this version writes it still opens. test/links.mjs makes the fullest tray on the built page, and sends it from a browser that won't copy.
+- Keeping your own tray saves nothing, and taking a link's never overwrites a move that another tab made while the page was asking.
 - A lid offers today's handful just while that's unsolved.
 - After every event in any page test, what's chosen can still be played, the saved win is right, no solved tray has a trial on, and the hint that's showing is about this board.
 - Numbers and pins are drawn where they apply. Buttons, pins, notes and the pad are drawn in their own colors, which test/pictures.mjs reads from the built page's pixels. It also checks the buttons' shapes and sizes, that dimming and crossing out show, that tacking is dashed, and that a number turns green or red. The page's other colors were only checked by eye.
@@ -163,12 +177,12 @@ It's all in site/src, where a view's styles and a file's tests are beside it.
 | The rules | button, puzzle, board, fitting, checking, trial |
 | Reasoning | counting and deduction make single steps, solver runs them to the end, and route finds the few that the next button needs. progress is the proof that nobody gets stuck |
 | Setting and hinting | setter, hint, explaining, words |
-| State | shelf (what's saved), deals, play, advice, hand (dragging), keys |
-| Views | app, masthead, tray, marks, tin, lid, notepad, guide, help, unfinished, pictures |
+| State | shelf (what's saved), parcel (what a link carries), deals, play, advice, hand (dragging), keys |
+| Views | app, masthead, tray, marks, tin, lid, notepad, guide, sharing (which also opens a link's tray), help, unfinished, pictures |
 
-Links and saved games hold only a level and a seed. So a change to the setter, or to the order of the solver's steps, can change what they open, which must never happen. After touching either, also run `stet build slow/seeds.stet && tmp/seeds`, which takes a minute or two. Never rewrite its digests or site/src/seeds.txt to make them pass. A saved cross names its button by its place in `whole_tin`, so that order can't change either.
+Links and saved games name their puzzle only by a level and a seed. So a change to the setter, or to the order of the solver's steps, can change what they open, which must never happen. After touching either, also run `stet build slow/seeds.stet && tmp/seeds`, which takes a minute or two. Never rewrite its digests or site/src/seeds.txt to make them pass. A saved cross names its button by its place in `whole_tin`, so that order can't change either, and nor can that of `possible_marks`, by which a link names what's in its tray.
 
-The page uses Stet's look, icons, dialog, toasts, tooltips, shortcuts, extra/undo and extra/sortable's dragging. It leaves out `Sortable` itself, which reorders a list, since a tray has fixed places that may be empty. It also leaves out widgets/list_keys, which moves along one axis, and widgets/tabs, since the four sizes are links to addresses. The list of unfinished games is plain links in a dialog. It leaves out extra/data_table, since it has one fixed order and nothing to sort or filter, and widgets/menus, since it also has to show a heading, or a sentence in place of entries. A trial's three endings are plain buttons and not a menu, so that each takes one press.
+The page uses Stet's look, icons, dialog, toasts, tooltips, shortcuts, extra/undo and extra/sortable's dragging. It leaves out `Sortable` itself, which reorders a list, since a tray has fixed places that may be empty. It also leaves out widgets/list_keys, which moves along one axis, and widgets/tabs, since the four sizes are links to addresses. The list of unfinished games is plain links in a dialog. It leaves out extra/data_table, since it has one fixed order and nothing to sort or filter, and widgets/menus, since it also has to show a heading, or a sentence in place of entries. A trial's three endings are plain buttons and not a menu, so that each takes one press. For the same reason "Copy link with my tray" doesn't share a menu with Copy link. It hangs below the guide, since a phone's masthead has no room for it.
 
 The list doesn't set each game's puzzle, which would be slow for 100. So a save that was edited by hand to hold another handful's buttons is listed, and opens blank.
 
