@@ -90,38 +90,42 @@ The owner has also settled these:
 
 The game's rules are stated once, as `obeys_rules` in site/src/puzzle.stet: every button is different and is used exactly once, every pin is right, and every number is the exact count of matching features.
 
+The proofs are about the game's logic. Apart from the three rules under "Proved about the whole page", what joins that logic to the screen is only tested: what's drawn or dimmed, which move a click or a key makes, Undo, the clipboard, the address and the browser's storage.
+
 **Proved about puzzles**
 
-- Any puzzle that's dealt has exactly one solution, so no mirrored or swapped arrangement also works. The page deals only a `Solved`, and that type carries the claim.
+- Any puzzle that's dealt has exactly one solution, so no mirrored or swapped arrangement also works.
 - You never have to guess. Whichever right moves you've made, there's a deduction to make until the tray is full.
-- Every clue has a place to be drawn. The buttons are all different and fill their level's rows, a number is only between compartments that touch, no divider has two, and no pin hides a different one. The drawing itself is only tested.
+- Every clue has a place to be drawn. The buttons are all different and fill their level's rows, a number is only between compartments that touch, no divider has two, and no pin hides a different one.
 
 **Proved about playing**
 
 - A tray counts as won exactly when it holds the solution. One that holds the whole handful is either won or has a broken clue.
-- A button fits a compartment exactly when it goes against no pin, note, cross or number there, counting the numbers whose other button is placed. While your buttons, notes and crosses are right, the right button always fits. That the tin dims by this is only tested.
+- A button fits a compartment exactly when it goes against no pin, note, cross or number there, counting the numbers whose other button is placed. While your buttons, notes and crosses are right, the right button always fits.
 - A number or a pin counts as broken exactly when the buttons in the tray go against it, and so never while they're right.
 - No button is ever in two compartments, and no compartment has two notes about one trait.
-- Placing a button, putting one back and rubbing out a note change nothing else, except that a button from the tray swaps places. A new note removes just the notes that it contradicts. None of these touches a cross, and making a cross or taking one off changes nothing else.
+- Placing a button, putting one back and rubbing out a note change nothing else, except that a button from the tray swaps places. A new note removes just the notes that it contradicts. (Pressing twice for no makes a yes first, so "not blue" made that way removes "red".) None of these touches a cross, and making a cross or taking one off changes nothing else.
 
-**Proved about trials** (which stops short of the page's buttons and keys, and of Undo)
+**Proved about trials**
 
 - A trial begins only on an unsolved tray that has none, and nothing changes the tray that it remembers. So after any moves that don't solve the tray, Unpick brings back exactly the buttons, notes and crosses on which it began.
 - Keep leaves the tray as it is, Start over leaves no trial and a blank tray, and taking a link's tray leaves no trial and just that tray. Any other move on the tray ends the trial exactly when it solves it.
-- There's a button to cross out if the first move put it from the tin into an empty compartment, and not otherwise, and later moves don't change which. "Unpick and cross out" adds just that cross to the tray on which the trial began.
-- What counts as tacked is just what Unpick would take away. Drawing it is only tested.
+- "Unpick and cross out" has a button to cross out only if the trial's first move put one from the tin into an empty compartment, and then it always has that one. It adds just that cross to the tray on which the trial began.
+- What counts as tacked is just what Unpick would take away.
 
-**Proved about saving** (which stops short of the browser's storage, and of reading its text)
+**Proved about saving**
+
+These are about one tab's change to the saved games, as that tab last saw them. They don't cover two tabs that save at nearly the same time, where one save can erase the other, even in a different handful. REVIEWS.md has a case.
 
 - A move changes only its game's board and trial, so Unpick can't lower the count of hints. It is saved as a win exactly when it's one. A hint changes only its game's count of hints.
-- Neither is saved unless the saved board is the one that it was made on, and for a move the saved trial too. That the page passes what was showing is only tested.
+- A move or a hint is saved only if the saved tray is still the one that it was made on. For a move, the trial has to be the same too. That the page compares with the tray that was showing is only tested.
 - The other games stay as they were and in order, except that the oldest of a kind goes when there would be more than 100 of that kind.
-- A move or a hint never loses another unfinished game, unless the shelf still has 100 unfinished games that were all played after it.
-- The games to be listed are just the saved unfinished ones, each once, with the last one played first. If a save was edited to hold a handful twice, or a board of the wrong size, it's only proved that nothing else is listed, and nothing twice. Drawing the list is only tested.
-- A saved game is loaded exactly when its board, and any on which its trial began, has the tray's size and holds only the handful's buttons. No game on the shelf can make loading, saving or finding the unfinished games panic.
+- A move or a hint never loses another unfinished game, unless 100 unfinished games that were all played after it are still saved.
+- The games to be listed are just the saved unfinished ones, each once, with the last one played first. If a save was edited to hold a handful twice, or a tray of the wrong size, it's only proved that nothing else is listed, and nothing twice.
+- A saved game is loaded exactly when its tray is the right size and holds only the handful's buttons. In a trial, that also goes for the tray on which it began. Once it's been read from storage, no saved game can make loading, saving or listing panic.
 - A size of tray goes on with its latest saved game whenever that's begun and unfinished.
 
-**Proved about links** (which stops short of the clipboard, and of writing and reading the address)
+**Proved about links**
 
 A *playable* tray here has only the handful's buttons, each in one place at most, no note on a pinned feature, no two notes that contradict each other, and no cross twice or on a button from outside the handful. That playing makes only such trays is only tested.
 
@@ -129,21 +133,21 @@ A *playable* tray here has only the handful's buttons, each in one place at most
 - Any playable tray that can be sent is unpacked with exactly the buttons, notes and crosses that it was packed with. For 16 compartments or fewer, it takes 250 characters at most.
 - Whatever the text is, unpacking never panics, and gives either nothing or a playable tray that's neither blank nor solved.
 - Text that's cut short gives nothing. That rests on a check at every unpacking, that packing the tray again gives the very same text. That the checksum notices a changed character, or another handful, is only tested.
-- Two playable trays count as alike, so that nothing is asked, exactly when they hold the same buttons, notes and crosses.
+- Your tray counts as the same as a link's exactly when they hold the same buttons, notes and crosses, if both are playable.
 
 **Proved about hints**
 
 - There's always a hint, unless the tray is finished and has no mistake. Working it out never panics. That it ends, and that hints finish a tray, is only tested.
 - What a hint concludes is true of the solution, follows from the tray as it is, and isn't shown there already. What it calls a mistake is one. If you've made a mistake, the hint is about a mistake.
 - Following a hint makes the move that it describes, and never removes a right button, note or cross. A tray that had no mistake still has none.
-- The features that a hint finds to "already match", or to "differ", are just those that do in the solution. The buttons that it tags for a compartment include the right one. Putting these into sentences, and saying when they rest on crosses, is only tested.
+- The buttons that a hint tags for a compartment include the right one.
+- The features that a hint finds to "already match", or to "differ", are just those that do in the solution, provided that it looks at the right compartment on each side. That it does is only tested, as are all of a hint's words and counts, and whether it mentions your crosses.
 
-**Proved about every handler** (in app.stet, and resting on Stet's experimental model of a page)
+**Proved about the whole page** (in app.stet, and resting on Stet's experimental model of a page)
 
-- Only the two functions that save a move and count a hint can save a game, and a hint is counted only if one was found. That opening the list, or a game from it, calls neither is only tested.
-- Every move that's saved came from Undo's history. How long the history is kept is only tested.
-- A link lays out only a tray that was unpacked, and only after a tray was found blank or the player said yes. That it's the tray on the table that was found blank is only tested.
-- Which move a click or a key makes is only tested, since the prover can't read a page's vars.
+- Only three things can save: a move, counting a hint, and the dimming switch. A hint is counted only if one was found. That they save nothing more, and that opening the list or a game from it does none of them, is only tested.
+- Every move that's saved has gone through Undo's history, or is an Undo or a Redo. That the history is kept, so that Undo can take the move back, is only tested.
+- A link lays out only a tray that was unpacked, and only after you said yes or a check for a blank tray passed. That check is only tested, so it isn't proved that a link asks before it replaces your tray.
 
 **Checked each time, with a panic if it fails**
 
