@@ -1,10 +1,11 @@
-// Opens the built site in Chromium, for the tests that need real pixels.
+// Opens the built site in Chromium, for the tests that need real pixels, fingers or timing.
 import { spawn } from "node:child_process";
 import { once } from "node:events";
 import { mkdtemp, readFile, rm } from "node:fs/promises";
 import { createServer } from "node:http";
 import { tmpdir } from "node:os";
 import { extname, join } from "node:path";
+import { setTimeout as sleep } from "node:timers/promises";
 
 const types = { ".html": "text/html", ".js": "text/javascript", ".svg": "image/svg+xml" };
 
@@ -43,13 +44,14 @@ function connect(browser) {
 }
 
 // Each tab has its own storage, and draws two pixels for each of CSS's, with no animations.
-async function openTab(call, address, { width, height, scheme }) {
+async function openTab(call, address, { width, height, scheme = "light", isPhone = false }) {
   const { browserContextId } = await call("Target.createBrowserContext");
   const { targetId } = await call("Target.createTarget", { url: "about:blank", browserContextId });
   const { sessionId } = await call("Target.attachToTarget", { targetId, flatten: true });
   const send = (method, params) => call(method, params, sessionId);
 
-  await send("Emulation.setDeviceMetricsOverride", { width, height, deviceScaleFactor: 2, mobile: false });
+  await send("Emulation.setDeviceMetricsOverride", { width, height, deviceScaleFactor: 2, mobile: isPhone });
+  await send("Emulation.setTouchEmulationEnabled", { enabled: isPhone });
   await send("Emulation.setEmulatedMedia", {
     features: [
       { name: "prefers-reduced-motion", value: "reduce" },
@@ -67,9 +69,7 @@ async function openTab(call, address, { width, height, scheme }) {
   }
 
   async function waitFor(selector) {
-    while (!(await run((it) => document.querySelector(it) !== null, selector))) {
-      await new Promise((resolve) => setTimeout(resolve, 50));
-    }
+    while (!(await run((it) => document.querySelector(it) !== null, selector))) await sleep(50);
   }
 
   async function click(selector) {
@@ -80,8 +80,14 @@ async function openTab(call, address, { width, height, scheme }) {
     }, selector);
   }
 
+  async function tapAt({ x, y }) {
+    await send("Input.dispatchTouchEvent", { type: "touchStart", touchPoints: [{ x, y }] });
+    await send("Input.dispatchTouchEvent", { type: "touchEnd", touchPoints: [] });
+  }
+
   const screenshot = async () => (await send("Page.captureScreenshot")).data;
-  return { run, waitFor, click, screenshot };
+  const close = () => call("Target.closeTarget", { targetId });
+  return { run, waitFor, click, tapAt, screenshot, close };
 }
 
 // Gives `work` a function that opens a tab. The browser is stopped after five minutes at most.
