@@ -50,7 +50,10 @@ async function openTab(call, address, { width, height, scheme = "light", isPhone
   const { sessionId } = await call("Target.attachToTarget", { targetId, flatten: true });
   const send = (method, params) => call(method, params, sessionId);
 
-  await send("Emulation.setDeviceMetricsOverride", { width, height, deviceScaleFactor: 2, mobile: isPhone });
+  const resize = (width, height) =>
+    send("Emulation.setDeviceMetricsOverride", { width, height, deviceScaleFactor: 2, mobile: isPhone });
+
+  await resize(width, height);
   await send("Emulation.setTouchEmulationEnabled", { enabled: isPhone });
   await send("Emulation.setEmulatedMedia", {
     features: [
@@ -87,7 +90,7 @@ async function openTab(call, address, { width, height, scheme = "light", isPhone
 
   const screenshot = async () => (await send("Page.captureScreenshot")).data;
   const close = () => call("Target.closeTarget", { targetId });
-  return { run, waitFor, click, tapAt, screenshot, close };
+  return { run, waitFor, click, tapAt, resize, screenshot, close };
 }
 
 // Gives `work` a function that opens a tab. The browser is stopped after five minutes at most.

@@ -18,3 +18,8 @@ export const occupants = (tab) =>
 
 export const texts = (tab, selector) =>
   tab.run((it) => [...document.querySelectorAll(it)].map((element) => element.innerText), selector);
+
+// Gives a function that picks from a list, in the same way on every run.
+export function picker(seed) {
+  return (choices) => choices[(seed = (seed * 48271) % 2147483647) % choices.length];
+}
