@@ -20,6 +20,17 @@ It's written in Stet, whose pages are experimental. It has been tried only in Ch
     stet test --scripts    # runs the tests, which need Chromium and Node 22.15 or later
     stet release           # writes the site to site/dist
 
+## Clicks, taps and contrast
+
+These must always hold:
+
+- A click or a tap does what you aimed it at.
+
+**Hint**
+
+- From 320 wide up, another tap on Hint's spot while a hint is showing takes the hint's next step, or at worst does nothing, when a long explanation has pushed Hint down. It never reaches another control.
+- For that, the guide's rows of buttons never wrap, and after a press of Hint its message takes at least the room that it did before, until your own next move.
+
 ## Crosses and trials
 
 These must always hold:
@@ -165,6 +176,7 @@ A *playable* tray here has only the handful's buttons, each in one place at most
 - Every cross reads back as it was saved, and a full shelf of the fullest trays takes under 4 MB.
 - A link with a tray is copied by mouse, by touch and by keys, and one as this version writes it still opens. test/links.mjs makes the fullest tray on the built page, and sends it from a browser that won't copy.
 - Keeping your own tray saves nothing, and taking a link's never overwrites a move that another tab made while the page was asking.
+- No other control comes where Hint was. test/hints.mjs taps without looking, and takes 120 hints on screens from 320 to 1280 wide.
 - A lid offers today's handful just while that's unsolved.
 - After every event in any page test, what's chosen can still be played, the saved win is right, no solved tray has a trial on, and the hint that's showing is about this board.
 - Numbers and pins are drawn where they apply. Buttons, pins, notes and the pad are drawn in their own colors, which test/pictures.mjs reads from the built page's pixels. It also checks the buttons' shapes and sizes, that dimming and crossing out show, that tacking is dashed, and that a number turns green or red. The page's other colors were only checked by eye.

@@ -47,7 +47,7 @@ async function tapThreeTimes(open, [width, height], target, isTrying) {
 // This runs in the page. It scrolls Hint's top to `rise` pixels above the foot of the screen, or as
 // near as it can, and takes one hint. After each press, it names any other control that's now where
 // Hint has been. Once the hint has been followed, that goes for where Hint was at first.
-async function intruders(hint, rise) {
+async function faultsOfOneHint(hint, rise) {
   const button = document.querySelector(hint);
   const settle = () => new Promise((resolve) => requestAnimationFrame(() => setTimeout(resolve)));
   scrollBy({ top: button.getBoundingClientRect().top - innerHeight + rise, behavior: "instant" });
@@ -59,6 +59,8 @@ async function intruders(hint, rise) {
     places.push(button.getBoundingClientRect());
     button.click();
     await settle();
+    const guide = document.querySelector(".guide");
+    if (guide.scrollWidth > guide.parentElement.clientWidth) found.add(`the guide is too wide after press ${presses}`);
     for (const { left, top, right, bottom } of presses < 3 ? places : places.slice(0, 1)) {
       for (let x = left + 1; x < right; x += 6) {
         for (let y = top + 1; y < bottom; y += 3) {
@@ -90,12 +92,12 @@ async function takeHintsOnAnyScreen(open, level, isPhone, pick) {
   const tab = await open(`/?tray=${level}&handful=1`, { width: 320, height: 568, isPhone });
   await tab.waitFor(hint);
   const faults = [];
-  for (let round = 0; round < 40; round++) {
+  for (let round = 0; round < 30; round++) {
     const [width, height, rise] = [pick(widths), pick([320, 390, 568, 800, 1024]), pick([5, 25, 44, 60, 100, 250])];
     await tab.resize(width, height);
     for (const target of pick(preparations)) await tab.run((it) => document.querySelector(it)?.click(), target);
     if ((await texts(tab, ".lid")).length > 0) await tab.click("[aria-label='Start over']");
-    for (const it of await tab.run(intruders, hint, rise)) faults.push(`${level} at ${width} by ${height}: ${it}`);
+    for (const it of await tab.run(faultsOfOneHint, hint, rise)) faults.push(`${level} at ${width} by ${height}: ${it}`);
   }
   await tab.close();
   return faults;

@@ -1,13 +1,35 @@
 // The card that says what's going on, and what to do next.
 import icons { Icon }
+import page
 import ./advice
+import ./board { Board }
 import ./explaining { explain, nudge }
 import ./play
 import ./words { button_name, complaints, place_name }
 
+// A message that got shorter would lift Hint from under the finger, and bring another control
+// there. So pressing Hint holds the message's height, until the player's own next move.
+data Hold { height: F64, board: Board }
+
 pub view Guide() {
+  var hold: Hold? = none
+  live held_height = if @hold is some(it) and it.board == play.board { it.height } else { 0.0 }
+
+  fn press_hint() {
+    // An explanation can be so tall that holding it would push the next Hint off the screen.
+    is_over = advice.stage == :explained
+    height = if not is_over and page.rect("#message") is some(it) {
+      it.height
+    } else {
+      @held_height
+    }
+
+    advice.go_on()
+    @hold = Hold { height, board: play.board }
+  }
+
   <section class="guide slip" class.hinting={advice.hint is not none} aria-label="Guide">
-    <div class="message" role="status">
+    <div class="message" id="message" role="status" style.--held="{@held_height}px">
       if advice.hint is some(hint) {
         <p class="hint">
           if advice.stage == :nudged {
@@ -21,14 +43,14 @@ pub view Guide() {
       }
     </div>
     <div class="actions">
-      <button class="primary" disabled={play.is_won} on.click={advice.go_on()}>
+      <button class="primary" disabled={play.is_won} on.click={press_hint()}>
         <Icon name={icons.lightbulb}/>
         {hint_button_label()}
       </button>
       if advice.hint is not none {
-        <button class="ghost" on.click={advice.dismiss()}>"Hide hint"</button>
+        <button class="aside ghost" on.click={advice.dismiss()}>"Hide hint"</button>
       } else if play.chosen_compartment is some(at) and play.board.placed[at] is not none {
-        <button on.click={play.put_back(at)}>"Put back"</button>
+        <button class="aside" on.click={play.put_back(at)}>"Put back"</button>
       }
       <Tool name="Undo" icon={icons.undo_2} disabled={not play.can_undo} on.click={play.undo()}/>
       <Tool name="Redo" icon={icons.redo_2} disabled={not play.can_redo} on.click={play.redo()}/>
