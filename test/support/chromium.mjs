@@ -43,10 +43,11 @@ function connect(browser) {
     });
 }
 
-// Each tab has its own storage, and draws two pixels for each of CSS's, with no animations.
-async function openTab(call, address, { width, height, scheme = "light", isPhone = false }) {
-  const { browserContextId } = await call("Target.createBrowserContext");
-  const { targetId } = await call("Target.createTarget", { url: "about:blank", browserContextId });
+// A tab has its own storage, unless it's opened `beside` another. It draws two pixels for each of
+// CSS's, with no animations.
+async function openTab(call, site, path, { width, height, scheme = "light", isPhone = false, beside }) {
+  const { browserContextId } = beside ?? (await call("Target.createBrowserContext"));
+  const { targetId } = await call("Target.createTarget", { url: "about:blank", browserContextId, newWindow: true });
   const { sessionId } = await call("Target.attachToTarget", { targetId, flatten: true });
   const send = (method, params) => call(method, params, sessionId);
 
@@ -61,7 +62,9 @@ async function openTab(call, address, { width, height, scheme = "light", isPhone
       { name: "prefers-color-scheme", value: scheme },
     ],
   });
-  await send("Page.navigate", { url: address });
+
+  const visit = (path) => send("Page.navigate", { url: site + path });
+  if (path) await visit(path);
 
   // Runs a function in the page.
   async function run(code, ...args) {
@@ -90,10 +93,11 @@ async function openTab(call, address, { width, height, scheme = "light", isPhone
 
   const screenshot = async () => (await send("Page.captureScreenshot")).data;
   const close = () => call("Target.closeTarget", { targetId });
-  return { run, waitFor, click, tapAt, resize, screenshot, close };
+  return { browserContextId, visit, run, waitFor, click, tapAt, resize, screenshot, close };
 }
 
-// Gives `work` a function that opens a tab. The browser is stopped after five minutes at most.
+// Gives `work` a function that opens a tab, which is blank if it has no path. The browser is stopped
+// after five minutes at most.
 export async function withSite(work) {
   const server = await serve(process.env.SITE);
   const profile = await mkdtemp(join(tmpdir(), "buttons-"));
@@ -107,7 +111,7 @@ export async function withSite(work) {
 
   try {
     const call = connect(browser);
-    await work((path, device) => openTab(call, `http://127.0.0.1:${server.address().port}${path}`, device));
+    await work((path, device) => openTab(call, `http://127.0.0.1:${server.address().port}`, path, device));
   } finally {
     browser.kill();
     await stopped;
