@@ -118,3 +118,8 @@ pub fn copied_link(tab: BrowserTab) -> Text {
 }
 
 pub fn prompt(tab: BrowserTab) -> Text { tab.texts(css(".prompt")).join(" ") }
+
+// All that's in the browser's storage.
+pub fn saved(tab: BrowserTab) -> Map<Text, Text> {
+  Map.of(tab.stored_keys(:local), key => (key, tab.stored(:local, key) else ""))
+}
