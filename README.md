@@ -75,6 +75,7 @@ These must always hold:
 
 - The link's tray is laid out, mistakes included, as one move that Undo takes back. It's saved and listed like any other game, and the address becomes the handful's ordinary one. Your own count of hints stays as it was.
 - If you've begun or solved that handful, the page asks first, which the ticket left open. Undo alone wouldn't do, since it's gone after a reload. Taking the link's tray ends your trial, as Start over does, and Escape keeps your own tray.
+- A move that another tab makes while the link is loading begins that handful, so the page asks. If it hadn't yet heard of the move, the link's tray shows for a moment first.
 - If your tray already holds just what the link does, nothing is asked and nothing changes, so any trial goes on.
 - If the tray's part is cut short, altered or meant for another handful, the handful opens as by its ordinary link, and the page says that the tray couldn't be read. So it does for a blank or a solved tray, which the page never sends.
 
@@ -85,6 +86,7 @@ A game is **unfinished** when it isn't solved, and its tray holds a button, a no
 These must always hold:
 
 - An unfinished game is never lost to make room, unless 100 other unfinished games have been played since.
+- What one tab saves for a handful never erases what another saved for a different one.
 - The list shows every saved unfinished game exactly once, and nothing else.
 - Opening the list, or a game from it, changes nothing that's saved.
 
@@ -96,6 +98,13 @@ The owner has also settled these:
 - **A bookmark keeps its handful,** since the address names it. The lid of a solved handful offers "Today's handful" first, whenever today's at that size isn't solved.
 - **Start over doesn't ask first,** since Undo takes it back.
 - **The count of hints belongs to the handful.** It outlasts Start over, and a hint that's asked for again after a reload counts again.
+
+The browser has no lock on its storage, which leaves these limits when two tabs save before either has heard of the other. That takes a few milliseconds, or as long as one of them is busy.
+
+- Of two moves on one tray, the later is dropped. A hint is a move for this, and a link's tray always counts as the later. If a tab makes several in that time, the tab that made more wins.
+- Each makes room by the games that it knows of, so a kind can have more than 100 until the next moves.
+
+Each game is saved under a key of its own, which earlier versions of the page don't read. A game that one of them saved moves to such a key when it's next played. So a tab that's still running an earlier version should be reloaded.
 
 ## The rules that it keeps
 
@@ -126,7 +135,7 @@ The proofs are about the game's logic. Apart from the three rules under "Proved 
 
 **Proved about saving**
 
-These are about one tab's change to the saved games, as that tab last saw them. They don't cover two tabs that save at nearly the same time, where one save can erase the other, even in a different handful. REVIEWS.md has a case.
+All but the last two are about one tab's change to the saved games, as that tab last saw them. Turning that change into saves in the browser's storage, and those back into games, is only tested, apart from those two.
 
 - A move changes only its game's board and trial, so Unpick can't lower the count of hints. It is saved as a win exactly when it's one. A hint changes only its game's count of hints.
 - A move or a hint is saved only if the saved tray is still the one that it was made on. For a move, the trial has to be the same too. That the page compares with the tray that was showing is only tested.
@@ -135,6 +144,8 @@ These are about one tab's change to the saved games, as that tab last saw them. 
 - The games to be listed are just the saved unfinished ones, each once, with the last one played first. If a save was edited to hold a handful twice, or a tray of the wrong size, it's only proved that nothing else is listed, and nothing twice.
 - A saved game is loaded exactly when its tray is the right size and holds only the handful's buttons. In a trial, that also goes for the tray on which it began. Once it's been read from storage, no saved game can make loading, saving or listing panic.
 - A size of tray goes on with its latest saved game whenever that's begun and unfinished.
+- Whatever saves several tabs have left, a handful that has any has one that counts. It's one of its own, with the most moves behind it, and a link's tray doesn't count over a move that was made alongside it.
+- Saving one handful never marks for removal the save that counts for another, unless that game has had to make room.
 
 **Proved about links**
 
@@ -177,6 +188,8 @@ A *playable* tray here has only the handful's buttons, each in one place at most
 - A link with a tray is copied by mouse, by touch and by keys, and one as this version writes it still opens. test/links.mjs makes the fullest tray on the built page, and sends it from a browser that won't copy.
 - Keeping your own tray saves nothing, and taking a link's never overwrites a move that another tab made while the page was asking.
 - No other control comes where Hint was. test/hints.mjs taps without looking, and takes 120 hints on screens from 320 to 1280 wide.
+- Tabs that haven't heard of each other lose nothing in different handfuls, and a link asks after a move that it had missed. test/tabs.mjs races real tabs.
+- Games that earlier versions saved open, and don't come back once they've made room. What the browser refuses to save is saved at a later move, if there's room by then.
 - A lid offers today's handful just while that's unsolved.
 - After every event in any page test, what's chosen can still be played, the saved win is right, no solved tray has a trial on, and the hint that's showing is about this board.
 - Numbers and pins are drawn where they apply. Buttons, pins, notes and the pad are drawn in their own colors, which test/pictures.mjs reads from the built page's pixels. It also checks the buttons' shapes and sizes, that dimming and crossing out show, that tacking is dashed, and that a number turns green or red. The page's other colors were only checked by eye.
@@ -193,7 +206,7 @@ It's all in site/src, where a view's styles and a file's tests are beside it.
 | The rules | button, puzzle, board, fitting, checking, trial |
 | Reasoning | counting and deduction make single steps, solver runs them to the end, and route finds the few that the next button needs. progress is the proof that nobody gets stuck |
 | Setting and hinting | setter, hint, explaining, words |
-| State | shelf (what's saved), parcel (what a link carries), deals, play, advice, hand (dragging), keys |
+| State | shelf (what's saved), saves and saving (how that's stored), parcel (what a link carries), deals, play, advice, hand (dragging), keys |
 | Views | app, masthead, tray, marks, tin, lid, notepad, guide, sharing (which also opens a link's tray), help, unfinished, pictures |
 
 Links and saved games name their puzzle only by a level and a seed. So a change to the setter, or to the order of the solver's steps, can change what they open, which must never happen. After touching either, also run `stet build slow/seeds.stet && tmp/seeds`, which takes a minute or two. Never rewrite its digests or site/src/seeds.txt to make them pass. A saved cross names its button by its place in `whole_tin`, so that order can't change either, and nor can that of `possible_marks`, by which a link names what's in its tray.

@@ -33,6 +33,10 @@ pub fn link(deal: Deal) -> Href { "?tray={deal.level.name}&handful={deal.seed}" 
 // What comes between a handful's link and the parcel that holds a tray.
 const parcel_lead = "&with="
 
+pub fn link_with(deal: Deal, parcel: Str) -> Href {
+  "?tray={deal.level.name}&handful={deal.seed}&with={parcel}"
+}
+
 pub fn parcel_in_address() -> Text? {
   if router.query("with") is some(parcel) { return parcel }
 
@@ -54,7 +58,7 @@ pub action copy_link(deal: Deal) {
 pub action copy_link_with(deal: Deal, parcel: Text) {
   skip if running
 
-  await copy_address("{link(deal)}{parcel_lead}{parcel}", "with your buttons, notes and crosses")
+  await copy_address("{link_with(deal, parcel)}", "with your buttons, notes and crosses")
 }
 
 fn copy_address(query: Text, contents: Text) {

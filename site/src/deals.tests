@@ -1,7 +1,7 @@
 import test_tabs { BrowserTab, css, open_tab, wait }
 import ./player {
   blue_square, compartment, described, nearly_solve, occupant, open_game, prompt, put, red_flower,
-  yellow_square,
+  set_storage, storage_of, yellow_square,
 }
 
 with test_tabs
@@ -115,7 +115,7 @@ test "a tab that hasn't heard of another's moves doesn't wipe them out with a hi
   other = open_tab("/?tray=thimble&handful=1", browser: "other")
   nearly_solve(other)
   tab = open_game()
-  tab.store(:local, "games", other.stored(:local, "games"), is_heard: false)
+  set_storage(tab, storage_of(other), is_heard: false)
   tab.press("h")
   tab.reload()
   expect tab.count(css(".occupant")) == 5
@@ -133,31 +133,29 @@ test "nothing that's done in a tab that's behind loses a newer note, or counts a
   for key in "f ctrl+z".words() { tab.press(key) }
 
   other = open_tab("/?tray=thimble&handful=1", browser: "other")
-  other.store(:local, "games", tab.stored(:local, "games"))
+  set_storage(other, storage_of(tab))
   other.press_in(compartment("C2"), "enter")
   other.press("r")
-  newer = other.stored(:local, "games")
-  tab.store(:local, "games", newer, is_heard: false)
+  newer = storage_of(other)
+  set_storage(tab, newer, is_heard: false)
 
   tab.press_in(
     each(blue_square, "green", "Put back", "Undo", "Redo", "Start over", "Hint"),
     "enter",
   )
-  expect tab.stored(:local, "games") == newer
+  expect storage_of(tab) == newer
   expect described(tab, "C2").contains("noted red")
 }
 
 test "a saved game that can't be read doesn't take the others with it" {
   tab = open_game()
-  put(tab, blue_square, "A1")
-  saved = tab.stored(:local, "games") else panic("a move is saved")
   stranger = `{"deal":{"level":"trunk","seed":1},"board":{"placed":[],"notes":[]}}`
-  tab.store(:local, "games", saved.replace(`"games":[`, `"games":[` + stranger + ","))
+  tab.store(:local, "games", `{"games":[` + stranger + "," + saved_game(1) + "]}")
   tab.reload()
-  expect occupant(tab, "A1") == blue_square
+  expect described(tab, "B2").contains("noted yellow")
 
   // The next save drops it, but not without a copy.
-  put(tab, yellow_square, "B2")
+  put(tab, blue_square, "A1")
   expect (tab.stored(:local, "games.replaced") else "").contains(stranger)
 }
 
@@ -168,8 +166,8 @@ fn saved_game(seed: Int) -> Text {
     + `null],"notes":[{"at":4,"trait":"yellow","is_present":true}]},"hints_taken":0,"is_won":false}`
 }
 
-test "whichever game is damaged, and however, the others are loaded and saved again" {
-  set_time_limit(2m)
+test "whichever game is damaged, and however, the others are loaded and outlast a save" {
+  set_time_limit(5m)
   damages: List<(Text, Text)> = [
     ("thimble", "trunk"),
     (`"seed":`, `"seed":-`),
@@ -181,17 +179,30 @@ test "whichever game is damaged, and however, the others are loaded and saved ag
   ]
 
   tab = open_game()
-  broken = each(0..3)
+  (broken, has_own_keys) = (each(0..3), each(false, true))
   for (right, wrong) in damages {
     games = List.filled_by(3, index => {
       if index == broken { saved_game(9).replace(right, wrong) } else { saved_game(index + 2) }
     })
 
-    tab.store(:local, "games", `{"games":[` + games.join(",") + "]}")
-    tab.press("h")
-    saved = tab.stored(:local, "games") else panic("a hint is saved")
-    for index, game in games { expect saved.contains(game) == (index != broken) }
+    var saves = Map<Text, Text>()
+    if has_own_keys {
+      for index, game in games {
+        saves["game/{index}"] =
+          `{"id":"` + "{index}" + `","turn":1,"time":1,"link_time":0,"game":` + game + "}"
+      }
+    } else {
+      saves["games"] = `{"games":[` + games.join(",") + "]}"
+    }
+
+    set_storage(tab, saves)
     tab.reload()
+    tab.press("h")
+    expect storage_of(tab).size == saves.size + 1
+    tab.reload()
+    tab.press_in("Unfinished", "enter")
+    expect tab.texts(css(".entry .handful")).sorted()
+      == [0, 1, 2].filter(it => it != broken).map(it => "Handful No. {it + 2}")
   }
 }
 

@@ -1,7 +1,7 @@
 import test_tabs { BrowserTab, css, open_tab, role, wait }
 import ./player {
-  blue_square, compartment, described, green_flower, nearly_solve, occupant, put, red_flower,
-  open_game, yellow_square,
+  blue_square, compartment, described, green_flower, nearly_solve, occupant, open_game, put,
+  red_flower, set_storage, storage_of, yellow_square,
 }
 
 with test_tabs
@@ -98,9 +98,9 @@ test "whatever a key does, it saves a game only if it changes the tray, takes a 
     if is_chosen { tab.press_in(compartment("A1"), "enter") }
     tab.press(command.keys.replace("mod", "ctrl"))
     is_played = described(tab, "A1") != blank or tab.count(css(".hint, .ribbon")) == 1
-    expect (command.keys, tab.stored(:local, "games") is not none) == (command.keys, is_played)
+    expect (command.keys, storage_of(tab).size > 0) == (command.keys, is_played)
     tab.press("escape")
-    tab.store(:local, "games", none)
+    set_storage(tab, Map())
   }
 }
 

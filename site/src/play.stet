@@ -8,8 +8,9 @@ import ./checking
 import ./deals
 import ./fitting
 import ./hint { Hint }
+import ./saving
 import ./setter
-import ./shelf { Deal, Shelf }
+import ./shelf { Deal }
 import ./trial { Position }
 
 // A move takes two choices, a compartment and a button, in either order. This is the first of them.
@@ -20,8 +21,7 @@ pub type Choice =
   | crossing(at: Size)
   | button(Button)
 
-live saved = storage.slot("games", Shelf(), from_text: Shelf.from_text)
-pub live shelf = @saved.value
+pub live shelf = saving.shelf
 
 // An address that names no handful goes on from the last visit.
 var opening_deal = @shelf.resume(@shelf.latest_level(), deals.today)
@@ -195,7 +195,7 @@ fn mark(at: Size, trait: Trait, answer: Bool?) {
 
 pub fn count_hint() {
   (current, clues, seen) = (@deal, @puzzle, @board)
-  @saved.change(it => it.record_hint(current, clues, seen))
+  saving.change(it => it.record_hint(current, clues, seen))
 }
 
 pub fn follow(hint: Hint) {
@@ -230,7 +230,7 @@ pub fn start_over() {
 }
 
 pub fn lay_out(sent: Board) {
-  make_move(it => it.lay_out(sent))
+  make_move(it => it.lay_out(sent), is_link: true)
   choose(:nothing)
 }
 
@@ -250,14 +250,14 @@ fn change(make_change: fn(edit Board)) {
   make_move(it => it.move_to(@solved, changed))
 }
 
-fn make_move(make_change: fn(edit Position)) {
+fn make_move(make_change: fn(edit Position), is_link: Bool = false) {
   var changed = copy @position, steps = copy @history
   steps.change(edit changed, make_change)
-  if changed != @position { set_position(changed, steps) }
+  if changed != @position { set_position(changed, steps, is_link: is_link) }
 }
 
-fn set_position(changed: Position, steps: History<Position>) {
+fn set_position(changed: Position, steps: History<Position>, is_link: Bool = false) {
   @trails[@deal] = Trail { position: changed, history: steps }
   (current, solution, seen) = (@deal, @solved, @position)
-  @saved.change(it => it.record_move(current, solution, seen, changed))
+  saving.change(it => it.record_move(current, solution, seen, changed), is_link: is_link)
 }

@@ -120,6 +120,26 @@ pub fn copied_link(tab: BrowserTab) -> Text {
 pub fn prompt(tab: BrowserTab) -> Text { tab.texts(css(".prompt")).join(" ") }
 
 // All that's in the browser's storage.
-pub fn saved(tab: BrowserTab) -> Map<Text, Text> {
+pub fn storage_of(tab: BrowserTab) -> Map<Text, Text> {
   Map.of(tab.stored_keys(:local), key => (key, tab.stored(:local, key) else ""))
+}
+
+// Changes a tab's storage, as another tab did its own in going from `before` to `after`.
+pub fn pass_on(
+  tab: BrowserTab,
+  before: Map<Text, Text>,
+  after: Map<Text, Text>,
+  is_heard: Bool = true,
+) {
+  for key, text in after {
+    if before.get(key) != text { tab.store(:local, key, text, is_heard: is_heard) }
+  }
+
+  for key, _ in before {
+    if not after.has(key) { tab.store(:local, key, none, is_heard: is_heard) }
+  }
+}
+
+pub fn set_storage(tab: BrowserTab, wanted: Map<Text, Text>, is_heard: Bool = true) {
+  pass_on(tab, storage_of(tab), wanted, is_heard: is_heard)
 }

@@ -1,8 +1,10 @@
 // Tabs that save at the same time. A busy tab works on its own copy of the storage, and its changes
 // reach the others later. So here each tab has a browser to itself, and `catch_up` joins them.
 import random { Rng }
-import test_tabs { BrowserTab, css, open_blank_tab, wait }
-import ./player { contents, copied_link, is_trying, progress_listed, saved }
+import test_tabs { BrowserTab, css, open_blank_tab, open_tab, wait }
+import ./player {
+  contents, copied_link, is_trying, pass_on, progress_listed, set_storage, storage_of,
+}
 
 with test_tabs
 
@@ -14,28 +16,17 @@ fn press(tab: BrowserTab, keys: Str) {
   for key in keys.words() { tab.press(key) }
 }
 
-// Changes a tab's storage, as another tab did its own in going from `before` to `after`.
-fn pass_on(tab: BrowserTab, before: Map<Text, Text>, after: Map<Text, Text>) {
-  for key, text in after {
-    if before.get(key) != text { tab.store(:local, key, text) }
-  }
-
-  for key, _ in before {
-    if not after.has(key) { tab.store(:local, key, none) }
-  }
-}
-
 fn open_from(start: Map<Text, Text>, path: Str, browser: Str) -> BrowserTab {
   tab = open_blank_tab(browser: browser)
-  pass_on(tab, Map(), start)
+  set_storage(tab, start)
   tab.visit(path)
   tab
 }
 
 // The tabs all began with `start`. Their changes land in this order, and then each hears of them.
 fn catch_up(start: Map<Text, Text>, tabs: [BrowserTab]) {
-  for tab in tabs[1..] { pass_on(tabs[0], start, saved(tab)) }
-  for tab in tabs[1..] { pass_on(tab, saved(tab), saved(tabs[0])) }
+  for tab in tabs[1..] { pass_on(tabs[0], start, storage_of(tab)) }
+  for tab in tabs[1..] { set_storage(tab, storage_of(tabs[0])) }
 }
 
 // Each of these begins a tray. A hint's three steps are also two saves.
@@ -65,7 +56,7 @@ test "whatever tabs save at once for different handfuls, all of it is kept" {
     if is_begun[seed] { press(earlier, any_opening(edit rng)) }
   }
 
-  start = saved(earlier)
+  start = storage_of(earlier)
   var tabs = List<BrowserTab>()
   for seed in 0..3 {
     by_link = not is_begun[seed] and rng.below(2) == 0
@@ -108,7 +99,7 @@ test "however a tray is begun while a link for it is loading, the link asks" {
   expect contents(linked) == own_tray and linked.is_visible(question)
   linked.reload()
   linked.press_in("Take the link's tray", "enter")
-  pass_on(own, saved(own), saved(linked))
+  set_storage(own, storage_of(linked))
   expect contents(own) == contents(linked) == sent_tray and linked.address() == address(1)
 }
 
@@ -127,4 +118,68 @@ test "of two moves on one tray at once, the earlier is kept, whichever lands las
   press(second, "down right y")
   catch_up(Map(), each([first, second], [second, first]))
   expect contents(first) == contents(second) == ["B1 noted green"]
+}
+
+test "a move on a link's tray, in a tab that has heard of it, asks nothing" {
+  set_time_limit(2m)
+  link = link_to(1)
+  (own, linked) = (open_tab(address(1)), open_tab(link))
+  press(own, "down right g")
+  expect contents(own).size == 4 and contents(linked) == contents(own)
+  expect not linked.is_visible(question) and linked.address() == address(1)
+}
+
+const blank_board = `{"placed":[null,null,null,null,null,null],"notes":[]}`
+const yellow_in_b2 = blank_board.replace("[]", `[{"at":4,"trait":"yellow","is_present":true}]`)
+
+fn game(seed: Int, board: Str) -> Text {
+  `{"deal":{"level":"thimble","seed":`
+    + "{seed}"
+    + `},"board":`
+    + board
+    + `,"hints_taken":0,"is_won":false}`
+}
+
+// Saves like this are in players' browsers, so never rewrite it to make a test pass.
+fn own_save(seed: Int, board: Str) -> (Text, Text) {
+  numbers = `,"turn":3,"time":` + "{2_000_000_000_000 + seed}" + `,"link_time":0}`
+  ("game/{seed}", `{"id":"` + "{seed}" + `","game":` + game(seed, board) + numbers)
+}
+
+test "a game from an earlier version doesn't come back once it's been cleared and pushed off" {
+  set_time_limit(3m)
+  tab = open_blank_tab()
+  tab.store(:local, "games", `{"games":[` + game(1, yellow_in_b2) + "]}")
+  tab.visit(address(1))
+  expect contents(tab) == ["B2 noted yellow"]
+  tab.press_in("Start over", "enter")
+
+  // These were played after it, and the hint makes 101 blank games.
+  for seed in 2..=100 {
+    (key, text) = own_save(seed, blank_board)
+    tab.store(:local, key, text, is_heard: false)
+  }
+
+  tab.visit(address(101))
+  tab.press("h")
+  expect tab.stored_keys(:local).count(key => key.starts_with("game/")) == 100
+  tab.visit(address(1))
+  expect contents(tab) == []
+}
+
+test "what can't be saved is said once, loses nothing older, and is saved when there's room" {
+  set_time_limit(2m)
+  start = Map.of([own_save(1, yellow_in_b2)], it => it)
+  tab = open_from(start, address(1), "tab")
+  tab.set_storage_full(true)
+  press(tab, "down right g o")
+  expect tab.count(css(".toast")) == 1 and storage_of(tab) == start
+  expect tab.is_visible("Your changes couldn't be saved on this device.")
+
+  tab.set_storage_full(false)
+  tab.press_in("New handful", "enter")
+  tab.press("h")
+  tab.visit(address(1))
+  expect contents(tab) == ["B1 noted green", "B1 noted round", "B2 noted yellow"]
+  expect storage_of(tab).size == 2
 }

@@ -6,6 +6,7 @@ import widgets/toasts
 import ./deals
 import ./parcel { are_alike, can_send, pack, unpack }
 import ./play
+import ./saving
 
 live is_on_offer = can_send(play.solved, play.board)
 
@@ -41,7 +42,22 @@ task open_the_parcel {
   if are_alike(play.puzzle, sent, play.board) { return drop_the_parcel() }
   if not play.position.is_blank() and not await may_replace() { return drop_the_parcel() }
   play.lay_out(sent)
-  if play.board == sent { drop_the_parcel() }
+  if play.board != sent { return }
+  drop_the_parcel()
+  open_again_if_it_gives_way(parcel)
+}
+
+// This tab may not yet have heard of a move that another made while it was loading. The link's tray
+// gives way to such a move, so the link has to be opened again, and will then ask.
+action open_again_if_it_gives_way(parcel: Text) {
+  restart if running
+
+  deal = play.deal
+  laid_out = saving.link_time(deal) else return
+  await until play.deal != deal or saving.link_time(deal) != laid_out
+  if play.deal == deal and saving.link_time(deal) is some(time) and time < laid_out {
+    router.replace(deals.link_with(deal, parcel))
+  }
 }
 
 fn drop_the_parcel() { router.replace(deals.link(play.deal)) }

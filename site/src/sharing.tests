@@ -3,7 +3,7 @@ import ./boxes { are_apart }
 import ./player {
   answer, blue_flower, blue_square, compartment, contents, copied_link, cross, green_flower,
   is_trying, lit, nearly_solve, occupant, open_game, progress_listed, prompt, put, red_flower,
-  red_square, yellow_square,
+  red_square, set_storage, storage_of, yellow_square,
 }
 
 with test_tabs
@@ -67,14 +67,14 @@ test "a link that's cut short in its tray's part opens the handful, and says so"
     expect tab.is_visible(unreadable) and tab.address() == ordinary and contents(tab) == []
   }
 
-  expect progress_listed(tab) == [] and tab.stored(:local, "games") is none
+  expect progress_listed(tab) == [] and storage_of(tab).size == 0
 }
 
 test "a damaged link leaves your own game as it was" {
   set_time_limit(2m)
   tab = open_game()
   put(tab, red_square, "C1")
-  saved = tab.stored(:local, "games")
+  saved = storage_of(tab)
   tab.visit(
     each(
       three_things.replace("004", "008"),
@@ -85,7 +85,7 @@ test "a damaged link leaves your own game as it was" {
   )
 
   expect tab.is_visible(unreadable) and tab.address() == ordinary
-  expect contents(tab) == ["C1 {red_square}"] and tab.stored(:local, "games") == saved
+  expect contents(tab) == ["C1 {red_square}"] and storage_of(tab) == saved
 }
 
 test "a tray isn't laid out in another handful" {
@@ -116,7 +116,7 @@ fn open_own_game() -> BrowserTab {
 test "a link asks before it replaces your own tray, and saves nothing if you keep that" {
   set_time_limit(2m)
   tab = open_own_game()
-  saved = tab.stored(:local, "games")
+  saved = storage_of(tab)
   tab.visit(three_things)
   for key in "u h".words() { tab.press(key) }
   tab.reload()
@@ -124,7 +124,7 @@ test "a link asks before it replaces your own tray, and saves nothing if you kee
   if each(true, false) { tab.click("Keep mine") } else { tab.press(each("escape", "enter")) }
   expect not tab.is_visible(question) and tab.address() == ordinary
   expect contents(tab) == ["C1 {red_square}"] and is_trying(tab)
-  expect tab.stored(:local, "games") == saved
+  expect storage_of(tab) == saved
 }
 
 test "taking a link's tray is one move that ends your trial, and keeps your count of hints" {
@@ -160,24 +160,24 @@ test "it doesn't ask about a tray that's blank, or that holds just what the link
   tab.visit(three_things)
   expect contents(tab) == the_three_things
   tab.click("Try an idea")
-  saved = tab.stored(:local, "games")
+  saved = storage_of(tab)
   tab.visit(three_things)
   expect not tab.is_visible(question) and tab.address() == ordinary
-  expect is_trying(tab) and tab.stored(:local, "games") == saved
+  expect is_trying(tab) and storage_of(tab) == saved
 }
 
 test "an answer never replaces a move that another tab made while the question was open" {
   set_time_limit(2m)
   tab = open_own_game()
   other = open_tab(ordinary, browser: "other")
-  other.store(:local, "games", tab.stored(:local, "games"))
+  set_storage(other, storage_of(tab))
   put(other, yellow_square, "B2")
-  newer = other.stored(:local, "games")
+  newer = storage_of(other)
 
   tab.visit(three_things)
-  tab.store(:local, "games", newer, is_heard: false)
+  set_storage(tab, newer, is_heard: false)
   tab.click("Take the link's tray")
-  expect tab.stored(:local, "games") == newer and tab.is_visible(question)
+  expect storage_of(tab) == newer and tab.is_visible(question)
   tab.click("Take the link's tray")
   expect contents(tab) == the_three_things
   tab.click("Undo")
@@ -208,7 +208,7 @@ test "the mouse or the keys copy a link with the tray, which says so and saves n
   tab.click(compartment("B1"))
   tab.right_click("red")
   cross(tab, [red_flower], "B2")
-  saved = tab.stored(:local, "games")
+  saved = storage_of(tab)
   match each(0..3) {
     0 => tab.click(copy_with_my_tray)
     1 => tab.press_in(copy_with_my_tray, "enter")
@@ -219,7 +219,7 @@ test "the mouse or the keys copy a link with the tray, which says so and saves n
   expect tab.is_visible(
     "Copied. The link opens this handful, with your buttons, notes and crosses."
   )
-  expect tab.stored(:local, "games") == saved and tab.address() == ordinary
+  expect storage_of(tab) == saved and tab.address() == ordinary
 }
 
 test "mistakes travel too" {
@@ -305,9 +305,9 @@ test "going back from the question changes neither game" {
   set_time_limit(2m)
   tab = open_own_game()
   tab.visit("/?tray=thimble&handful=2")
-  saved = tab.stored(:local, "games")
+  saved = storage_of(tab)
   tab.visit(three_things)
   tab.back()
   expect not tab.is_visible(question) and tab.address() == "/?tray=thimble&handful=2"
-  expect tab.stored(:local, "games") == saved
+  expect storage_of(tab) == saved
 }

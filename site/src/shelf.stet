@@ -38,10 +38,10 @@ spec fn is_left_unfinished(game: Game) -> Bool {
 }
 
 // The game that was played last is at the end.
-pub type Shelf { games: List<Game> = [] }
+pub type Shelf { pub readonly games: List<Game> = [] }
 pub Shelf is Json
 
-pub fn Shelf.new() -> Shelf { Shelf {} }
+pub fn Shelf.new(take games: List<Game> = []) -> Shelf { Shelf { games } }
 
 data UnreadShelf { games: List<json.RawJson> }
 UnreadShelf is Json
@@ -222,6 +222,10 @@ pub fn Shelf.unfinished(self) -> List<Game> {
 
   loaded.filter(game => game.is_unfinished()).reversed()
 }
+
+pub fn Shelf.drop(edit self, deals: [Deal]) { @games.retain(game => not deals.has(game.deal)) }
+
+pub fn Shelf.has_game(self, deal: Deal) -> Bool { @games.any(game => game.deal == deal) }
 
 pub fn Shelf.has_won(self, deal: Deal) -> Bool {
   @games.any(game => game.deal == deal and game.is_won)

@@ -2,7 +2,8 @@
 import test_tabs { BrowserTab, css, open_tab }
 import ./player {
   answer, blue_flower, blue_square, compartment, cross, crossed, described, green_flower, lit,
-  occupant, open_game, progress_listed, prompt, put, red_flower, red_square, yellow_square,
+  occupant, open_game, progress_listed, prompt, put, red_flower, red_square, storage_of,
+  yellow_square,
 }
 
 with test_tabs
@@ -83,11 +84,11 @@ test "only an empty compartment that's chosen can have buttons crossed out" {
   tab = open_game()
   put(tab, blue_square, "A1")
   if each(false, true) { tab.click(compartment("A1")) }
-  saved = tab.stored(:local, "games")
+  saved = storage_of(tab)
   tab.right_click(red_flower)
   tab.press("x")
   expect tab.is_disabled("Cross out") and tab.attribute("Cross out", "aria-pressed") == "false"
-  expect tab.stored(:local, "games") == saved
+  expect storage_of(tab) == saved
 }
 
 test "a right click crosses out at once, even a dimmed button, and a plain click still places" {

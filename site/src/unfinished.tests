@@ -4,7 +4,9 @@ import ./board { Board, Note }
 import ./boxes { are_apart, encloses }
 import ./player {
   answer, blue_square, compartment, nearly_solve, occupant, open_game, put, red_flower, red_square,
+  set_storage, storage_of,
 }
+import ./saves { Save, assemble }
 import ./setter { Level }
 import ./shelf { Deal, Seed, Shelf }
 import ./trial { Position }
@@ -51,7 +53,7 @@ test "an empty list says so, closes, and saves nothing" {
   tab.click("Unfinished")
   expect entries(tab) == [] and tab.is_visible(nothing_to_list)
   if each(true, false) { tab.press("escape") } else { tab.click("Close") }
-  expect tab.count(role(:dialog)) == 0 and tab.stored(:local, "games") is none
+  expect tab.count(role(:dialog)) == 0 and storage_of(tab).size == 0
 }
 
 test "the list has the last game played first, and opens one as it was left" {
@@ -62,7 +64,7 @@ test "the list has the last game played first, and opens one as it was left" {
   tab.click("Hint")
   note_blue_in_a4(tab)
   tab.reload()
-  saved = tab.stored(:local, "games")
+  saved = storage_of(tab)
 
   tab.click("Unfinished")
   expect entries(tab)
@@ -75,7 +77,7 @@ test "the list has the last game played first, and opens one as it was left" {
     == ["Heirloom, Handful No. 1, 0 of 16", "Thimble, Handful No. 1, 1 of 6, On the table"]
 
   tab.back()
-  expect has_blue_in_a4(tab) and tab.stored(:local, "games") == saved
+  expect has_blue_in_a4(tab) and storage_of(tab) == saved
 }
 
 test "choosing the game on the table only closes the list, so Back still leaves it" {
@@ -132,11 +134,11 @@ test "an open list follows another tab, and H asks for no hint behind it" {
   first = open_game()
   nearly_solve(first)
   second = open_game()
-  saved = first.stored(:local, "games")
+  saved = storage_of(first)
   first.click("Unfinished")
   expect entries(first) == ["Thimble, Handful No. 1, 5 of 6, On the table"]
   first.press("h")
-  expect first.count(css(".hinting")) == 0 and first.stored(:local, "games") == saved
+  expect first.count(css(".hinting")) == 0 and storage_of(first) == saved
 
   put(second, red_flower, "C2")
   expect entries(first) == [] and first.is_visible(nothing_to_list)
@@ -169,13 +171,13 @@ test "no key plays the tray behind the list, even when another tab takes the foc
       expect tab.is_focused(css("dialog ol"))
     }
     "moves up" => other.click("blue")
-    "all go" => tab.store(:local, "games", none)
+    "all go" => set_storage(tab, Map())
     else => {}
   }
 
-  saved = tab.stored(:local, "games")
+  saved = storage_of(tab)
   for key in "h r backspace ctrl+z right p n t".words() { tab.press(key) }
-  expect tab.stored(:local, "games") == saved
+  expect storage_of(tab) == saved
   tab.press("escape")
   expect tab.count(role(:dialog)) == 0 and tab.is_visible("Notes for A1")
 }
@@ -189,10 +191,16 @@ fn solve_thimble(tab: BrowserTab, seed: Int) {
 }
 
 fn saved_shelf(tab: BrowserTab) -> Shelf {
-  Shelf.from_text(tab.stored(:local, "games") else "\{}") else panic("the shelf can be read")
+  var saves = List<Save>()
+  for key, text in storage_of(tab) {
+    if key.starts_with("game/") { saves.push(json.decode<Save>(text)) }
+  }
+
+  old_shelf = Shelf.from_text(tab.stored(:local, "games") else "\{}")
+  assemble(old_shelf else panic("the shelf can be read"), saves)
 }
 
-// Playing a hundred games on the page takes a minute. This saves them as another tab would, each
+// Playing a hundred games on the page takes a minute. This saves them as earlier versions did, each
 // either solved or with one note.
 fn play_elsewhere(tab: BrowserTab, level: Level, first: Seed, last: Seed, solves: Bool) {
   var games = saved_shelf(tab)
@@ -208,6 +216,7 @@ fn play_elsewhere(tab: BrowserTab, level: Level, first: Seed, last: Seed, solves
     games.record_move(Deal { level, seed }, solved, Position(Board(level.size())), Position(board))
   }
 
+  set_storage(tab, Map())
   tab.store(:local, "games", json.encode(games))
 }
 

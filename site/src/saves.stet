@@ -1,0 +1,89 @@
+// How the shelf is kept in the browser. Tabs share that storage with no lock, and a busy tab sees
+// an old copy of it. So nothing there is ever overwritten. Each move adds a save of its one game,
+// and every tab works out the same shelf from whichever saves there are.
+import json { Json }
+import ./shelf { Deal, Game, Shelf }
+
+pub data Save {
+  id: Text,
+  game: Game,
+  // One more than the turn of the save that this one was made from.
+  turn: Size,
+  // In milliseconds. It's later than any that its tab had seen, even if the clock was put back.
+  time: Size,
+  // The time at which a link's tray was last laid out in this game, or 0.
+  link_time: Size,
+}
+
+pub Save is Json { is_saved = true }
+
+// Two saves of a game have the same turn only if neither tab had heard of the other's. Then a link
+// gives way to a player's own move, and otherwise the later move to the earlier.
+fn Save.outranks(self, other: Save) -> Bool {
+  if @turn != other.turn { return @turn > other.turn }
+  if @link_time != other.link_time { return @link_time < other.link_time }
+  if @time != other.time { @time < other.time } else { @id < other.id }
+}
+
+// The save that counts for a handful.
+pub fn standing(saves: [Save], deal: Deal) -> read Save? {
+  claim (result is none) == saves.all(save => save.game.deal != deal)
+  claim if result is some(found) { saves.has(found) and found.game.deal == deal }
+
+  // It's never one that has been played on from, or a link that another tab's move raced with.
+  claim every save in saves {
+    if result is some(found) and save.game.deal == deal {
+      save.turn < found.turn or (save.turn == found.turn and found.link_time <= save.link_time)
+    }
+  }
+
+  var best: Size? = none
+  for at, save in saves {
+    if save.game.deal != deal { continue }
+    if best is some(rival) and not save.outranks(saves[rival]) { continue }
+    best = at
+  }
+
+  saves[try best]
+}
+
+fn stands(saves: [Save], save: Save) -> Bool { standing(saves, save.game.deal)?.id == save.id }
+
+// `old_shelf` has the games that earlier versions saved, all under one key.
+pub fn assemble(old_shelf: Shelf, saves: [Save]) -> Shelf {
+  unplayed = old_shelf.games.filter(game => standing(saves, game.deal) is none)
+  played = saves.filter(save => stands(saves, save)).sorted_by(save => (save.time, save.id[..]))
+  Shelf(games: unplayed + played.map(save => save.game))
+}
+
+// The save to add when a game has been played.
+pub fn next_save(saves: [Save], id: Str, game: Game, now: Moment, is_link: Bool) -> Save {
+  last = standing(saves, game.deal)
+  time = max(Size.of(now.ms()) else 0, after(saves.map(save => save.time).max() else 0))
+  Save {
+    id,
+    game,
+    turn: after(last?.turn else 0),
+    time,
+    link_time: if is_link { time } else { last?.link_time else 0 },
+  }
+}
+
+// A save that was edited by hand may already have the largest number.
+fn after(number: Size) -> Size { Size.of(number + 1) else number }
+
+// The saves that have to stay in storage, once playing has added `latest` and left these games.
+pub fn still_needed(saves: [Save], latest: Save, games: Shelf) -> List<Save> {
+  claim result.has(latest)
+
+  // Saving one handful never costs another that's on the shelf the save that counts for it.
+  claim every game in games.games {
+    if game.deal != latest.game.deal and standing(saves, game.deal) is some(save) {
+      result.has(save)
+    }
+  }
+
+  saves.filter(save => {
+    save.game.deal != latest.game.deal and stands(saves, save) and games.has_game(save.game.deal)
+  }) + [latest]
+}
