@@ -45,7 +45,8 @@ function connect(browser) {
 
 // A tab has its own storage, unless it's opened `beside` another. It draws two pixels for each of
 // CSS's, with no animations.
-async function openTab(call, site, path, { width, height, scheme = "light", isPhone = false, beside }) {
+async function openTab(call, site, path, device) {
+  const { width, height, scheme = "light", isHighContrast = false, isPhone = false, beside } = device;
   const { browserContextId } = beside ?? (await call("Target.createBrowserContext"));
   const { targetId } = await call("Target.createTarget", { url: "about:blank", browserContextId, newWindow: true });
   const { sessionId } = await call("Target.attachToTarget", { targetId, flatten: true });
@@ -60,6 +61,7 @@ async function openTab(call, site, path, { width, height, scheme = "light", isPh
     features: [
       { name: "prefers-reduced-motion", value: "reduce" },
       { name: "prefers-color-scheme", value: scheme },
+      { name: "forced-colors", value: isHighContrast ? "active" : "none" },
     ],
   });
 
@@ -91,7 +93,7 @@ async function openTab(call, site, path, { width, height, scheme = "light", isPh
     await send("Input.dispatchTouchEvent", { type: "touchEnd", touchPoints: [] });
   }
 
-  const screenshot = async () => (await send("Page.captureScreenshot")).data;
+  const screenshot = async (clip) => (await send("Page.captureScreenshot", { clip })).data;
   const close = () => call("Target.closeTarget", { targetId });
   return { browserContextId, visit, run, waitFor, click, tapAt, resize, screenshot, close };
 }

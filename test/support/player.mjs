@@ -4,6 +4,7 @@ export const thimble = "/?tray=thimble&handful=1";
 export const blueSquare = "large blue square button with three holes";
 export const blueFlower = "small blue flower button with three holes";
 export const redSquare = "large red square button with four holes";
+export const greenFlower = "small green flower button with four holes";
 
 export const piece = (name) => `.piece[aria-label='${name}']`;
 

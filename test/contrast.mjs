@@ -1,0 +1,65 @@
+#!/usr/bin/env node
+// Looks at the built page in forced colors, as Windows' contrast themes show it. To see how plainly
+// something is told, it takes away the class that tells it, and counts the pixels that change.
+import assert from "node:assert/strict";
+import { withSite } from "./support/chromium.mjs";
+import { blueFlower, blueSquare, greenFlower, put, thimble } from "./support/player.mjs";
+
+const laptop = { width: 1280, height: 900 };
+const themes = ["dark", "light"].map((scheme) => ({ ...laptop, scheme, isHighContrast: true }));
+
+const chip = (feature, place) => `[aria-label='${feature}'] .chip:nth-child(${place})`;
+
+// This runs in the page, and counts the pixels in which two pictures plainly differ.
+async function countChanges(...pngs) {
+  const [before, after] = await Promise.all(pngs.map(async (png) => {
+    const bitmap = await createImageBitmap(new Blob([Uint8Array.from(atob(png), (it) => it.charCodeAt(0))]));
+    const pen = new OffscreenCanvas(bitmap.width, bitmap.height).getContext("2d");
+    pen.drawImage(bitmap, 0, 0);
+    return pen.getImageData(0, 0, bitmap.width, bitmap.height).data;
+  }));
+
+  let changes = 0;
+  for (let at = 0; at < before.length; at += 4) {
+    if ([0, 1, 2].some((it) => Math.abs(before[at + it] - after[at + it]) > 24)) changes++;
+  }
+  return changes;
+}
+
+async function plainness(tab, selector, name) {
+  const clip = await tab.run((it) => {
+    window.subject = document.querySelector(it);
+    const { x, y, width, height } = subject.getBoundingClientRect();
+    return { x: x - 10, y: y - 10, width: width + 20, height: height + 20, scale: 0.5 };
+  }, selector);
+
+  const before = await tab.screenshot(clip);
+  await tab.run((it) => subject.classList.remove(it), name);
+  const after = await tab.screenshot(clip);
+  await tab.run((it) => subject.classList.add(it), name);
+  return tab.run(countChanges, before, after);
+}
+
+// B2 is noted as not red and not having four holes, and C2 the opposite. One number is met, and one
+// is broken.
+async function openWithNotes(open, device) {
+  const tab = await open(thimble, device);
+  const [red, four] = [chip("color", 1), chip("holes", 3)];
+  for (const target of ["#compartment-4", red, red, four, four, "#compartment-5", red, four]) await tab.click(target);
+  for (const [at, button] of [blueSquare, blueFlower, greenFlower].entries()) await put(tab, button, at);
+  return tab;
+}
+
+async function checkNotesPinsAndNumbers(tab) {
+  for (const feature of ["color", "holes"]) {
+    const note = `#compartment-4 .corner-${feature} .note`;
+    assert((await plainness(tab, note, "crossed")) > 40, `${note} should be struck through`);
+  }
+  assert.equal(await tab.run(() => document.querySelector("#compartment-5 .crossed")), null);
+  assert((await plainness(tab, "#compartment-3 .anchor", "anchor")) > 400, "a pin should have its tag");
+  for (const name of ["count-met", "count-broken"]) assert((await plainness(tab, `.${name}`, name)) > 400, name);
+}
+
+await withSite(async (open) => {
+  for (const theme of themes) await checkNotesPinsAndNumbers(await openWithNotes(open, theme));
+});
