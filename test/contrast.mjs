@@ -60,6 +60,48 @@ async function checkNotesPinsAndNumbers(tab) {
   for (const name of ["count-met", "count-broken"]) assert((await plainness(tab, `.${name}`, name)) > 400, name);
 }
 
+// Between them, these bring up all that the tray, the tin and the pad can tell.
+const hint = ".actions .primary";
+const scenes = [
+  [],
+  [".piece"],
+  ["#compartment-3"],
+  ["#compartment-4", chip("shape", 2)],
+  [".idea button", chip("color", 2), ".crosser", ".piece"],
+  [".crosser", ".piece"],
+  ["[aria-label='Start over']", hint],
+  [hint, hint, hint, hint],
+];
+
+// This runs in the page. An element's first class says what it is, and the others tell its state.
+function statesShowing() {
+  return [...document.querySelectorAll(":is(.tray, .tin, .notepad) *, .tray, .tin")].flatMap((element) => {
+    const [kind, ...states] = element.classList;
+    return states.filter((it) => it !== "plain").map((state) => `.${kind}.${state}`);
+  });
+}
+
+async function measureStates(tab) {
+  const found = new Map();
+  for (const scene of scenes) {
+    for (const target of scene) await tab.click(target);
+    for (const selector of await tab.run(statesShowing)) {
+      if (!found.has(selector)) found.set(selector, await plainness(tab, selector, selector.split(".")[2]));
+    }
+  }
+  return found;
+}
+
 await withSite(async (open) => {
+  const tabs = await Promise.all([laptop, ...themes].map((device) => openWithNotes(open, device)));
+  const [ordinary, ...forced] = await Promise.all(tabs.map(measureStates));
+  for (const told of [".note.crossed", ".note.tacked", ".compartment.welcoming", ".count.hinted", ".piece.dimmed"]) {
+    assert(ordinary.get(told) > 0, `no scene shows ${told}`);
+  }
+  for (const [index, found] of forced.entries()) {
+    const faint = [...ordinary].filter(([selector, pixels]) => !(found.get(selector) >= pixels * 0.75));
+    assert.deepEqual(faint.map(([selector]) => selector), [], `fainter in the ${themes[index].scheme} theme`);
+  }
+
   for (const theme of themes) await checkNotesPinsAndNumbers(await openWithNotes(open, theme));
 });
