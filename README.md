@@ -25,11 +25,17 @@ It's written in Stet, whose pages are experimental. It has been tried only in Ch
 These must always hold:
 
 - A click or a tap does what you aimed it at.
+- In high contrast you can read all that you can in ordinary colors.
 
 **Hint**
 
 - From 320 wide up, another tap on Hint's spot while a hint is showing takes the hint's next step, or at worst does nothing, when a long explanation has pushed Hint down. It never reaches another control.
 - For that, the guide's rows of buttons never wrap, and after a press of Hint its message takes at least the room that it did before, until your own next move.
+
+**High contrast**
+
+- In forced colors, dark or light, the tray, the tin and the pad keep their own colors, since the puzzle is told by them. The rest of the page takes yours.
+- A number that's met is then also round and ringed, so that it differs from an open one by more than its color.
 
 ## Crosses and trials
 
@@ -190,6 +196,7 @@ A *playable* tray here has only the handful's buttons, each in one place at most
 - No other control comes where Hint was. test/hints.mjs taps without looking, and takes 120 hints on screens from 320 to 1280 wide.
 - Tabs that haven't heard of each other lose nothing in different handfuls, and a link asks after a move that it had missed. test/tabs.mjs races real tabs.
 - Games that earlier versions saved open, and don't come back once they've made room. What the browser refuses to save is saved at a later move, if there's room by then.
+- In emulated forced colors, each state of the tray, the tin and the pad changes the picture about as much as it does in ordinary colors, which test/contrast.mjs measures. The rest of the page was only checked by eye.
 - A lid offers today's handful just while that's unsolved.
 - After every event in any page test, what's chosen can still be played, the saved win is right, no solved tray has a trial on, and the hint that's showing is about this board.
 - Numbers and pins are drawn where they apply. Buttons, pins, notes and the pad are drawn in their own colors, which test/pictures.mjs reads from the built page's pixels. It also checks the buttons' shapes and sizes, that dimming and crossing out show, that tacking is dashed, and that a number turns green or red. The page's other colors were only checked by eye.

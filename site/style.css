@@ -74,3 +74,9 @@ dialog.confirm p { color: inherit; font: 1.08rem / 1.3 var(--font-heading); }
 @media (prefers-reduced-motion: reduce) {
   *, ::before, ::after { animation: none !important; transition: none !important; }
 }
+
+/* Forced colors would drop the fills, shadows and gradients by which these tell the puzzle. So they
+   keep their own colors, as pictures do, and the rest of the page takes the player's. */
+@media (forced-colors: active) {
+  .tray, .tin, .notepad { forced-color-adjust: none; color: var(--ink); }
+}

@@ -44,6 +44,7 @@
   width: 100%;
   height: 100%;
   padding: 0;
+  border: 0;
   border-radius: 50%;
   background: none;
   rotate: var(--tilt);

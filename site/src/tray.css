@@ -94,3 +94,12 @@
 @keyframes shudder { 25% { rotate: 14deg; scale: 1.25; } 60% { rotate: -22deg; } }
 .count.hinted { background: var(--gold); color: var(--ink); scale: 1.12; box-shadow: 0 0 0 2px var(--ink); }
 .count:focus-visible { outline: 3px solid #1b3275; outline-offset: 2px; }
+
+@media (forced-colors: active) {
+  /* This lies on the player's own background. */
+  .tray.trying { outline-color: CanvasText; }
+
+  /* Green and brown are both dark, so a met number also gets a shape of its own. */
+  .count-met { border-radius: 50%; }
+  .count-met:not(.hinted) { box-shadow: 0 0 0 2px white, 0 0 0 4px var(--right); }
+}
