@@ -93,9 +93,21 @@ async function openTab(call, site, path, device) {
     await send("Input.dispatchTouchEvent", { type: "touchEnd", touchPoints: [] });
   }
 
+  // The pointer rests before it presses, so that whatever a hover does has happened. With `to`, it
+  // drags there before it lets go.
+  async function clickAt(from, { button = "left", to } = {}) {
+    const mouse = (type, { x, y }, more) => send("Input.dispatchMouseEvent", { type, x, y, ...more });
+    await mouse("mouseMoved", from);
+    await run(() => new Promise(requestAnimationFrame));
+    await mouse("mousePressed", from, { button, clickCount: 1 });
+    for (const step of to ? [{ x: from.x - 20, y: from.y }, to] : []) await mouse("mouseMoved", step, { button });
+    await mouse("mouseReleased", to ?? from, { button, clickCount: 1 });
+    await run(() => new Promise(requestAnimationFrame));
+  }
+
   const screenshot = async (clip) => (await send("Page.captureScreenshot", { clip })).data;
   const close = () => call("Target.closeTarget", { targetId });
-  return { browserContextId, visit, run, waitFor, click, tapAt, resize, screenshot, close };
+  return { browserContextId, visit, run, waitFor, click, tapAt, clickAt, resize, screenshot, close };
 }
 
 // Gives `work` a function that opens a tab, which is blank if it has no path. The browser is stopped
