@@ -32,6 +32,11 @@ These must always hold:
 - From 320 wide up, another tap on Hint's spot while a hint is showing takes the hint's next step, or at worst does nothing, when a long explanation has pushed Hint down. It never reaches another control.
 - For that, the guide's rows of buttons never wrap, and after a press of Hint its message takes at least the room that it did before, until your own next move.
 
+**Buttons**
+
+- A click, a right click or a drag that starts on a button's drawn face is for that button, dimmed or not.
+- Off every face, a press is for the button whose circle it's in. That's as large for a small button as for a large one.
+
 **High contrast**
 
 - In forced colors, dark or light, the tray, the tin and the pad keep their own colors, since the puzzle is told by them. The rest of the page takes yours.
@@ -197,6 +202,7 @@ A *playable* tray here has only the handful's buttons, each in one place at most
 - Tabs that haven't heard of each other lose nothing in different handfuls, and a link asks after a move that it had missed. test/tabs.mjs races real tabs.
 - Games that earlier versions saved open, and don't come back once they've made room. What the browser refuses to save is saved at a later move, if there's room by then.
 - In emulated forced colors, each state of the tray, the tin and the pad changes the picture about as much as it does in ordinary colors, which test/contrast.mjs measures. The rest of the page was only checked by eye.
+- Every part of a button's face is that button's. test/rims.mjs surveys one handful of each size, and presses each button's farthest tip.
 - A lid offers today's handful just while that's unsolved.
 - After every event in any page test, what's chosen can still be played, the saved win is right, no solved tray has a trial on, and the hint that's showing is about this board.
 - Numbers and pins are drawn where they apply. Buttons, pins, notes and the pad are drawn in their own colors, which test/pictures.mjs reads from the built page's pixels. It also checks the buttons' shapes and sizes, that dimming and crossing out show, that tacking is dashed, and that a number turns green or red. The page's other colors were only checked by eye.

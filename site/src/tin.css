@@ -34,11 +34,15 @@
   top: calc(50% + var(--y) * 100%);
   width: calc(var(--piece) * 100%);
   aspect-ratio: 1;
-  translate: -50% -50%;
+  margin: calc(var(--piece) * -50%);
+  pointer-events: none;
   animation: tumble 0.55s calc(var(--index) * 25ms) cubic-bezier(0.2, 0.9, 0.3, 1.1) backwards;
 }
 @keyframes tumble { from { left: 50%; top: 50%; rotate: -200deg; scale: 0.5; opacity: 0; } }
 
+/* A press is for the face that's drawn there, and failing that for the piece whose circle it's in.
+   So every face has to lie above every circle, and a spot or a piece can't be a stacking context.
+   That's why it's the face that's tilted and dimmed. */
 .piece {
   display: block;
   width: 100%;
@@ -47,27 +51,32 @@
   border: 0;
   border-radius: 50%;
   background: none;
-  rotate: var(--tilt);
   cursor: grab;
   touch-action: none;
-  transition: opacity 0.25s, filter 0.25s, scale 0.15s, rotate 0.15s;
+  pointer-events: auto;
 }
-.piece:hover { background: none; rotate: 0deg; }
-.piece.dimmed { opacity: 0.2; filter: saturate(0.5); }
-.piece.dimmed.crossed-out { opacity: 0.5; filter: saturate(0.8); }
-.piece.dimmed:is(:hover, :focus-visible) { opacity: 0.55; }
-.piece[aria-pressed="true"] { rotate: 0deg; background: #fff3b8; box-shadow: 0 0 0 3px #fff3b8, 0 0 0 6px #1b3275; }
-.piece.lifted { opacity: 0; transition: none; }
+.face { position: absolute; inset: 0; z-index: 2; rotate: var(--tilt); pointer-events: none; transition: opacity 0.25s, filter 0.25s, rotate 0.15s; }
+.face :global(.body) { pointer-events: auto; }
+
+/* As a face straightens, its corners leave the pointer. This circle covers wherever they were. */
+.piece:hover::before { content: ""; position: absolute; inset: -5%; z-index: 1; border-radius: 50%; }
+.piece:hover { background: none; }
+.piece:is(:hover, [aria-pressed="true"]) .face { rotate: 0deg; }
+.dimmed .face { opacity: 0.2; filter: saturate(0.5); }
+.dimmed.crossed-out .face { opacity: 0.5; filter: saturate(0.8); }
+.dimmed:is(:hover, :focus-visible) .face { opacity: 0.55; }
+.piece[aria-pressed="true"] { background: #fff3b8; box-shadow: 0 0 0 3px #fff3b8, 0 0 0 6px #1b3275; }
+.piece.lifted { opacity: 0; }
 
 .crossing .piece { cursor: crosshair; }
 .crossing .floor { outline: 3px solid var(--cross); }
 
 /* A cross fades at its middle, so that the button's holes can still be counted. */
-.cross { --tacking-inset: 0; --tacking-radius: 50%; position: absolute; inset: 4%; pointer-events: none; }
+.cross { --tacking-inset: 0; --tacking-radius: 50%; position: absolute; inset: 4%; z-index: 2; }
 .cross.tucked { inset: 18%; }
 .cross > :global(svg) { mask: radial-gradient(closest-side, rgb(0 0 0 / 0.12) 36%, black 48%); }
 
-.tags { position: absolute; inset: auto 0 -7px; z-index: 1; display: flex; justify-content: center; gap: 2px; pointer-events: none; }
+.tags { position: absolute; inset: auto 0 -7px; z-index: 3; display: flex; justify-content: center; gap: 2px; }
 .tags.tucked { bottom: calc(20% - 12px); }
 .tag { padding: 2px 5px; border-radius: 5px; background: #1b3275; color: white; font: 700 0.75rem / 1 var(--font-sans); box-shadow: 0 0 0 1.5px white; }
 .tag.across { background: var(--gold); color: var(--ink); }
@@ -79,5 +88,5 @@
   .floor { display: flex; flex-wrap: wrap; place-content: center; gap: 0 4px; min-height: 130px; padding: 4px 0; border-radius: 16px; box-shadow: 0 0 0 1px #d4ae5c, inset 2px 5px 10px rgb(60 40 0 / 0.35); }
 
   /* `!important` keeps the tumble from moving a button off its place in the row. */
-  .spot { position: relative; inset: 0 !important; width: calc(var(--piece) * var(--stage) * 0.8); translate: none; }
+  .spot { position: relative; inset: 0 !important; width: calc(var(--piece) * var(--stage) * 0.8); margin: 0; }
 }

@@ -54,7 +54,7 @@ view Piece(button: Button, index: Int) {
         on.click={pick(button, event)}
         on.contextmenu={cross_at_once(button, event)}
       >
-        <ButtonPicture button={button}/>
+        <span class="face"><ButtonPicture button={button}/></span>
       </button>
       if cross is some(it) and hand.carried != button {
         <span
