@@ -121,6 +121,19 @@ test "crossing out stops when it's pressed again, or the compartment is left or 
   expect occupant(tab, "B2") == yellow_square and not described(tab, "B2").contains("crossed")
 }
 
+test "crossing out stays off when the compartment that Undo filled is emptied again" {
+  set_time_limit(2m)
+  tab = open_game()
+  put(tab, blue_square, "A1")
+  for target in [compartment("A1"), "Put back", "Cross out", "Undo", each("Put back", "Redo")] {
+    tab.click(target)
+  }
+
+  expect occupant(tab, "A1") == "empty" and tab.attribute("Cross out", "aria-pressed") == "false"
+  tab.click(blue_square)
+  expect occupant(tab, "A1") == blue_square and not described(tab, "A1").contains("crossed")
+}
+
 test "while crossing out, Tab reaches every button, and Enter stays in the tin" {
   tab = open_game()
   for key in "down x".words() { tab.press(key) }
