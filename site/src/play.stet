@@ -100,6 +100,13 @@ tested claim match @choice {
   :button(button) => fitting.spill(@puzzle, @board).has(button)
 }
 
+// No Cross out and no button in hand lies hidden, where it could come back by itself.
+tested claim match @latest_choice {
+  some((_, :crossing(_))) => @is_crossing
+  some((deal, :button(button))) => deal != @deal or @choice == :button(button)
+  else => true
+}
+
 // Whether a button is shown as fitting a compartment.
 pub fn fits(at: Size, button: Button) -> Bool {
   if @counts_for_me {
