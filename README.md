@@ -35,6 +35,7 @@ These must always hold:
 **Buttons**
 
 - A click, a right click or a drag that starts on a button's drawn face is for that button, dimmed or not.
+- A button that's in hand is let go for good once Undo, Redo or another tab places it.
 - Off every face, a press is for the button whose circle it's in. That's as large for a small button as for a large one.
 
 **High contrast**
@@ -53,7 +54,7 @@ These must always hold:
 **Crosses**
 
 - Any button in the tin can be crossed out for an empty compartment. It then doesn't fit there, for the page or for a hint, however the dimming switch is set.
-- Cross out stays on until it's pressed again, the compartment is let go or filled, or a trial begins or ends. Otherwise a click places a button, and a drag always does.
+- Cross out stays on until it's pressed again, the compartment is let go or filled, you go to another handful, or a trial begins or ends. Once it's off, only you turn it on again. While it's off a click places a button. A drag always does, and one that places nothing leaves Cross out on.
 - An empty compartment shows how many crosses it has, with any tacked ones counted apart. That includes any whose button is now in another compartment, which can be taken off once that button is back in the tin.
 - A cross counts as a note for saving, Undo, Start over and unfinished games. Placing or moving a button never removes one.
 - A button can still be put where it's crossed out. The cross then clashes, and doesn't prevent a win.
@@ -204,7 +205,7 @@ A *playable* tray here has only the handful's buttons, each in one place at most
 - In emulated forced colors, each state of the tray, the tin and the pad changes the picture about as much as it does in ordinary colors, which test/contrast.mjs measures. The rest of the page was only checked by eye.
 - Every part of a button's face is that button's. test/rims.mjs surveys one handful of each size, and presses each button's farthest tip.
 - A lid offers today's handful just while that's unsolved.
-- After every event in any page test, what's chosen can still be played, the saved win is right, no solved tray has a trial on, and the hint that's showing is about this board.
+- After every event in any page test, what's chosen can still be played, no Cross out or button in hand lies hidden where it could come back, the saved win is right, no solved tray has a trial on, and the hint that's showing is about this board.
 - Numbers and pins are drawn where they apply. Buttons, pins, notes and the pad are drawn in their own colors, which test/pictures.mjs reads from the built page's pixels. It also checks the buttons' shapes and sizes, that dimming and crossing out show, that tacking is dashed, and that a number turns green or red. The page's other colors were only checked by eye.
 - A damaged game doesn't take the other saved games with it, and a key that changes nothing saves nothing.
 - The keys can show every tooltip but those of pins and notes, which the pad names.

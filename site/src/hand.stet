@@ -10,7 +10,18 @@ pub var carried: Button? = none
 // The compartment that the carried button is over.
 pub var target: Size? = none
 
-var choice_before = play.Choice.nothing
+// The button from the tin that's being dragged, or else the one that's been chosen.
+pub live held: Button? = if @carried is some(button) and play.board.home_of(button) is none {
+  button
+} else if play.choice is :button(button) {
+  button
+} else {
+  none
+}
+
+// What to choose again if the drag comes to nothing. That's none if Cross out was on, since a drag
+// leaves it on.
+var choice_before: play.Pick? = none
 
 live drag = dragging.drag<Button>(
   on.lift: lift(value),
@@ -25,7 +36,8 @@ pub fn press(button: Button, event: PointerEvent) {
 
 fn lift(button: Button) {
   @carried = button
-  @choice_before = play.choice
+  @choice_before = play.Pick.of(play.choice)
+  if play.is_crossing { return }
   play.choose(if play.board.home_of(button) is none { :button(button) } else { :nothing })
 }
 
@@ -44,7 +56,7 @@ fn drop() {
 
 fn let_go() {
   (@carried, @target) = (none, none)
-  play.choose(@choice_before)
+  if @choice_before is some(it) { play.choose(it) }
 }
 
 pub fn cancel() {
@@ -56,7 +68,7 @@ pub fn cancel() {
 task cancel_with_the_deal {
   restart on play.deal
 
-  @choice_before = :nothing
+  @choice_before = some(:nothing)
   cancel()
 }
 

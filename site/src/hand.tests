@@ -46,6 +46,21 @@ test "a click that wobbles still counts as a click" {
   expect occupant(tab, "A1") == blue_square
 }
 
+test "with Cross out on, a click that wobbles crosses out, and a drag still places" {
+  set_time_limit(2m)
+  tab = open_settled()
+  for target in [compartment("A1"), "Cross out"] { tab.click(target) }
+  carry(tab, blue_square, blue_square)
+  tab.pointer_up()
+  expect occupant(tab, "A1") == "empty" and tab.texts(css(".cross-count")) == ["1"]
+
+  carry(tab, yellow_square, compartment("B2"))
+  expect tab.count(css(".welcoming")) == 4
+  tab.pointer_up()
+  expect occupant(tab, "B2") == yellow_square
+  expect tab.attribute("Cross out", "aria-pressed") == "false"
+}
+
 test "a button that's dropped on the cloth stays in the tin" {
   tab = open_settled()
   tab.drag(blue_square, css("h1"))

@@ -21,6 +21,9 @@ pub type Choice =
   | crossing(at: Size)
   | button(Button)
 
+// What can be chosen, or put back as it was. Only `toggle_crossing` turns on Cross out.
+pub type Pick = Choice where it is not :crossing(_)
+
 pub live shelf = saving.shelf
 
 // An address that names no handful goes on from the last visit.
@@ -70,6 +73,17 @@ pub live choice: Choice = match @latest_choice {
   some((_, :crossing(at))) if @board.placed[at] is not none => :compartment(at)
   some((_, choice)) => choice
   none => :nothing
+}
+
+// Otherwise Cross out, or a button in hand, would come back once whatever ended it was taken back.
+task give_up_what_no_longer_counts {
+  restart on @latest_choice, @choice
+
+  match @latest_choice {
+    some((deal, :crossing(at))) if not @is_crossing => @latest_choice = (deal, :compartment(at))
+    some((deal, :button(_))) if deal == @deal and @choice == :nothing => @latest_choice = none
+    else => {}
+  }
 }
 
 pub live position = @game.position()
@@ -142,11 +156,11 @@ pub fn choose_button(button: Button) {
 
 pub fn go_to(at: Size) { choose(:compartment(at)) }
 
-pub fn choose(wanted: Choice) { @latest_choice = (@deal, wanted) }
+pub fn choose(wanted: Pick) { @latest_choice = (@deal, wanted) }
 
 pub fn toggle_crossing() {
   at = @chosen_compartment else return
-  if @can_cross and not @is_crossing { choose(:crossing(at)) } else { go_to(at) }
+  if @can_cross and not @is_crossing { @latest_choice = (@deal, :crossing(at)) } else { go_to(at) }
 }
 
 pub fn place(at: Size, button: Button) {

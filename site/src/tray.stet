@@ -48,7 +48,7 @@ view Compartment(at: Size) {
   <button
     class="compartment plain"
     class.filled={occupant is not none}
-    class.welcoming={play.choice is :button(button) and play.homes_for(button).has(at)}
+    class.welcoming={hand.held is some(button) and play.homes_for(button).has(at)}
     class.hinted={advice.hint?.at() == at or advice.divider?.across_from(at) is not none}
     class.target={hand.target == at}
     id="compartment-{at}"
