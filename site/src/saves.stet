@@ -37,6 +37,8 @@ pub fn standing(saves: [Save], deal: Deal) -> read Save? {
     }
   }
 
+  claim never panics
+
   var best: Size? = none
   for at, save in saves {
     if save.game.deal != deal { continue }
@@ -51,6 +53,8 @@ fn stands(saves: [Save], save: Save) -> Bool { standing(saves, save.game.deal)?.
 
 // `old_shelf` has the games that earlier versions saved, all under one key.
 pub fn assemble(old_shelf: Shelf, saves: [Save]) -> Shelf {
+  claim never panics
+
   unplayed = old_shelf.games.filter(game => standing(saves, game.deal) is none)
   played = saves.filter(save => stands(saves, save)).sorted_by(save => (save.time, save.id[..]))
   Shelf(games: unplayed + played.map(save => save.game))
@@ -58,6 +62,13 @@ pub fn assemble(old_shelf: Shelf, saves: [Save]) -> Shelf {
 
 // The save to add when a game has been played.
 pub fn next_save(saves: [Save], id: Str, game: Game, now: Moment, is_link: Bool) -> Save {
+  // A move counts over all that its tab had seen, unless a save was edited to have the last turn.
+  claim every save in saves {
+    if save.game.deal == game.deal and save.turn < 1 << 56 { save.turn < result.turn }
+  }
+
+  claim never panics
+
   last = standing(saves, game.deal)
   time = max(Size.of(now.ms()) else 0, after(saves.map(save => save.time).max() else 0))
   Save {
@@ -82,6 +93,8 @@ pub fn still_needed(saves: [Save], latest: Save, games: Shelf) -> List<Save> {
       result.has(save)
     }
   }
+
+  claim never panics
 
   saves.filter(save => {
     save.game.deal != latest.game.deal and stands(saves, save) and games.has_game(save.game.deal)
