@@ -27,10 +27,13 @@ async function openTwo(open, path) {
   return [first, await open(null, { ...laptop, beside: first })];
 }
 
-// Waits until the tabs have loaded, and have had time to hear of each other's saves.
+// Waits until the tabs have loaded, and have had time to hear of each other's saves. They time that
+// themselves, so that on a busy machine they get longer.
 async function settle(tabs) {
   for (const tab of tabs) await tab.waitFor(".compartment");
-  await sleep(500);
+  for (let round = 0; round < 10; round++) {
+    await Promise.all(tabs.map((tab) => tab.run(() => new Promise((resolve) => setTimeout(resolve, 40)))));
+  }
 }
 
 async function listed(tab) {

@@ -88,9 +88,12 @@ async function openTab(call, site, path, device) {
     }, selector);
   }
 
+  // Both halves are sent at once, or a busy machine could make it a long press.
   async function tapAt({ x, y }) {
-    await send("Input.dispatchTouchEvent", { type: "touchStart", touchPoints: [{ x, y }] });
-    await send("Input.dispatchTouchEvent", { type: "touchEnd", touchPoints: [] });
+    await Promise.all([
+      send("Input.dispatchTouchEvent", { type: "touchStart", touchPoints: [{ x, y }] }),
+      send("Input.dispatchTouchEvent", { type: "touchEnd", touchPoints: [] }),
+    ]);
   }
 
   // The pointer rests before it presses, so that whatever a hover does has happened. With `to`, it
