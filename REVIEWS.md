@@ -1,5 +1,7 @@
 # Reviews
 
+All five bugs below have since been fixed. The points for the owner to decide are still open.
+
 ## 2027-01-09, a second review, at bb77a99
 
 This one looked where the review below didn't: what lies under a finger or a pointer, small phones, and the browser's own settings. Four bugs were found, and the last two are small. All were seen on the built site in Chromium, with real mouse, touch and key events. No code has changed since the review below, so its bug is still open too.
