@@ -156,7 +156,7 @@ All but the last two are about one tab's change to the saved games, as that tab 
 - The games to be listed are just the saved unfinished ones, each once, with the last one played first. If a save was edited to hold a handful twice, or a tray of the wrong size, it's only proved that nothing else is listed, and nothing twice.
 - A saved game is loaded exactly when its tray is the right size and holds only the handful's buttons. In a trial, that also goes for the tray on which it began. Once it's been read from storage, no saved game can make loading, saving or listing panic.
 - A size of tray goes on with its latest saved game whenever that's begun and unfinished.
-- Whatever saves several tabs have left, a handful that has any has one that counts. It's one of its own with the highest turn, and a move's turn is higher than any that its tab had seen, unless a save was edited. Which of two with the same turn counts, as when a link gives way to a move, rests on their times being set rightly, which is only tested.
+- Whatever saves several tabs have left, a handful that has any has one that counts, which is one of its own. A move's save counts over all that its tab had seen for that handful, unless one was edited by hand. Which of two moves made at once counts, as when a link gives way, is only tested.
 - Saving one handful never marks for removal the save that counts for another, unless that game has had to make room.
 
 **Proved about links**
