@@ -1,14 +1,12 @@
-import test_tabs { BrowserTab, css, open_tab, wait }
+import test_tabs { css, open_tab, wait }
 import ./player {
-  blue_square, compartment, described, lit, nearly_solve, occupant, open_game, put, red_flower,
-  yellow_square,
+  blue_square, compartment, described, hint_text, lit, nearly_solve, occupant, open_game, put,
+  red_flower, yellow_square,
 }
 import ./setter
 import ./words { button_name, place_name }
 
 with test_tabs
-
-fn hint_text(tab: BrowserTab) -> Text { tab.texts(css(".hint")).join(" ") }
 
 test "a hint nudges, then explains, and then makes its one note" {
   tab = open_game()

@@ -1,5 +1,5 @@
 import random
-import ./samples { berry, cherry, daisy, sample, tile }
+import ./samples { berry, cherry, daisy, sample, solved_sample, tile }
 
 test "a divider is open, and then met or broken" {
   three = sample.dividers[0]
@@ -13,7 +13,7 @@ test "a divider is open, and then met or broken" {
 }
 
 test "a full tray is won, or else it shows something that's broken" (seed: u16) {
-  solved = solver.solve(sample, 0) else panic("the sample can be solved")
+  solved = solved_sample()
   var buttons: List<Button> = [cherry, berry, daisy, tile]
   var rng = random.new(seed)
   rng.shuffle(edit buttons)

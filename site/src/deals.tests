@@ -1,7 +1,7 @@
 import test_tabs { BrowserTab, css, open_tab, wait }
 import ./player {
   blue_square, compartment, described, nearly_solve, occupant, open_game, prompt, put, red_flower,
-  set_storage, storage_of, yellow_square,
+  set_storage, solve_by_hints, storage_of, type_keys, yellow_square,
 }
 
 with test_tabs
@@ -62,7 +62,7 @@ test "only today's handful earns its level a tick, which goes the next day" {
   put(tab, red_flower, "C2")
   expect tab.count(css(".done")) == 0
   tab.click("Today")
-  while tab.count(css(".lid")) == 0 { tab.click(css(".actions .primary")) }
+  solve_by_hints(tab)
   expect tab.count(css("#level-thimble .done")) == tab.count(css(".done")) == 1
   tab.hide()
   wait(24h)
@@ -130,7 +130,7 @@ test "nothing that's done in a tab that's behind loses a newer note, or counts a
     tab.press_in(target, "enter")
   }
 
-  for key in "f ctrl+z".words() { tab.press(key) }
+  type_keys(tab, "f ctrl+z")
 
   other = open_tab("/?tray=thimble&handful=1", browser: "other")
   set_storage(other, storage_of(tab))
@@ -211,7 +211,7 @@ test "Back returns to a game that was opened by the bare address, even after a r
   put(tab, blue_square, "A1")
   tab.visit("/")
   tab.click("New handful")
-  for _ in 0..3 { tab.press("h") }
+  type_keys(tab, "h h h")
   tab.reload()
   tab.back()
   expect plate(tab) == "Handful No. 1" and occupant(tab, "A1") == blue_square
@@ -228,10 +228,7 @@ test "however the page is opened, its address gives a friend the same handful th
   set_time_limit(2m)
   tab = open_tab("/?tray=pincushion&handful=4")
   has_begun = each(false, true)
-  if has_begun {
-    for key in "down r o s 2".words() { tab.press(key) }
-  }
-
+  if has_begun { type_keys(tab, "down r o s 2") }
   tab.visit(each("/", "/?from=a-friend", "/?tray=vat&handful=3", "/?tray=heirloom", "/#top"))
   expect spill(tab).size == if has_begun { 9 } else { 6 }
   wait(24h)

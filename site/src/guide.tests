@@ -3,6 +3,7 @@ import test_tabs { BrowserTab, css, open_tab, wait }
 import ./player {
   blue_flower, blue_square, compartment, crossed, described, green_flower, is_trying, lit,
   nearly_solve, occupant, open_game, progress_listed, put, red_flower, red_square, tacked_buttons,
+  type_keys,
 }
 
 with test_tabs
@@ -96,7 +97,7 @@ test "another tab follows a trial and can end it, and a move that was undone isn
 
 test "following a hint is a move of the trial, which waits while another handful is played" {
   tab = open_game()
-  for key in "down down s t h h h".words() { tab.press(key) }
+  type_keys(tab, "down down s t h h h")
   expect occupant(tab, "A2") == green_flower
   tab.visit("/?tray=thimble&handful=2")
   expect not is_trying(tab)
@@ -107,11 +108,11 @@ test "following a hint is a move of the trial, which waits while another handful
 
 test "beginning a trial is one move for Undo and Redo, and so is each way of ending it" {
   tab = open_game()
-  for key in "down down s t ctrl+z".words() { tab.press(key) }
+  type_keys(tab, "down down s t ctrl+z")
   expect not is_trying(tab) and described(tab, "A2").contains("noted small")
 
   ending = each("k", "u", "c")
-  for key in "ctrl+shift+z p t {ending}".words() { tab.press(key) }
+  type_keys(tab, "ctrl+shift+z p t {ending}")
   ended = described(tab, "A2")
   expect not is_trying(tab) and ended.contains(green_flower) == (ending != "u")
   expect (occupant(tab, "A2") == green_flower) == (ending == "k")
@@ -127,6 +128,6 @@ test "the focus stays by the trial's buttons as they come and go" {
   tab.press_in("Try an idea", "enter")
   tab.press("tab")
   expect tab.is_focused("Keep")
-  for key in "tab enter tab".words() { tab.press(key) }
+  type_keys(tab, "tab enter tab")
   expect tab.is_focused("Try an idea")
 }

@@ -1,11 +1,9 @@
 import ./button { Trait }
-import ./samples { berry, cherry, sample, tile }
+import ./samples { berry, cherry, solved_sample, tile }
 import ./setter { Level }
 import ./shelf { Seed }
 
-fn sample_hint(board: Board) -> Hint? {
-  next_hint(solver.solve(sample, 0) else panic("the sample can be solved"), board)
-}
+fn sample_hint(board: Board) -> Hint? { next_hint(solved_sample(), board) }
 
 test "a wrong button is pointed out first, then a wrong note, and then a step" {
   var board = Board(4)

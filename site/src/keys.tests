@@ -1,14 +1,10 @@
 import test_tabs { BrowserTab, css, open_tab, role, wait }
 import ./player {
   blue_square, compartment, described, green_flower, nearly_solve, occupant, open_game, put,
-  red_flower, set_storage, storage_of, yellow_square,
+  red_flower, set_storage, solve_by_hints, storage_of, type_keys, yellow_square,
 }
 
 with test_tabs
-
-fn type_keys(tab: BrowserTab, keys: Str) {
-  for key in keys.words() { tab.press(key) }
-}
 
 test "the arrows begin at A1, and stop at the tray's edges" {
   tab = open_game()
@@ -135,7 +131,7 @@ test "the keys can find out what the buttons across each of a compartment's numb
 test "the keys can show every other tooltip, on a solved tray or an unsolved one" {
   set_time_limit(2m)
   tab = open_tab("/")
-  while tab.count(css(".lid")) == 0 { tab.press("h") }
+  solve_by_hints(tab)
   if each(false, true) { tab.visit("/?tray=pincushion&handful=1") }
 
   var tips = tips_by(tab, "n", 12)

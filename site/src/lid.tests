@@ -1,6 +1,6 @@
 import test_tabs { BrowserTab, css, open_tab, wait }
 import ./boxes { are_apart, encloses }
-import ./player { nearly_solve, open_game, put, red_flower }
+import ./player { nearly_solve, open_game, put, red_flower, solve_by_hints }
 
 with test_tabs
 
@@ -18,11 +18,6 @@ test "the lid counts no hints for a tray solved alone, and leads on to more" {
 }
 
 fn choices(tab: BrowserTab) -> List<Text> { tab.texts(css(".lid :is(a, button)")) }
-
-fn solve_by_hints(tab: BrowserTab) {
-  while tab.count(css(".lid")) == 0 { tab.press("h") }
-  wait(2s)
-}
 
 // A test's clock starts on 1 March 2027.
 test "yesterday's lid leads to today's handful, until that's solved" {

@@ -1,6 +1,7 @@
 import test_tabs { BrowserTab, css }
 import ./player {
   blue_flower, blue_square, compartment, cross, described, open_game, red_flower, red_square,
+  type_keys,
 }
 
 with test_tabs
@@ -12,7 +13,7 @@ fn is_drawn_tacked(tab: BrowserTab, name: Str) -> Bool {
 
 test "only the notes that are new in a trial are tacked, in the tray and on the pad" {
   tab = open_game()
-  for key in "down down right r r t q g g".words() { tab.press(key) }
+  type_keys(tab, "down down right r r t q g g")
   expect is_drawn_tacked(tab, "square") and not is_drawn_tacked(tab, "not red")
   expect tab.attribute("square", "aria-description") == "noted (tacked in)"
   expect tab.attribute("green", "aria-description") == "crossed out (tacked in)"
@@ -24,16 +25,16 @@ test "only the notes that are new in a trial are tacked, in the tray and on the 
 
 test "a trait that's left by other notes is tacked if any of them is, and a noted one only if it is" {
   tab = open_game()
-  for key in "down right q 2 2 t 3 3".words() { tab.press(key) }
+  type_keys(tab, "down right q 2 2 t 3 3")
   tab.right_click("round")
   expect is_drawn_tacked(tab, "four holes") and not is_drawn_tacked(tab, "square")
 }
 
 test "a note that's taken off and made again in a trial isn't tacked" {
   tab = open_game()
-  for key in "down right b t b".words() { tab.press(key) }
+  type_keys(tab, "down right b t b")
   expect is_drawn_tacked(tab, "not blue")
-  for key in "b b".words() { tab.press(key) }
+  type_keys(tab, "b b")
   expect not is_drawn_tacked(tab, "blue")
 }
 

@@ -1,12 +1,9 @@
 import random { Rng }
 import ./hint { next_hint }
-import ./samples { berry, cherry, daisy, sample, sample_answer }
+import ./samples { berry, cherry, daisy, sample, sample_answer, solved_sample }
 import ./setter { Level }
-import ./solver { solve }
 
 const deal = Deal { level: :thimble, seed: 1 }
-
-fn solved() -> Solved { solve(sample, 0) else panic("the sample can be solved") }
 
 fn begun() -> Board {
   var board = Board(4)
@@ -70,16 +67,16 @@ test "so does every tray that hints lead to, until it's solved" {
 
 test "a tray that's full but wrong travels, and one that's blank or solved doesn't" {
   var board = Board(4)
-  expect unpack(deal, solved(), pack(deal, sample, board)) is none
+  expect unpack(deal, solved_sample(), pack(deal, sample, board)) is none
   for at, button in sample_answer { board.place(at, button) }
-  expect unpack(deal, solved(), pack(deal, sample, board)) is none
+  expect unpack(deal, solved_sample(), pack(deal, sample, board)) is none
   board.place(0, berry)
-  expect_to_travel(deal, solved(), board)
+  expect_to_travel(deal, solved_sample(), board)
 }
 
 test "a parcel that's cut short, added to or changed in any one place can't be read" {
   set_time_limit(2m)
-  (solution, parcel) = (solved(), pack(deal, sample, begun()))
+  (solution, parcel) = (solved_sample(), pack(deal, sample, begun()))
   expect unpack(deal, solution, parcel) == begun()
   expect unpack(deal, solution, parcel + "0") is none
   for at in 0..parcel.size {
@@ -93,7 +90,7 @@ test "a parcel that's cut short, added to or changed in any one place can't be r
 
 test "a parcel for another handful can't be read" {
   other = each(Deal { ..deal, seed: 2 }, Deal { ..deal, level: :heirloom })
-  expect unpack(other, solved(), pack(deal, sample, begun())) is none
+  expect unpack(other, solved_sample(), pack(deal, sample, begun())) is none
 }
 
 test "a forged parcel can't lay out two marks that no tray could hold together" {
@@ -106,9 +103,9 @@ test "a forged parcel can't lay out two marks that no tray could hold together" 
   ]
 
   for (first, second) in pairs {
-    expect unpack(deal, solved(), forged([first])) is not none
-    expect unpack(deal, solved(), forged([second])) is not none
-    expect unpack(deal, solved(), forged([first, second])) is none
+    expect unpack(deal, solved_sample(), forged([first])) is not none
+    expect unpack(deal, solved_sample(), forged([second])) is not none
+    expect unpack(deal, solved_sample(), forged([first, second])) is none
   }
 }
 

@@ -5,7 +5,7 @@ import ./board { Board, Cross, Note }
 import ./boxes { are_apart, encloses }
 import ./button { Trait }
 import ./onlooker { name_of }
-import ./player { contents, copied_link, is_trying, prompt }
+import ./player { contents, copied_link, is_trying, prompt, type_keys }
 import ./setter
 import ./shelf { Deal, Shelf }
 import ./trial { Position }
@@ -91,9 +91,9 @@ fn tab_to(tab: BrowserTab, button: Str) {
 test "the keys can do the same" {
   set_time_limit(3m)
   tab = open_phone(390)
-  for key in "down down down down x".words() { tab.press(key) }
+  type_keys(tab, "down down down down x")
   tab_to(tab, small_square)
-  for key in "enter t p right right right x".words() { tab.press(key) }
+  type_keys(tab, "enter t p right right right x")
   for button in the_rest() {
     tab_to(tab, button)
     tab.press("enter")
@@ -107,12 +107,9 @@ test "the keys can do the same" {
 test "a compartment has room for both counts of crosses, among its notes and its numbers" {
   set_time_limit(3m)
   tab = open_phone(each(320, 390, 1280))
-  for key in "down down down right r o s 2 x".words() { tab.press(key) }
+  type_keys(tab, "down down down right r o s 2 x")
   for index, button in the_rest() {
-    if index == 4 {
-      for key in "t x".words() { tab.press(key) }
-    }
-
+    if index == 4 { type_keys(tab, "t x") }
     tab.press_in(button, "enter")
   }
 

@@ -7,7 +7,7 @@
 //        small, 4             large, 2             large, 4
 //
 // A1 is pinned as large, and C1 and A2 as having four holes.
-import test_tabs { BrowserTab, css, open_tab }
+import test_tabs { BrowserTab, css, open_tab, wait }
 
 pub const blue_square = "large blue square button with three holes"
 pub const blue_flower = "small blue flower button with three holes"
@@ -27,10 +27,18 @@ pub const answer: List<Text> = [
 
 const places: List<Str> = ["A1", "B1", "C1", "A2", "B2", "C2"]
 
+// What the page asks before a link's tray takes the place of the player's.
+pub const question = "Replace your tray?"
+
 pub fn open_game() -> BrowserTab { open_tab("/?tray=thimble&handful=1") }
 
 pub fn compartment(place: Str) -> Text {
   css("#compartment-{places.find(place) else panic("there's no {place}")}")
+}
+
+// Presses each of these keys in turn, as in "down r ctrl+z".
+pub fn type_keys(tab: BrowserTab, keys: Str) {
+  for key in keys.words() { tab.press(key) }
 }
 
 pub fn put(tab: BrowserTab, button: Str, place: Str) {
@@ -49,6 +57,12 @@ pub fn cross(tab: BrowserTab, buttons: [Text], place: Str) {
 // Puts all but the last button where it belongs.
 pub fn nearly_solve(tab: BrowserTab) {
   for at, button in answer[..5] { put(tab, button, places[at]) }
+}
+
+// Solves any tray, and waits for its lid to close.
+pub fn solve_by_hints(tab: BrowserTab) {
+  while tab.count(css(".lid")) == 0 { tab.press("h") }
+  wait(2s)
 }
 
 pub fn described(tab: BrowserTab, place: Str) -> Text {
@@ -118,6 +132,8 @@ pub fn copied_link(tab: BrowserTab) -> Text {
 }
 
 pub fn prompt(tab: BrowserTab) -> Text { tab.texts(css(".prompt")).join(" ") }
+
+pub fn hint_text(tab: BrowserTab) -> Text { tab.texts(css(".hint")).join(" ") }
 
 // All that's in the browser's storage.
 pub fn storage_of(tab: BrowserTab) -> Map<Text, Text> {

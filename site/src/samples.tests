@@ -5,6 +5,7 @@
 //     daisy   1  tile
 import ./button { Button }
 import ./puzzle { Anchor, Divider, Puzzle }
+import ./solver { Solved, solve }
 
 pub const cherry = Button { color: :red, shape: :round, size: :small, holes: :two_holes }
 pub const berry = Button { color: :blue, shape: :round, size: :small, holes: :two_holes }
@@ -23,3 +24,5 @@ pub const sample = Puzzle {
   ],
   anchors: [Anchor { at: 0, trait: :red }, Anchor { at: 3, trait: :square }],
 }
+
+pub fn solved_sample() -> Solved { solve(sample, 0) else panic("the sample can be solved") }

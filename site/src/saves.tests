@@ -1,8 +1,7 @@
 import random
 import ./board { Board, Note }
 import ./button { Trait }
-import ./samples { sample }
-import ./solver { solve }
+import ./samples { sample, solved_sample }
 import ./trial { Position }
 
 fn deal(seed: Int) -> Deal { Deal { level: :thimble, seed } }
@@ -11,7 +10,7 @@ fn at(ms: Int) -> Moment { Moment.checked_from_ms(ms) else panic("that's a time"
 
 // Leaves one note in a handful's tray, or nothing.
 fn play(edit games: Shelf, seed: Int, trait: Trait?) {
-  solved = solve(sample, 0) else panic("the sample can be solved")
+  solved = solved_sample()
   var board = Board(4)
   if trait is some(it) { board.write(Note { at: 0, trait: it, is_present: true }) }
   games.record_move(deal(seed), solved, games.game(deal(seed), sample).position(), Position(board))

@@ -3,18 +3,13 @@
 import random { Rng }
 import test_tabs { BrowserTab, css, open_blank_tab, open_tab, wait }
 import ./player {
-  contents, copied_link, is_trying, pass_on, progress_listed, set_storage, storage_of,
+  contents, copied_link, is_trying, pass_on, progress_listed, question, set_storage, storage_of,
+  type_keys,
 }
 
 with test_tabs
 
-const question = "Replace your tray?"
-
 fn address(seed: Int) -> Text { "/?tray=thimble&handful={seed}" }
-
-fn press(tab: BrowserTab, keys: Str) {
-  for key in keys.words() { tab.press(key) }
-}
 
 fn open_from(start: Map<Text, Text>, path: Str, browser: Str) -> BrowserTab {
   tab = open_blank_tab(browser: browser)
@@ -42,7 +37,7 @@ fn any_opening(edit rng: Rng) -> Text { "{openings[rng.below(openings.size)]} es
 
 fn link_to(seed: Int) -> Text {
   tab = open_from(Map(), address(seed), "sender {seed}")
-  press(tab, "down down r o s 2 m")
+  type_keys(tab, "down down r o s 2 m")
   copied_link(tab)
 }
 
@@ -53,7 +48,7 @@ test "whatever tabs save at once for different handfuls, all of it is kept" {
   is_begun = List.filled_by(3, _ => rng.below(2) == 0)
   for seed in 0..3 {
     earlier.visit(address(seed))
-    if is_begun[seed] { press(earlier, any_opening(edit rng)) }
+    if is_begun[seed] { type_keys(earlier, any_opening(edit rng)) }
   }
 
   start = storage_of(earlier)
@@ -61,7 +56,7 @@ test "whatever tabs save at once for different handfuls, all of it is kept" {
   for seed in 0..3 {
     by_link = not is_begun[seed] and rng.below(2) == 0
     tab = open_from(start, if by_link { link_to(seed) } else { address(seed) }, "tab {seed}")
-    if not by_link { press(tab, any_opening(edit rng)) }
+    if not by_link { type_keys(tab, any_opening(edit rng)) }
     tabs.push(tab)
     wait(Duration.from_ms(rng.below(2)))
   }
@@ -84,7 +79,7 @@ test "whatever tabs save at once for different handfuls, all of it is kept" {
 fn race_a_link(keys: Str) -> (BrowserTab, BrowserTab, List<Text>, List<Text>) {
   link = link_to(1)
   own = open_from(Map(), address(1), "own")
-  press(own, keys)
+  type_keys(own, keys)
   wait(each(0ms, 300ms))
   linked = open_from(Map(), link, "linked")
   (own_tray, sent_tray) = (contents(own), contents(linked))
@@ -113,9 +108,9 @@ test "a hint that's taken meanwhile begins nothing, so the link is laid out" {
 test "of two moves on one tray at once, the earlier is kept, whichever lands last" {
   set_time_limit(2m)
   (first, second) = (open_from(Map(), address(1), "first"), open_from(Map(), address(1), "second"))
-  press(first, "down right g")
+  type_keys(first, "down right g")
   wait(1ms)
-  press(second, "down right y")
+  type_keys(second, "down right y")
   catch_up(Map(), each([first, second], [second, first]))
   expect contents(first) == contents(second) == ["B1 noted green"]
 }
@@ -124,7 +119,7 @@ test "a move on a link's tray, in a tab that has heard of it, asks nothing" {
   set_time_limit(2m)
   link = link_to(1)
   (own, linked) = (open_tab(address(1)), open_tab(link))
-  press(own, "down right g")
+  type_keys(own, "down right g")
   expect contents(own).size == 4 and contents(linked) == contents(own)
   expect not linked.is_visible(question) and linked.address() == address(1)
 }
@@ -172,7 +167,7 @@ test "what can't be saved is said once, loses nothing older, and is saved when t
   start = Map.of([own_save(1, yellow_in_b2)], it => it)
   tab = open_from(start, address(1), "tab")
   tab.set_storage_full(true)
-  press(tab, "down right g o")
+  type_keys(tab, "down right g o")
   expect tab.count(css(".toast")) == 1 and storage_of(tab) == start
   expect tab.is_visible("Your changes couldn't be saved on this device.")
 

@@ -5,7 +5,7 @@ import test_tabs { BrowserTab, css, open_tab }
 import ./board { Cross, Note }
 import ./button { Button, Trait }
 import ./onlooker { Table, matches, name_of, traits_of }
-import ./player { copied_link, open_game }
+import ./player { copied_link, open_game, type_keys }
 import ./puzzle { Puzzle }
 import ./setter
 
@@ -210,7 +210,7 @@ fn make(tab: BrowserTab, edit model: Model, move: Move) {
     }
     :play_another_handful => {
       tab.press_in("New handful", "enter")
-      for _ in 0..3 { tab.press("h") }
+      type_keys(tab, "h h h")
       tab.back()
     }
     :elsewhere(visit) => pay(edit model, visit)
@@ -243,7 +243,7 @@ fn pay(edit model: Model, visit: Visit) {
   before = copy model.now
   other = open_tab("/?tray=thimble&handful={if visit == :play_another_handful { 2 } else { 1 }}")
   match visit {
-    :play_another_handful => for _ in 0..3 { other.press("h") }
+    :play_another_handful => type_keys(other, "h h h")
     :ask_for_a_hint => other.press("h")
     :place_the_right_one(at) => place(other, edit model, at, model.answer[at])
     :try_an_idea => {

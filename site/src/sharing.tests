@@ -2,8 +2,8 @@ import test_tabs { BrowserTab, css, open_blank_tab, open_tab }
 import ./boxes { are_apart }
 import ./player {
   answer, blue_flower, blue_square, compartment, contents, copied_link, cross, green_flower,
-  is_trying, lit, nearly_solve, occupant, open_game, progress_listed, prompt, put, red_flower,
-  red_square, set_storage, storage_of, yellow_square,
+  is_trying, lit, nearly_solve, occupant, open_game, progress_listed, prompt, put, question,
+  red_flower, red_square, set_storage, storage_of, type_keys, yellow_square,
 }
 
 with test_tabs
@@ -102,12 +102,10 @@ test "what a messenger adds to a link isn't taken for a tray, and doesn't spoil 
   expect contents(open_tab(three_things + extra)) == the_three_things
 }
 
-const question = "Replace your tray?"
-
 // A game with a hint taken, a button placed and a trial on.
 fn open_own_game() -> BrowserTab {
   tab = open_game()
-  for key in "h escape".words() { tab.press(key) }
+  type_keys(tab, "h escape")
   put(tab, red_square, "C1")
   tab.click("Try an idea")
   tab
@@ -118,7 +116,7 @@ test "a link asks before it replaces your own tray, and saves nothing if you kee
   tab = open_own_game()
   saved = storage_of(tab)
   tab.visit(three_things)
-  for key in "u h".words() { tab.press(key) }
+  type_keys(tab, "u h")
   tab.reload()
   expect tab.is_visible(question) and tab.has_text(css("dialog"), "already begun")
   if each(true, false) { tab.click("Keep mine") } else { tab.press(each("escape", "enter")) }
@@ -255,7 +253,7 @@ test "what's tacked in travels, but the trial and the hints don't, and copying i
 test "it isn't on offer for an empty tray, with a trial on or not, nor for a solved one" {
   set_time_limit(2m)
   tab = open_game()
-  for key in "m t m".words() { tab.press(key) }
+  type_keys(tab, "m t m")
   expect is_trying(tab) and tab.is_disabled(copy_with_my_tray)
   tab.press("k")
   expect tab.is_disabled(copy_with_my_tray)
@@ -269,12 +267,7 @@ test "it isn't on offer for an empty tray, with a trial on or not, nor for a sol
 test "one note or one cross is enough to send" {
   set_time_limit(2m)
   tab = open_game()
-  if each(true, false) {
-    for key in "down r".words() { tab.press(key) }
-  } else {
-    cross(tab, [red_flower], "B2")
-  }
-
+  if each(true, false) { type_keys(tab, "down r") } else { cross(tab, [red_flower], "B2") }
   expect contents(tab).size == 1 and contents(send_to_a_friend(tab)) == contents(tab)
 }
 

@@ -1,8 +1,7 @@
 import random
 import ./board { Cross, Note }
 import ./button { Button, Trait }
-import ./samples { cherry, sample }
-import ./solver { solve }
+import ./samples { cherry, sample, solved_sample }
 
 const today = 20270108
 
@@ -32,8 +31,6 @@ test "a full shelf drops the game that was played longest ago" {
 }
 
 type Tray = buttons | notes | crosses | trial | solved | blank
-
-fn solved_sample() -> Solved { solve(sample, 0) else panic("the sample can be solved") }
 
 fn trying(board: Board) -> Position {
   var position = Position(board)

@@ -1,14 +1,12 @@
 // Crossing buttons out.
-import test_tabs { BrowserTab, css, open_tab }
+import test_tabs { css, open_tab }
 import ./player {
-  answer, blue_flower, blue_square, compartment, cross, crossed, described, green_flower, lit,
-  occupant, open_game, progress_listed, prompt, put, red_flower, red_square, storage_of,
-  yellow_square,
+  answer, blue_flower, blue_square, compartment, cross, crossed, described, green_flower, hint_text,
+  lit, occupant, open_game, progress_listed, prompt, put, red_flower, red_square, storage_of,
+  type_keys, yellow_square,
 }
 
 with test_tabs
-
-fn hint_text(tab: BrowserTab) -> Text { tab.texts(css(".hint")).join(" ") }
 
 test "a crossed button doesn't fit that one compartment, and the cross is saved as a note is" {
   set_time_limit(2m)
@@ -136,11 +134,8 @@ test "crossing out stays off when the compartment that Undo filled is emptied ag
 
 test "while crossing out, Tab reaches every button, and Enter stays in the tin" {
   tab = open_game()
-  for key in "down x".words() { tab.press(key) }
-  for _ in 0..6 {
-    for key in "tab enter".words() { tab.press(key) }
-  }
-
+  type_keys(tab, "down x")
+  for _ in 0..6 { type_keys(tab, "tab enter") }
   expect crossed(tab) == answer and tab.texts(css(".cross-count")) == ["6"]
   expect tab.texts(css("[role=status] .sr-only")) == ["6 crossed out."]
   tab.press("enter")

@@ -1,8 +1,5 @@
 import ./board { Note }
-import ./samples { berry, cherry, daisy, sample, sample_answer, tile }
-import ./solver { solve }
-
-fn solved() -> Solved { solve(sample, 0) else panic("the sample can be solved") }
+import ./samples { berry, cherry, daisy, sample_answer, solved_sample, tile }
 
 // A trial that begins with the cherry in the first compartment, and a note and a cross in the last.
 fn begun() -> Position {
@@ -11,21 +8,21 @@ fn begun() -> Position {
   board.write(Note { at: 3, trait: :red, is_present: true })
   board.cross_out(Cross { at: 3, button: daisy })
   var position = Position(board)
-  position.try_an_idea(solved())
+  position.try_an_idea(solved_sample())
   position
 }
 
 fn play(edit position: Position, make_change: fn(edit Board)) {
   var board = copy position.board
   make_change(edit board)
-  position.move_to(solved(), board)
+  position.move_to(solved_sample(), board)
 }
 
 test "Unpick brings back what a trial moved, replaced or took off, and Keep doesn't" {
   var position = begun()
   play(edit position, it => it.place(1, cherry))
   play(edit position, it => it.write(Note { at: 3, trait: :blue, is_present: true }))
-  position.try_an_idea(solved())
+  position.try_an_idea(solved_sample())
   play(edit position, it => it.take_off(Cross { at: 3, button: daisy }))
 
   var kept = copy position
@@ -68,7 +65,7 @@ test "no other first move is a guess, even once it's been reversed by hand" {
 test "solving the tray keeps the trial, and a solved tray can't begin one" {
   var position = begun()
   for at, button in sample_answer { play(edit position, it => it.place(at, button)) }
-  position.try_an_idea(solved())
+  position.try_an_idea(solved_sample())
   expect position.trial is none and position.board.full_tray() == sample_answer
 }
 

@@ -4,7 +4,7 @@ import ./board { Board, Note }
 import ./boxes { are_apart, encloses }
 import ./player {
   answer, blue_square, compartment, nearly_solve, occupant, open_game, put, red_flower, red_square,
-  set_storage, storage_of,
+  set_storage, storage_of, type_keys,
 }
 import ./saves { Save, assemble }
 import ./setter { Level }
@@ -102,7 +102,7 @@ test "a counted hint brings a game to the top" {
 
 test "an entry is named as its tray is, today and the day after" {
   tab = open_tab("/")
-  for _ in 0..3 { tab.press("h") }
+  type_keys(tab, "h h h")
   placed = tab.count(css(".occupant"))
   expect listed(tab) == ["Thimble, Today's handful, {placed} of 6, On the table"]
   tab.hide()
@@ -149,7 +149,7 @@ test "the list works by the keys alone" {
   put(tab, blue_square, "A1")
   note_blue_in_a4(tab)
   tab.focus("New handful")
-  for key in "tab enter tab tab".words() { tab.press(key) }
+  type_keys(tab, "tab enter tab tab")
   expect tab.is_focused(entry(2))
   tab.press("enter")
   expect occupant(tab, "A1") == blue_square and tab.is_focused("Unfinished")
@@ -176,7 +176,7 @@ test "no key plays the tray behind the list, even when another tab takes the foc
   }
 
   saved = storage_of(tab)
-  for key in "h r backspace ctrl+z right p n t".words() { tab.press(key) }
+  type_keys(tab, "h r backspace ctrl+z right p n t")
   expect storage_of(tab) == saved
   tab.press("escape")
   expect tab.count(role(:dialog)) == 0 and tab.is_visible("Notes for A1")
@@ -250,7 +250,7 @@ test "the 101st unfinished game pushes off the oldest unfinished one, and not a 
   solve_thimble(tab, 1)
   play_elsewhere(tab, :pincushion, 1, 100, solves: false)
   tab.visit("/?tray=pincushion&handful=101")
-  for key in "down l".words() { tab.press(key) }
+  type_keys(tab, "down l")
 
   tab.press_in("Unfinished", "enter")
   expect tab.texts(css(".entry .handful")) == List.filled_by(100, it => "Handful No. {101 - it}")
