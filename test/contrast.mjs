@@ -3,12 +3,10 @@
 // something is told, it takes away the class that tells it, and counts the pixels that change.
 import assert from "node:assert/strict";
 import { withSite } from "./support/chromium.mjs";
-import { blueFlower, blueSquare, greenFlower, put, thimble } from "./support/player.mjs";
+import { blueFlower, blueSquare, chip, greenFlower, hint, put, thimble } from "./support/player.mjs";
 
 const laptop = { width: 1280, height: 900 };
 const themes = ["dark", "light"].map((scheme) => ({ ...laptop, scheme, isHighContrast: true }));
-
-const chip = (feature, place) => `[aria-label='${feature}'] .chip:nth-child(${place})`;
 
 // This runs in the page, and counts the pixels in which two pictures plainly differ.
 async function countChanges(...pngs) {
@@ -44,7 +42,7 @@ async function plainness(tab, selector, name) {
 // is broken.
 async function openWithNotes(open, device) {
   const tab = await open(thimble, device);
-  const [red, four] = [chip("color", 1), chip("holes", 3)];
+  const [red, four] = [chip("red"), chip("four holes")];
   for (const target of ["#compartment-4", red, red, four, four, "#compartment-5", red, four]) await tab.click(target);
   for (const [at, button] of [blueSquare, blueFlower, greenFlower].entries()) await put(tab, button, at);
   return tab;
@@ -61,13 +59,12 @@ async function checkNotesPinsAndNumbers(tab) {
 }
 
 // Between them, these bring up all that the tray, the tin and the pad can tell.
-const hint = ".actions .primary";
 const scenes = [
   [],
   [".piece"],
   ["#compartment-3"],
-  ["#compartment-4", chip("shape", 2)],
-  [".idea button", chip("color", 2), ".crosser", ".piece"],
+  ["#compartment-4", chip("square")],
+  [".idea button", chip("yellow"), ".crosser", ".piece"],
   [".crosser", ".piece"],
   ["[aria-label='Start over']", hint],
   [hint, hint, hint, hint],

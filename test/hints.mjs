@@ -4,9 +4,7 @@
 import assert from "node:assert/strict";
 import { setTimeout as sleep } from "node:timers/promises";
 import { withSite } from "./support/chromium.mjs";
-import { blueFlower, blueSquare, occupants, picker, put, redSquare, texts, thimble } from "./support/player.mjs";
-
-const hint = ".actions .primary";
+import { address, blueFlower, blueSquare, hint, occupants, picker, put, redSquare, texts, thimble } from "./support/player.mjs";
 
 // This runs in the page. It scrolls only if it has to, and lists the controls that get pressed.
 function aimAt(selector) {
@@ -89,7 +87,7 @@ const preparations = [
 const widths = [320, 328, 344, 360, 368, 375, 390, 412, 568, 667, 768, 839, 840, 844, 852, 896, 932, 1280];
 
 async function takeHintsOnAnyScreen(open, level, isPhone, pick) {
-  const tab = await open(`/?tray=${level}&handful=1`, { width: 320, height: 568, isPhone });
+  const tab = await open(address(level, 1), { width: 320, height: 568, isPhone });
   await tab.waitFor(hint);
   const faults = [];
   for (let round = 0; round < 30; round++) {

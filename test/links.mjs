@@ -3,8 +3,9 @@
 // can't do this, since its clipboard never refuses.
 import assert from "node:assert/strict";
 import { withSite } from "./support/chromium.mjs";
+import { address, labels, largeSquare, put } from "./support/player.mjs";
 
-const ordinary = "/?tray=heirloom&handful=1";
+const ordinary = address("heirloom", 1);
 const phone = { width: 390, height: 800, scheme: "light" };
 
 // This runs in the page. It crosses out every button, and notes every "no", in one compartment.
@@ -24,14 +25,11 @@ async function markEverything(at) {
   await press(document.querySelector(`#compartment-${at}`));
 }
 
-const labels = (tab) => tab.run(() => [...document.querySelectorAll(".compartment")].map((it) => it.ariaLabel));
-
 await withSite(async (open) => {
   const sender = await open(ordinary, phone);
   await sender.waitFor(".compartment");
   for (let at = 0; at < 16; at++) await sender.run(markEverything, at);
-  await sender.click("#compartment-12");
-  await sender.click(".piece[aria-label='large blue square button with two holes']");
+  await put(sender, largeSquare, 12);
 
   await sender.run(() => {
     navigator.clipboard.writeText = () => Promise.reject(new DOMException("Refused", "NotAllowedError"));

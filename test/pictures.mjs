@@ -3,6 +3,7 @@
 // test can't do this, since it reads colors only from a canvas.
 import assert from "node:assert/strict";
 import { withSite } from "./support/chromium.mjs";
+import { address, blueFlower, blueSquare, chip, piece, put, redFlower, thimble } from "./support/player.mjs";
 
 // The hues that anyone would call by these names, in degrees. There are wide gaps between them.
 const hues = { red: [-15, 20], yellow: [38, 65], green: [90, 165], blue: [200, 250] };
@@ -63,8 +64,6 @@ async function expectNamedColors(tab, selector, radius) {
   assert.deepEqual([...seen].sort(), colors.toSorted(), `the colors of ${selector}`);
 }
 
-const chip = (color) => `[aria-label='color'] .chip:nth-child(${colors.indexOf(color) + 1})`;
-
 // This puzzle has a pin of each color.
 async function checkColors(tab) {
   await tab.waitFor(".piece");
@@ -122,11 +121,9 @@ async function checkSignals(tab) {
   assert.equal(dimmed.length, 2);
   for (const { words, shares } of dimmed) assert(shares.dull > 0.95, `"${words}" should be dimmed`);
 
-  await tab.click("[aria-label='large blue square button with three holes']");
-  for (const [button, at] of [["small blue flower button with three holes", 1], ["large red flower button with four holes", 3]]) {
-    await tab.click(`[aria-label='${button}']`);
-    await tab.click(`#compartment-${at}`);
-  }
+  await tab.click(piece(blueSquare));
+  await put(tab, blueFlower, 1);
+  await put(tab, redFlower, 3);
   for (const [standing, color] of [["met", "green"], ["broken", "red"]]) {
     const numbers = await look(tab, `.count-${standing}`, 0.4);
     assert.equal(numbers.length, 1);
@@ -136,7 +133,7 @@ async function checkSignals(tab) {
 
 // A cross and a line of tacking each have to change what's drawn, and by more than a color.
 async function checkCrossesAndTacking(tab) {
-  const flower = "[aria-label='large red flower button with four holes']";
+  const flower = piece(redFlower);
   const drawn = (selector, pseudo, property) =>
     tab.run((...args) => getComputedStyle(document.querySelector(args[0]), args[1])[args[2]], selector, pseudo, property);
 
@@ -159,10 +156,10 @@ await withSite(async (open) => {
     { width: 1280, height: 900, scheme: "light" },
     { width: 390, height: 1000, scheme: "dark" },
   ]) {
-    const tab = await open("/?tray=heirloom&handful=7", device);
+    const tab = await open(address("heirloom", 7), device);
     await checkColors(tab);
     await checkShapesAndSizes(tab);
-    await checkSignals(await open("/?tray=thimble&handful=1", device));
-    await checkCrossesAndTacking(await open("/?tray=thimble&handful=1", device));
+    await checkSignals(await open(thimble, device));
+    await checkCrossesAndTacking(await open(thimble, device));
   }
 });

@@ -2,7 +2,7 @@
 // Aims at the very edges of the buttons in the tin. A page test presses their middles.
 import assert from "node:assert/strict";
 import { withSite } from "./support/chromium.mjs";
-import { occupants, thimble } from "./support/player.mjs";
+import { address, labels, occupants, thimble, yellowSquare } from "./support/player.mjs";
 
 const laptop = { width: 1280, height: 800 };
 
@@ -45,7 +45,7 @@ function survey() {
 
 // With a compartment chosen, some buttons are dimmed. The placed one leaves an empty spot.
 async function findLosers(open, level, width) {
-  const tab = await open(`/?tray=${level}&handful=1`, { width, height: 1000 });
+  const tab = await open(address(level, 1), { width, height: 1000 });
   for (const target of ["#compartment-1", ".spot:last-child .piece", "#compartment-0"]) await tab.click(target);
   const { losers } = await tab.run(survey);
   await tab.close();
@@ -54,7 +54,7 @@ async function findLosers(open, level, width) {
 
 // A button turns when the pointer comes, which may take its tip away from under the pointer.
 async function pressEveryTip(open, level) {
-  const tab = await open(`/?tray=${level}&handful=1`, laptop);
+  const tab = await open(address(level, 1), laptop);
   await tab.waitFor(".piece");
   const { tips } = await tab.run(survey);
   const { x, y } = await tab.run(() => document.querySelector("#compartment-0").getBoundingClientRect().toJSON());
@@ -67,7 +67,7 @@ async function pressEveryTip(open, level) {
     ]) {
       await tab.click("#compartment-0");
       await tab.clickAt(tip, options);
-      const told = await tab.run(() => document.querySelector("#compartment-0").ariaLabel);
+      const [told] = await labels(tab);
       if (!told.includes(outcome)) faults.push(`${level}: a ${how} on the ${name}`);
       await tab.run(() => document.querySelector("[aria-label='Start over']").click());
       await tab.run(() => document.querySelector(".compartment[aria-pressed='true']")?.click());
@@ -86,8 +86,8 @@ await withSite(async (open) => {
   assert.deepEqual(faults.flat(), []);
 
   for (const [path, point, name] of [
-    [thimble, { x: 985, y: 285 }, "large yellow square button with two holes"],
-    ["/?tray=heirloom&handful=1", { x: 856, y: 432 }, "large yellow flower button with four holes"],
+    [thimble, { x: 985, y: 285 }, yellowSquare],
+    [address("heirloom", 1), { x: 856, y: 432 }, "large yellow flower button with four holes"],
   ]) {
     const tab = await open(path, laptop);
     await tab.click("#compartment-0");

@@ -4,11 +4,10 @@
 import assert from "node:assert/strict";
 import { setTimeout as sleep } from "node:timers/promises";
 import { withSite } from "./support/chromium.mjs";
-import { blueFlower, occupants, piece, texts, thimble } from "./support/player.mjs";
+import { address, blueFlower, largeSquare, occupants, piece, texts, thimble } from "./support/player.mjs";
 
 const laptop = { width: 1280, height: 800 };
-const heirloom = (seed) => `/?tray=heirloom&handful=${seed}`;
-const largeSquare = "large blue square button with two holes";
+const heirloom = (seed) => address("heirloom", seed);
 
 // Gives a link that has one button in A1, and that button's name.
 async function copyLink(open, seed) {
