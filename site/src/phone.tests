@@ -5,10 +5,10 @@ import ./board { Board, Cross, Note }
 import ./boxes { are_apart, encloses }
 import ./button { Trait }
 import ./onlooker { name_of }
+import ./planting { Form, plant }
 import ./player { contents, copied_link, is_trying, prompt, type_keys }
 import ./setter
-import ./shelf { Deal, Shelf }
-import ./trial { Position }
+import ./shelf { Deal, Game }
 
 with test_tabs
 
@@ -131,10 +131,10 @@ test "a finger that rests on a button doesn't cross it out" {
   expect tab.count(css(".cross-count")) == 0
 }
 
-// Saves every cross and every "no" as another tab would. test/links.mjs makes them one at a time.
-fn mark_everything(tab: BrowserTab) {
+// A saved game with every cross and every "no". test/links.mjs makes them one at a time.
+fn fullest_game() -> Text {
   solved = setter.set(:heirloom, 1)
-  var board = Board(16), games = Shelf()
+  var board = Board(16)
   for at in 0..16 {
     for button in solved.puzzle.handful { board.cross_out(Cross { at, button }) }
     for trait in Trait.all {
@@ -143,19 +143,13 @@ fn mark_everything(tab: BrowserTab) {
     }
   }
 
-  games.record_move(
-    Deal { level: :heirloom, seed: 1 },
-    solved,
-    Position(Board(16)),
-    Position(board),
-  )
-  tab.store(:local, "games", json.encode(games))
+  json.encode(Game { deal: Deal { level: :heirloom, seed: 1 }, board })
 }
 
 test "a finger can copy a link with the fullest tray, which is short enough and loses nothing" {
   set_time_limit(3m)
   tab = open_phone(390)
-  mark_everything(tab)
+  plant(tab, each(Form.all), [fullest_game()])
   for target in [css("#compartment-12"), large_square, css("#compartment-0")] { tab.tap(target) }
   tab.tap("Copy link with my tray")
   expect_room_for_everything(tab)

@@ -131,6 +131,8 @@ pub fn copied_link(tab: BrowserTab) -> Text {
   "/?{query else panic("the link names no handful")}"
 }
 
+pub fn plate(tab: BrowserTab) -> Text { tab.texts(css(".plate")).join(" ") }
+
 pub fn prompt(tab: BrowserTab) -> Text { tab.texts(css(".prompt")).join(" ") }
 
 pub fn hint_text(tab: BrowserTab) -> Text { tab.texts(css(".hint")).join(" ") }

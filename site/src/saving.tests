@@ -1,171 +1,53 @@
-// Tabs that save at the same time. A busy tab works on its own copy of the storage, and its changes
-// reach the others later. So here each tab has a browser to itself, and `catch_up` joins them.
-import random { Rng }
-import test_tabs { BrowserTab, css, open_blank_tab, open_tab, wait }
+// What one tab saves and loads. tabs.tests has several tabs at once.
+import test_tabs { css, open_blank_tab }
+import ./planting { Form, blank_board, count_own_keys, plant, saved_game, yellow_in_b2 }
 import ./player {
-  contents, copied_link, is_trying, pass_on, progress_listed, question, set_storage, storage_of,
-  type_keys,
+  blue_square, compartment, contents, described, occupant, open_game, plate, put, set_storage,
+  storage_of, type_keys, yellow_square,
 }
 
 with test_tabs
 
-fn address(seed: Int) -> Text { "/?tray=thimble&handful={seed}" }
-
-fn open_from(start: Map<Text, Text>, path: Str, browser: Str) -> BrowserTab {
-  tab = open_blank_tab(browser: browser)
-  set_storage(tab, start)
-  tab.visit(path)
-  tab
-}
-
-// The tabs all began with `start`. Their changes land in this order, and then each hears of them.
-fn catch_up(start: Map<Text, Text>, tabs: [BrowserTab]) {
-  for tab in tabs[1..] { pass_on(tabs[0], start, storage_of(tab)) }
-  for tab in tabs[1..] { set_storage(tab, storage_of(tabs[0])) }
-}
-
-// Each of these begins a tray. A hint's three steps are also two saves.
-const openings: List<Text> = [
-  "down right g",
-  "h h h",
-  "t",
-  "down right right y y o",
-  "h h h t h h h",
-]
-
-fn any_opening(edit rng: Rng) -> Text { "{openings[rng.below(openings.size)]} escape" }
-
-fn link_to(seed: Int) -> Text {
-  tab = open_from(Map(), address(seed), "sender {seed}")
-  type_keys(tab, "down down r o s 2 m")
-  copied_link(tab)
-}
-
-test "whatever tabs save at once for different handfuls, all of it is kept" {
-  set_time_limit(5m)
-  var rng = random.new(each(0..8))
-  earlier = open_from(Map(), "/", "earlier")
-  is_begun = List.filled_by(3, _ => rng.below(2) == 0)
-  for seed in 0..3 {
-    earlier.visit(address(seed))
-    if is_begun[seed] { type_keys(earlier, any_opening(edit rng)) }
-  }
-
-  start = storage_of(earlier)
-  var tabs = List<BrowserTab>()
-  for seed in 0..3 {
-    by_link = not is_begun[seed] and rng.below(2) == 0
-    tab = open_from(start, if by_link { link_to(seed) } else { address(seed) }, "tab {seed}")
-    if not by_link { type_keys(tab, any_opening(edit rng)) }
-    tabs.push(tab)
-    wait(Duration.from_ms(rng.below(2)))
-  }
-
-  rng.shuffle(edit tabs)
-  trays = tabs.map(tab => (contents(tab), is_trying(tab), tab.is_enabled("Undo")))
-  catch_up(start, tabs)
-  expect tabs.map(tab => (contents(tab), is_trying(tab), tab.is_enabled("Undo"))) == trays
-  for index, tab in tabs {
-    tab.reload()
-    expect (contents(tab), is_trying(tab)) == (trays[index].0, trays[index].1)
-  }
-
-  tabs[0].press_in("Unfinished", "enter")
-  expect tabs[0].texts(css(".entry .handful")).sorted()
-    == List.filled_by(3, seed => "Handful No. {seed}")
-}
-
-// Plays in one tab and opens a link for that handful in another, with neither hearing of the other.
-fn race_a_link(keys: Str) -> (BrowserTab, BrowserTab, List<Text>, List<Text>) {
-  link = link_to(1)
-  own = open_from(Map(), address(1), "own")
-  type_keys(own, keys)
-  wait(each(0ms, 300ms))
-  linked = open_from(Map(), link, "linked")
-  (own_tray, sent_tray) = (contents(own), contents(linked))
-  catch_up(Map(), each([own, linked], [linked, own]))
-  (own, linked, own_tray, sent_tray)
-}
-
-test "however a tray is begun while a link for it is loading, the link asks" {
-  set_time_limit(5m)
-  (own, linked, own_tray, sent_tray) = race_a_link(each(openings))
-  expect contents(own) == own_tray and own.is_enabled("Undo") and not own.is_visible(question)
-  expect contents(linked) == own_tray and linked.is_visible(question)
-  linked.reload()
-  linked.press_in("Take the link's tray", "enter")
-  set_storage(own, storage_of(linked))
-  expect contents(own) == contents(linked) == sent_tray and linked.address() == address(1)
-}
-
-test "a hint that's taken meanwhile begins nothing, so the link is laid out" {
+test "buttons and notes outlast a reload, and a visit to the bare address" {
   set_time_limit(2m)
-  (_, linked, _, sent_tray) = race_a_link("h")
-  expect contents(linked) == sent_tray and not linked.is_visible(question)
-  expect linked.address() == address(1) and progress_listed(linked) == ["0 of 6"]
+  tab = open_game()
+  put(tab, blue_square, "A1")
+  tab.click(compartment("B2"))
+  tab.click("yellow")
+  if each(true, false) { tab.reload() } else { tab.visit("/") }
+  expect plate(tab) == "Handful No. 1" and occupant(tab, "A1") == blue_square
+  expect described(tab, "B2").contains("noted yellow")
 }
 
-test "of two moves on one tray at once, the earlier is kept, whichever lands last" {
-  set_time_limit(2m)
-  (first, second) = (open_from(Map(), address(1), "first"), open_from(Map(), address(1), "second"))
-  type_keys(first, "down right g")
-  wait(1ms)
-  type_keys(second, "down right y")
-  catch_up(Map(), each([first, second], [second, first]))
-  expect contents(first) == contents(second) == ["B1 noted green"]
+test "a key that changes nothing doesn't push an unfinished game aside" {
+  tab = open_game()
+  put(tab, blue_square, "A1")
+  tab.click("New handful")
+  tab.press("down")
+  tab.press("backspace")
+  tab.visit("/")
+  expect plate(tab) == "Handful No. 1"
 }
 
-test "a move on a link's tray, in a tab that has heard of it, asks nothing" {
-  set_time_limit(2m)
-  link = link_to(1)
-  (own, linked) = (open_tab(address(1)), open_tab(link))
-  type_keys(own, "down right g")
-  expect contents(own).size == 4 and contents(linked) == contents(own)
-  expect not linked.is_visible(question) and linked.address() == address(1)
-}
-
-const blank_board = `{"placed":[null,null,null,null,null,null],"notes":[]}`
-const yellow_in_b2 = blank_board.replace("[]", `[{"at":4,"trait":"yellow","is_present":true}]`)
-
-fn game(seed: Int, board: Str) -> Text {
-  `{"deal":{"level":"thimble","seed":`
-    + "{seed}"
-    + `},"board":`
-    + board
-    + `,"hints_taken":0,"is_won":false}`
-}
-
-// Saves like this are in players' browsers, so never rewrite it to make a test pass.
-fn own_save(seed: Int, board: Str) -> (Text, Text) {
-  numbers = `,"turn":3,"time":` + "{2_000_000_000_000 + seed}" + `,"link_time":0}`
-  ("game/{seed}", `{"id":"` + "{seed}" + `","game":` + game(seed, board) + numbers)
-}
-
-test "a game from an earlier version doesn't come back once it's been cleared and pushed off" {
-  set_time_limit(3m)
-  tab = open_blank_tab()
-  tab.store(:local, "games", `{"games":[` + game(1, yellow_in_b2) + "]}")
-  tab.visit(address(1))
-  expect contents(tab) == ["B2 noted yellow"]
-  tab.press_in("Start over", "enter")
-
-  // These were played after it, and the hint makes 101 blank games.
-  for seed in 2..=100 {
-    (key, text) = own_save(seed, blank_board)
-    tab.store(:local, key, text, is_heard: false)
+test "the game goes on when nothing can be saved, or what's saved is damaged" {
+  tab = open_game()
+  if each(true, false) {
+    tab.set_storage_full(true)
+  } else {
+    tab.store(:local, "games", "\{nonsense")
   }
 
-  tab.visit(address(101))
-  tab.press("h")
-  expect tab.stored_keys(:local).count(key => key.starts_with("game/")) == 100
-  tab.visit(address(1))
-  expect contents(tab) == []
+  put(tab, blue_square, "A1")
+  put(tab, yellow_square, "B2")
+  expect occupant(tab, "A1") == blue_square and occupant(tab, "B2") == yellow_square
 }
 
 test "what can't be saved is said once, loses nothing older, and is saved when there's room" {
   set_time_limit(2m)
-  start = Map.of([own_save(1, yellow_in_b2)], it => it)
-  tab = open_from(start, address(1), "tab")
+  tab = open_blank_tab()
+  plant(tab, :own_keys, [saved_game(1, yellow_in_b2)])
+  start = storage_of(tab)
+  tab.visit("/?tray=thimble&handful=1")
   tab.set_storage_full(true)
   type_keys(tab, "down right g o")
   expect tab.count(css(".toast")) == 1 and storage_of(tab) == start
@@ -174,7 +56,68 @@ test "what can't be saved is said once, loses nothing older, and is saved when t
   tab.set_storage_full(false)
   tab.press_in("New handful", "enter")
   tab.press("h")
-  tab.visit(address(1))
+  tab.visit("/?tray=thimble&handful=1")
   expect contents(tab) == ["B1 noted green", "B1 noted round", "B2 noted yellow"]
   expect storage_of(tab).size == 2
+}
+
+test "whichever game is damaged, and however, the others are loaded and outlast a save" {
+  set_time_limit(5m)
+  damages: List<(Text, Text)> = [
+    ("thimble", "trunk"),
+    (`"seed":`, `"seed":-`),
+    (`"board"`, `"tray"`),
+    ("[null", `[{"color":"round","shape":"round","size":"small","holes":"two_holes"}`),
+    (`"at":4`, `"at":6`),
+    ("true}", `true},{"at":4,"trait":"yellow","is_present":false}`),
+    (`"hints_taken":0`, `"hints_taken":"some"`),
+  ]
+
+  tab = open_game()
+  (broken, form) = (each(0..3), each(Form.all))
+  for (right, wrong) in damages {
+    set_storage(tab, Map())
+    plant(tab, form, List.filled_by(3, index => {
+      game = saved_game(if index == broken { 9 } else { index + 2 }, yellow_in_b2)
+      if index == broken { game.replace(right, wrong) } else { game }
+    }))
+
+    planted = storage_of(tab)
+    tab.reload()
+    tab.press("h")
+    expect storage_of(tab).size == planted.size + 1
+    tab.reload()
+    tab.press_in("Unfinished", "enter")
+    expect tab.texts(css(".entry .handful")).sorted()
+      == [0, 1, 2].filter(it => it != broken).map(it => "Handful No. {it + 2}")
+  }
+}
+
+test "a saved game that can't be read doesn't take the others with it" {
+  tab = open_game()
+  stranger = `{"deal":{"level":"trunk","seed":1},"board":{"placed":[],"notes":[]}}`
+  plant(tab, :old_key, [stranger, saved_game(1, yellow_in_b2)])
+  tab.reload()
+  expect described(tab, "B2").contains("noted yellow")
+
+  // The next save drops it, but not without a copy.
+  put(tab, blue_square, "A1")
+  expect (tab.stored(:local, "games.replaced") else "").contains(stranger)
+}
+
+test "a game from an earlier version doesn't come back once it's been cleared and pushed off" {
+  set_time_limit(3m)
+  tab = open_blank_tab()
+  plant(tab, :old_key, [saved_game(1, yellow_in_b2)])
+  tab.visit("/?tray=thimble&handful=1")
+  expect contents(tab) == ["B2 noted yellow"]
+  tab.press_in("Start over", "enter")
+
+  // These were played after it, and the hint makes 101 blank games.
+  plant(tab, :own_keys, List.filled_by(99, it => saved_game(it + 2, blank_board)), is_heard: false)
+  tab.visit("/?tray=thimble&handful=101")
+  tab.press("h")
+  expect count_own_keys(tab) == 100
+  tab.visit("/?tray=thimble&handful=1")
+  expect contents(tab) == []
 }

@@ -2,6 +2,7 @@ import json
 import test_tabs { BoundingBox, BrowserTab, css, open_tab, role, wait }
 import ./board { Board, Note }
 import ./boxes { are_apart, encloses }
+import ./planting { Form, plant }
 import ./player {
   answer, blue_square, compartment, nearly_solve, occupant, open_game, put, red_flower, red_square,
   set_storage, storage_of, type_keys,
@@ -200,9 +201,9 @@ fn saved_shelf(tab: BrowserTab) -> Shelf {
   assemble(old_shelf else panic("the shelf can be read"), saves)
 }
 
-// Playing a hundred games on the page takes a minute. This saves them as earlier versions did, each
-// either solved or with one note.
-fn play_elsewhere(tab: BrowserTab, level: Level, first: Seed, last: Seed, solves: Bool) {
+// Playing a hundred games on the page takes a minute. This adds them to the saved games, each
+// either solved or with one note, and plants them all again in one form.
+fn plant_played(tab: BrowserTab, form: Form, level: Level, first: Seed, last: Seed, solves: Bool) {
   var games = saved_shelf(tab)
   for seed in first..=last {
     solved = setter.set(level, seed)
@@ -217,14 +218,14 @@ fn play_elsewhere(tab: BrowserTab, level: Level, first: Seed, last: Seed, solves
   }
 
   set_storage(tab, Map())
-  tab.store(:local, "games", json.encode(games))
+  plant(tab, form, games.games.map(game => json.encode(game)))
 }
 
 test "an unfinished game outlasts 150 solved ones, of which the latest 100 are kept" {
   set_time_limit(3m)
   tab = open_tab("/")
   note_blue_in_a4(tab)
-  play_elsewhere(tab, :thimble, 1, 148, solves: true)
+  plant_played(tab, each(Form.all), :thimble, 1, 148, solves: true)
   for seed in 149..=150 { solve_thimble(tab, seed) }
   expect listed(tab) == ["Heirloom, Handful No. 1, 0 of 16"]
   tab.press_in(css("#level-heirloom"), "enter")
@@ -248,7 +249,7 @@ test "the 101st unfinished game pushes off the oldest unfinished one, and not a 
   set_time_limit(3m)
   tab = open_tab("/")
   solve_thimble(tab, 1)
-  play_elsewhere(tab, :pincushion, 1, 100, solves: false)
+  plant_played(tab, each(Form.all), :pincushion, 1, 100, solves: false)
   tab.visit("/?tray=pincushion&handful=101")
   type_keys(tab, "down l")
 
@@ -265,8 +266,8 @@ test "a list of 100 scrolls on a phone, and nothing in it overlaps or is cut off
   width = each(320, 390)
   tab = open_tab("/?tray=workbasket&handful=99999999")
   tab.resize(width, 800)
-  play_elsewhere(tab, :thimble, 1, 99, solves: false)
-  play_elsewhere(tab, :workbasket, 99_999_999, 99_999_999, solves: false)
+  plant_played(tab, :old_key, :thimble, 1, 99, solves: false)
+  plant_played(tab, :old_key, :workbasket, 99_999_999, 99_999_999, solves: false)
   tab.click("Unfinished")
   wait(1s)
 
