@@ -75,6 +75,20 @@ test "a hint that's hidden and asked for again counts once" {
   expect tab.texts(css(".tally")) == ["6 buttons, with 1 hint"]
 }
 
+test "a hint counts again after a reload, and the count outlasts Start over" {
+  set_time_limit(2m)
+  tab = open_game()
+  tab.click("Hint")
+  tab.reload()
+  tab.click("Hint")
+  tab.press("escape")
+  put(tab, blue_square, "A1")
+  tab.click("Start over")
+  nearly_solve(tab)
+  put(tab, red_flower, "C2")
+  expect tab.texts(css(".tally")) == ["6 buttons, with 2 hints"]
+}
+
 // reasons.tests checks the words and the tags themselves.
 test "the page shows each hint's own words, and tags and lights just the buttons that it names" {
   set_time_limit(3m)

@@ -87,6 +87,22 @@ test "a button can't be carried into another handful" {
   expect tab.count(css(".occupant")) == 0 and tab.count(css(".carried")) == 0
 }
 
+test "a drag that's cut off by another handful leaves nothing chosen in either" {
+  set_time_limit(2m)
+  tab = open_settled()
+  tab.click("New handful")
+  tab.back()
+  wait(1s)
+  tab.click(compartment("A1"))
+  if each(false, true) { tab.click("Cross out") }
+  carry(tab, blue_square, compartment("B1"))
+  tab.forward()
+  tab.pointer_up()
+  expect tab.count(css("main [aria-pressed='true']")) == 0
+  tab.back()
+  expect tab.count(css("main [aria-pressed='true']")) == 0
+}
+
 test "a finger can tap, drag, or be interrupted" {
   tab = open_blank_tab()
   tab.add_touch_screen()

@@ -1,6 +1,7 @@
 import test_tabs { css }
 import ./player {
-  blue_square, compartment, green_flower, lit, open_game, put, red_flower, red_square,
+  blue_square, compartment, green_flower, hint_text, lit, occupant, open_game, prompt, put,
+  red_flower, red_square,
 }
 
 with test_tabs
@@ -29,6 +30,24 @@ test "dimming can leave the numbers to the player, and that's remembered" {
   tab.reload()
   tab.click(compartment("A2"))
   expect lit(tab) == [red_square, green_flower, red_flower]
+}
+
+test "P goes by the dimming switch, and a hint by the numbers whatever it says" {
+  set_time_limit(2m)
+  tab = open_game()
+  put(tab, blue_square, "A1")
+  for label in ["How to play", "Also dim buttons that would break a number", "Got it"] {
+    tab.click(label)
+  }
+
+  tab.click(compartment("A2"))
+  tab.press("p")
+  expect occupant(tab, "A2") == "empty"
+  expect prompt(tab) == "3 buttons fit A2. Choose one, or note a feature."
+  for label in ["Hint", "Explain"] { tab.click(label) }
+  expect hint_text(tab)
+    == "Going by what's pinned and the 0 with A1, just one button fits A2. So A2 takes the {green_flower}."
+  expect lit(tab) == [green_flower]
 }
 
 test "the help explains crosses and trials, and lists their keys" {

@@ -1,6 +1,6 @@
 import test_tabs { BrowserTab, css }
 import ./player {
-  blue_flower, blue_square, compartment, described, green_flower, lit, open_game, prompt,
+  blue_flower, blue_square, compartment, contents, described, green_flower, lit, open_game, prompt,
   red_flower, red_square, yellow_square,
 }
 
@@ -61,4 +61,18 @@ test "a button covers only the notes that it agrees with, and they outlast it" {
   tab.click(compartment("B2"))
   tab.click("Put back")
   expect shows_note(tab, "square") and lit(tab) == [yellow_square]
+}
+
+test "a right click notes no without rubbing out a yes, and isn't a cross" {
+  tab = open_game()
+  tab.click(compartment("B1"))
+  tab.click("blue")
+  tab.right_click("red")
+  expect contents(tab) == ["B1 noted blue", "B1 noted not red"]
+  tab.right_click("blue")
+  expect contents(tab) == ["B1 noted not red", "B1 noted not blue"]
+  tab.right_click("blue")
+  expect contents(tab) == ["B1 noted not red"]
+  expect tab.attribute("red", "aria-description") == "crossed out"
+  expect tab.count(css(".cross-count")) == 0
 }

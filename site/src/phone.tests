@@ -1,4 +1,4 @@
-// Crosses, a trial and a link in the largest tray, on a phone's screen.
+// The page on a phone's screen, mostly with the largest tray.
 import json
 import test_tabs { BrowserTab, css, open_blank_tab, open_tab, wait }
 import ./board { Board, Cross, Note }
@@ -7,7 +7,7 @@ import ./button { Trait }
 import ./onlooker { name_of }
 import ./planting { Form, plant }
 import ./player { contents, copied_link, is_trying, prompt, type_keys }
-import ./setter
+import ./setter { Level }
 import ./shelf { Deal, Game }
 
 with test_tabs
@@ -16,12 +16,12 @@ const small_square = "small blue square button with two holes"
 const large_square = "large blue square button with two holes"
 const green_flower = "large green flower button with four holes"
 
-fn open_phone(width: Int) -> BrowserTab {
+fn open_phone(width: Int, level: Level = :heirloom) -> BrowserTab {
   tab = open_blank_tab()
   tab.add_touch_screen()
   tab.set_reduced_motion(true)
   tab.resize(width, 800)
-  tab.visit("/?tray=heirloom&handful=1")
+  tab.visit("/?tray={level.name}&handful=1")
   tab
 }
 
@@ -162,4 +162,17 @@ test "a finger can copy a link with the fullest tray, which is short enough and 
   arrived = contents(open_tab(copied_link(tab), browser: "friend"))
   expect arrived.size == 1 + 182 + 256 and arrived.has("A4 {large_square}")
   expect arrived == contents(tab)
+}
+
+fn message_height(tab: BrowserTab) -> F64 { tab.bounding_box(css(".message")).height.round() }
+
+test "the guide's message keeps its height through a hint, until the player's own move" {
+  set_time_limit(2m)
+  tab = open_phone(360, level: :thimble)
+  expect message_height(tab) == 82.0
+  for label in ["Hint", "Explain", "Note it"] { tab.tap(label) }
+  words = "Just one button fits A2. Choose it from the tin."
+  expect prompt(tab) == words and message_height(tab) == 82.0
+  tab.tap("green")
+  expect prompt(tab) == words and message_height(tab) == 42.0
 }

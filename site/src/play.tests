@@ -155,3 +155,27 @@ test "a button that was placed from your hand isn't in hand again when it's back
   tab.click(compartment("C2"))
   expect occupant(tab, "C2") == "empty" and tab.is_visible("Notes for C2")
 }
+
+test "a chosen compartment or a button in hand waits for its handful, unless another is chosen" {
+  set_time_limit(2m)
+  tab = open_game()
+  chosen = each(compartment("B2"), "{blue_square}")
+  tab.press_in(chosen, "enter")
+  tab.press_in("New handful", "enter")
+  expect tab.count(css("main [aria-pressed='true']")) == 0
+  chooses_another = each(false, true)
+  if chooses_another { tab.press("down") }
+  tab.back()
+  expect is_on(tab, chosen) != chooses_another
+}
+
+test "a chosen compartment waits while the tray is solved" {
+  set_time_limit(2m)
+  tab = open_game()
+  nearly_solve(tab)
+  put(tab, red_flower, "C2")
+  for target in ["Undo", compartment("C2"), "Cross out", "Redo"] { tab.click(target) }
+  expect tab.is_visible("Notes")
+  tab.click("Undo")
+  expect tab.is_visible("Notes for C2") and not is_on(tab, "Cross out")
+}

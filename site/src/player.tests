@@ -91,6 +91,14 @@ pub fn progress_listed(tab: BrowserTab) -> List<Text> {
   found
 }
 
+// Opens the list of unfinished games, and gives each one's name.
+pub fn handfuls_listed(tab: BrowserTab) -> List<Text> {
+  tab.press_in("Unfinished", "enter")
+  found = tab.texts(css(".entry .handful"))
+  tab.press("escape")
+  found
+}
+
 // Whether a trial is on, which the tray and the guide have to agree about.
 pub fn is_trying(tab: BrowserTab) -> Bool {
   is_on = tab.texts(css(".tray .ribbon")) == ["Trying an idea"]

@@ -2,11 +2,13 @@
 import test_tabs { css, open_blank_tab }
 import ./planting { Form, blank_board, count_own_keys, plant, saved_game, yellow_in_b2 }
 import ./player {
-  blue_square, compartment, contents, described, occupant, open_game, plate, put, set_storage,
-  storage_of, type_keys, yellow_square,
+  blue_flower, blue_square, compartment, contents, described, green_flower, handfuls_listed,
+  occupant, open_game, plate, put, red_square, set_storage, storage_of, type_keys, yellow_square,
 }
 
 with test_tabs
+
+const unsaved = "Your changes couldn't be saved on this device."
 
 test "buttons and notes outlast a reload, and a visit to the bare address" {
   set_time_limit(2m)
@@ -51,7 +53,7 @@ test "what can't be saved is said once, loses nothing older, and is saved when t
   tab.set_storage_full(true)
   type_keys(tab, "down right g o")
   expect tab.count(css(".toast")) == 1 and storage_of(tab) == start
-  expect tab.is_visible("Your changes couldn't be saved on this device.")
+  expect tab.is_visible(unsaved)
 
   tab.set_storage_full(false)
   tab.press_in("New handful", "enter")
@@ -59,6 +61,26 @@ test "what can't be saved is said once, loses nothing older, and is saved when t
   tab.visit("/?tray=thimble&handful=1")
   expect contents(tab) == ["B1 noted green", "B1 noted round", "B2 noted yellow"]
   expect storage_of(tab).size == 2
+}
+
+test "it's said again if saving fails again, after it has worked" {
+  set_time_limit(2m)
+  tab = open_game()
+  tab.set_storage_full(true)
+  put(tab, blue_square, "A1")
+  put(tab, blue_flower, "B1")
+  expect tab.count(css(".toast")) == 1 and tab.is_visible(unsaved)
+  tab.click(css(".toast button"))
+
+  tab.set_storage_full(false)
+  put(tab, red_square, "C1")
+  expect tab.count(css(".toast")) == 0
+
+  tab.set_storage_full(true)
+  put(tab, green_flower, "A2")
+  expect tab.is_visible(unsaved) and tab.count(css(".occupant")) == 4
+  tab.reload()
+  expect contents(tab) == ["A1 {blue_square}", "B1 {blue_flower}", "C1 {red_square}"]
 }
 
 test "whichever game is damaged, and however, the others are loaded and outlast a save" {
@@ -87,8 +109,7 @@ test "whichever game is damaged, and however, the others are loaded and outlast 
     tab.press("h")
     expect storage_of(tab).size == planted.size + 1
     tab.reload()
-    tab.press_in("Unfinished", "enter")
-    expect tab.texts(css(".entry .handful")).sorted()
+    expect handfuls_listed(tab).sorted()
       == [0, 1, 2].filter(it => it != broken).map(it => "Handful No. {it + 2}")
   }
 }
@@ -103,6 +124,23 @@ test "a saved game that can't be read doesn't take the others with it" {
   // The next save drops it, but not without a copy.
   put(tab, blue_square, "A1")
   expect (tab.stored(:local, "games.replaced") else "").contains(stranger)
+}
+
+test "a game leaves the old key when it's played, and not when it's opened" {
+  set_time_limit(2m)
+  tab = open_blank_tab()
+  plant(tab, :old_key, [1, 2, 3].map(seed => saved_game(seed, yellow_in_b2)))
+  planted = storage_of(tab)
+  tab.visit("/?tray=thimble&handful=1")
+  expect handfuls_listed(tab) == [3, 2, 1].map(it => "Handful No. {it}")
+  expect storage_of(tab) == planted
+
+  put(tab, blue_square, "A1")
+  tab.visit("/")
+  expect plate(tab) == "Handful No. 1" and contents(tab) == ["A1 {blue_square}", "B2 noted yellow"]
+  expect handfuls_listed(tab) == [1, 3, 2].map(it => "Handful No. {it}")
+  left = tab.stored(:local, "games") else ""
+  expect [1, 2, 3].filter(seed => left.contains(`"seed":` + "{seed}")) == [2, 3]
 }
 
 test "a game from an earlier version doesn't come back once it's been cleared and pushed off" {

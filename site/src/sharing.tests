@@ -94,6 +94,17 @@ test "a tray isn't laid out in another handful" {
   expect tab.is_visible(unreadable) and contents(tab) == [] and not tab.address().contains("with")
 }
 
+test "a mark that's stuck to a link is only noticed after a tray" {
+  set_time_limit(2m)
+  tab = open_tab("/?tray=pincushion&handful=4")
+  tab.click("Try an idea")
+  tab.visit("/?tray=heirloom&handful=1)")
+  expect tab.address() == "/?tray=pincushion&handful=4" and is_trying(tab)
+  expect tab.count(css("dialog, .toast")) == 0
+  tab.visit(three_things + ".")
+  expect tab.address() == ordinary and contents(tab) == [] and tab.is_visible(unreadable)
+}
+
 test "what a messenger adds to a link isn't taken for a tray, and doesn't spoil one" {
   set_time_limit(2m)
   extra = each("&from=a-friend", "#top")
@@ -136,6 +147,19 @@ test "taking a link's tray is one move that ends your trial, and keeps your coun
   tab.click("Redo")
   for at, place in ["B1", "C1", "A2", "B2", "C2"] { put(tab, answer[at + 1], place) }
   expect tab.texts(css(".tally")) == ["6 buttons, with 1 hint"]
+}
+
+test "a trial on an empty tray has begun it, and Undo brings that back" {
+  set_time_limit(2m)
+  tab = open_game()
+  tab.click("Try an idea")
+  tab.visit(three_things)
+  expect tab.is_visible(question) and tab.has_text(css("dialog"), "already begun this handful")
+  tab.click("Take the link's tray")
+  expect contents(tab) == the_three_things and not is_trying(tab)
+  tab.click("Undo")
+  expect contents(tab) == [] and is_trying(tab)
+  expect progress_listed(tab) == ["0 of 6", "Trying an idea"]
 }
 
 test "it also asks about a solved tray" {

@@ -3,9 +3,9 @@
 import random { Rng }
 import test_tabs { BrowserTab, css, open_blank_tab, open_tab, wait }
 import ./player {
-  blue_square, compartment, contents, copied_link, described, is_trying, nearly_solve, occupant,
-  open_game, pass_on, progress_listed, put, question, set_storage, storage_of, type_keys,
-  yellow_square,
+  blue_square, compartment, contents, copied_link, described, handfuls_listed, is_trying,
+  nearly_solve, occupant, open_game, pass_on, progress_listed, put, question, set_storage,
+  storage_of, type_keys, yellow_square,
 }
 
 with test_tabs
@@ -71,9 +71,7 @@ test "whatever tabs save at once for different handfuls, all of it is kept" {
     expect (contents(tab), is_trying(tab)) == (trays[index].0, trays[index].1)
   }
 
-  tabs[0].press_in("Unfinished", "enter")
-  expect tabs[0].texts(css(".entry .handful")).sorted()
-    == List.filled_by(3, seed => "Handful No. {seed}")
+  expect handfuls_listed(tabs[0]).sorted() == List.filled_by(3, seed => "Handful No. {seed}")
 }
 
 // Plays in one tab and opens a link for that handful in another, with neither hearing of the other.

@@ -4,8 +4,8 @@ import ./board { Board, Note }
 import ./boxes { are_apart, encloses }
 import ./planting { Form, plant }
 import ./player {
-  answer, blue_square, compartment, nearly_solve, occupant, open_game, put, red_flower, red_square,
-  set_storage, storage_of, type_keys,
+  answer, blue_square, compartment, handfuls_listed, nearly_solve, occupant, open_game, put,
+  red_flower, red_square, set_storage, storage_of, type_keys,
 }
 import ./saves { Save, assemble }
 import ./setter { Level }
@@ -253,8 +253,7 @@ test "the 101st unfinished game pushes off the oldest unfinished one, and not a 
   tab.visit("/?tray=pincushion&handful=101")
   type_keys(tab, "down l")
 
-  tab.press_in("Unfinished", "enter")
-  expect tab.texts(css(".entry .handful")) == List.filled_by(100, it => "Handful No. {101 - it}")
+  expect handfuls_listed(tab) == List.filled_by(100, it => "Handful No. {101 - it}")
   tab.visit("/?tray=pincushion&handful=1")
   expect tab.is_disabled("Start over")
   tab.visit("/?tray=thimble&handful=1")
