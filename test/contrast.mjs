@@ -51,9 +51,9 @@ async function openWithNotes(open, device) {
 async function checkNotesPinsAndNumbers(tab) {
   for (const feature of ["color", "holes"]) {
     const note = `#compartment-4 .corner-${feature} .note`;
-    assert((await plainness(tab, note, "crossed")) > 40, `${note} should be struck through`);
+    assert((await plainness(tab, note, "struck")) > 40, `${note} should be struck through`);
   }
-  assert.equal(await tab.run(() => document.querySelector("#compartment-5 .crossed")), null);
+  assert.equal(await tab.run(() => document.querySelector("#compartment-5 .struck")), null);
   assert((await plainness(tab, "#compartment-3 .anchor", "anchor")) > 400, "a pin should have its tag");
   for (const name of ["count-met", "count-broken"]) assert((await plainness(tab, `.${name}`, name)) > 400, name);
 }
@@ -92,7 +92,7 @@ async function measureStates(tab) {
 await withSite(async (open) => {
   const tabs = await Promise.all([laptop, ...themes].map((device) => openWithNotes(open, device)));
   const [ordinary, ...forced] = await Promise.all(tabs.map(measureStates));
-  for (const told of [".note.crossed", ".note.tacked", ".compartment.welcoming", ".count.hinted", ".piece.dimmed"]) {
+  for (const told of [".note.struck", ".note.tacked", ".compartment.welcoming", ".count.hinted", ".piece.dimmed"]) {
     assert(ordinary.get(told) > 0, `no scene shows ${told}`);
   }
   for (const [index, found] of forced.entries()) {

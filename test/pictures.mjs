@@ -47,7 +47,7 @@ async function measure(png, selector, radius, hues) {
 
 const look = async (tab, selector, radius) => tab.run(measure, await tab.screenshot(), selector, radius, hues);
 
-// A crossed-out note is the faintest case, since its dark red slash takes half of the disc.
+// A note that says no is the faintest case, since its dark red slash takes half of the disc.
 function expectColor({ words, shares }, color) {
   const others = 1 - (shares[color] ?? 0) - (shares.dull ?? 0);
   assert(shares[color] >= 1 / 3 && shares[color] >= 3 * others, `"${words}" should be ${color}, but is ${JSON.stringify(shares)}`);
@@ -72,7 +72,7 @@ async function checkColors(tab) {
 
   // None of these compartments has a pinned color.
   const places = [0, 1, 2, 4].map((at) => `#compartment-${at}`);
-  for (const notes of [".note:not(.crossed)", ".note.crossed"]) {
+  for (const notes of [".note:not(.struck)", ".note.struck"]) {
     for (const [index, color] of colors.entries()) {
       await tab.click(places[index]);
       await tab.click(chip(color));
@@ -140,7 +140,7 @@ async function checkCrossesAndTacking(tab) {
   for (const target of [".idea button", "#compartment-4", chip("blue"), ".crosser", flower]) await tab.click(target);
   const [crossed] = await look(tab, ".crossed-out .body", 0.5);
   assert(crossed.shares.red > 0.1, `a crossed button should stand out, but is ${JSON.stringify(crossed.shares)}`);
-  for (const selector of [".cross", ".cross-count", ".note", ".chip.mark-yes"]) {
+  for (const selector of [".cross", ".cross-count", ".note", ".chip-yes"]) {
     assert.equal(await drawn(selector, "::before", "borderTopStyle"), "dashed", selector);
   }
 

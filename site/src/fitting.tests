@@ -6,7 +6,7 @@ test "an anchor narrows only its own compartment" {
   expect shortlist(sample, Board(4), 1) == [tile, daisy, cherry, berry]
 }
 
-test "a note keeps the buttons with a trait, and crossing it out keeps the rest" {
+test "a note keeps the buttons with a trait, and a no keeps the rest" {
   var board = Board(4)
   board.write(Note { at: 1, trait: :round, is_present: true })
   board.write(Note { at: 2, trait: :round, is_present: false })

@@ -43,12 +43,13 @@
 }
 
 .note { position: relative; margin: 10%; aspect-ratio: 1; color: var(--pencil); animation: jot 0.18s; }
-.crossed::after { content: ""; position: absolute; inset: -8%; background: var(--slash); }
+/* A note that says no is struck through. Only buttons are crossed out. */
+.struck::after { content: ""; position: absolute; inset: -8%; background: var(--slash); }
 @keyframes jot { from { scale: 0.4; opacity: 0; } }
 
-.crossings { display: grid; grid-template-columns: 76%; place-content: center; }
-.crossings.several { grid-template-columns: 58% 58%; }
-.crossings .note { margin: 4%; }
+.struck-notes { display: grid; grid-template-columns: 76%; place-content: center; }
+.struck-notes.several { grid-template-columns: 58% 58%; }
+.struck-notes .note { margin: 4%; }
 .several .note { --tacking-inset: -1px; --tacking-width: 1px; }
 
 .crosses { position: absolute; inset: 0; display: flex; align-items: center; justify-content: center; gap: 0.2em; color: var(--cross); font: 700 max(11px, var(--cell) * 0.16) / 1 var(--font-sans); }

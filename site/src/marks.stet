@@ -68,7 +68,7 @@ view Corner(at: Size, feature: Feature) {
       grounds: List<Note> = if notes.has(shown) { [shown] } else { notes }
       <Pencil note={shown} is_tacked={grounds.any(note => play.position.has_tacked_note(note))}/>
     } else {
-      <span class="crossings" class.several={notes.size > 1}>
+      <span class="struck-notes" class.several={notes.size > 1}>
         for note in notes key note.trait {
           <Pencil note={note} is_tacked={play.position.has_tacked_note(note)}/>
         }
@@ -80,7 +80,7 @@ view Corner(at: Size, feature: Feature) {
 view Pencil(note: Note, is_tacked: Bool) {
   <span
     class="note"
-    class.crossed={not note.is_present}
+    class.struck={not note.is_present}
     class.tacked={is_tacked}
     data-tip={note_name(note.trait, note.is_present)}
   >

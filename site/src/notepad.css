@@ -48,11 +48,11 @@ small { flex: 1; color: var(--pencil); font-size: 0.8rem; line-height: 1; }
 .chip:disabled { opacity: 0.5; }
 .glyph { position: relative; width: 24px; height: 24px; }
 
-.chip.mark-yes, .chip.mark-yes:enabled:hover { background: #e2ebff; box-shadow: inset 0 0 0 2px #1b3275; font-weight: 700; }
-.chip.mark-pinned { opacity: 1; background: white; box-shadow: 0 1px 3px rgb(60 30 0 / 0.55); font-weight: 700; }
+.chip.chip-yes, .chip.chip-yes:enabled:hover { background: #e2ebff; box-shadow: inset 0 0 0 2px #1b3275; font-weight: 700; }
+.chip.chip-pinned { opacity: 1; background: white; box-shadow: 0 1px 3px rgb(60 30 0 / 0.55); font-weight: 700; }
 .chip.tacked, .chip.tacked:enabled:hover { --tacking-inset: 0; --tacking-radius: 7px; box-shadow: none; }
-.mark-no { text-decoration: line-through; }
-.mark-no .glyph::after { content: ""; position: absolute; inset: -2px; background: var(--slash); }
+.chip-no { text-decoration: line-through; }
+.chip-no .glyph::after { content: ""; position: absolute; inset: -2px; background: var(--slash); }
 
 @media (width < 840px) {
   .notepad { gap: 3px; }

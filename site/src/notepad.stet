@@ -38,26 +38,26 @@ pub view Notepad() {
 
 view Chip(trait: Trait) {
   <button
-    class="chip plain mark-{mark_of(trait).name}"
+    class="chip plain chip-{state_of(trait).name}"
     class.tacked={is_tacked(trait)}
     disabled={not play.can_note(trait.feature)}
-    aria-description={mark_of(trait).label.map(it => with_tacking(it, is_tacked(trait)))}
+    aria-description={state_of(trait).label.map(it => with_tacking(it, is_tacked(trait)))}
     on.click={play.cycle_note(trait)}
-    on.contextmenu.prevent={play.cross_out(trait)}
+    on.contextmenu.prevent={play.toggle_no(trait)}
   >
     <span class="glyph"><TraitPicture trait={trait}/></span>
     {trait.label}
   </button>
 }
 
-table Mark | label: Str? {
-  blank    | none
-  pinned   | "pinned"
-  yes      | "noted"
-  no       | "crossed out"
+table ChipState | label: Str? {
+  blank         | none
+  pinned        | "pinned"
+  yes           | "noted"
+  no            | "crossed out"
 }
 
-fn mark_of(trait: Trait) -> Mark {
+fn state_of(trait: Trait) -> ChipState {
   at = play.chosen_compartment else return :blank
   if play.puzzle.anchored(at, trait.feature) == trait { return :pinned }
   is_present = play.board.noted(at, trait) else return :blank

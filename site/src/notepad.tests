@@ -33,7 +33,7 @@ test "notes on several features add up, and stay in their own compartment" {
   expect lit(tab).size == 6 and tab.attribute("square", "aria-description") is none
 }
 
-test "crossing out all but one trait shows the one that's left" {
+test "noting no for all but one trait shows the one that's left" {
   tab = open_game()
   tab.click(compartment("B1"))
   tab.right_click("large")

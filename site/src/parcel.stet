@@ -183,7 +183,7 @@ pub fn unpack(deal: Deal, solved: Solved, parcel: Str) -> Board? {
 
   claim never panics
 
-  board = lay_out(solved.puzzle, marks_in(solved.puzzle, parcel))
+  board = board_with(solved.puzzle, marks_in(solved.puzzle, parcel))
 
   // Packing it again finds a wrong length, digit or checksum, and any mark that pushed another out.
   if can_send(solved, board) and pack(deal, solved.puzzle, board) == parcel { board } else { none }
@@ -204,7 +204,7 @@ fn marks_in(puzzle: Puzzle, parcel: Str) -> List<Mark> {
 }
 
 // Makes each mark as a player would.
-fn lay_out(puzzle: Puzzle, marks: [Mark]) -> Board {
+fn board_with(puzzle: Puzzle, marks: [Mark]) -> Board {
   proved require every mark in marks { mark.at() < puzzle.size() and mark.suits(puzzle) }
   claim could_be_played(puzzle, result)
   claim every sent: Board {
@@ -289,10 +289,10 @@ pub proof fn a_tray_arrives_whole(deal: Deal, solved: Solved, board: Board) {
   prove every index, mark in possible_marks(puzzle) { bit_at(parcel, index) == mark.is_on(board) }
   marks = marks_in(puzzle, parcel)
   prove every mark: Mark { marks.has(mark) == mark.is_on(board) }
-  laid = lay_out(puzzle, marks)
-  marks_tell_boards_apart(laid, board)
-  bits_tell_boards_apart(puzzle, laid, board)
-  alike_boards_can_both_be_sent(solved, board, laid)
+  built = board_with(puzzle, marks)
+  marks_tell_boards_apart(built, board)
+  bits_tell_boards_apart(puzzle, built, board)
+  alike_boards_can_both_be_sent(solved, board, built)
 }
 
 proof fn alike_boards_can_both_be_sent(solved: Solved, a: Board, b: Board) {

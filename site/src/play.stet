@@ -193,7 +193,7 @@ pub fn can_note(feature: Feature) -> Bool {
 // Goes from blank to yes, then to no, and then back to blank.
 pub fn cycle_note(trait: Trait) {
   at = @chosen_compartment else return
-  mark(at, trait, match @board.noted(at, trait) {
+  set_note(at, trait, match @board.noted(at, trait) {
     none => true
     some(true) => false
     some(false) => none
@@ -201,12 +201,12 @@ pub fn cycle_note(trait: Trait) {
 }
 
 // Goes straight to no, or from there to blank.
-pub fn cross_out(trait: Trait) {
+pub fn toggle_no(trait: Trait) {
   at = @chosen_compartment else return
-  mark(at, trait, if @board.noted(at, trait) == false { none } else { false })
+  set_note(at, trait, if @board.noted(at, trait) == false { none } else { false })
 }
 
-fn mark(at: Size, trait: Trait, answer: Bool?) {
+fn set_note(at: Size, trait: Trait, answer: Bool?) {
   if not can_note(trait.feature) { return }
   match answer {
     some(is_present) => change(it => it.write(Note { at, trait, is_present }))

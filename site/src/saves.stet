@@ -25,8 +25,7 @@ fn Save.outranks(self, other: Save) -> Bool {
   if @time != other.time { @time < other.time } else { @id < other.id }
 }
 
-// The save that counts for a handful.
-pub fn standing(saves: [Save], deal: Deal) -> read Save? {
+pub fn save_that_counts(saves: [Save], deal: Deal) -> read Save? {
   claim (result is none) == saves.all(save => save.game.deal != deal)
   claim if result is some(found) { saves.has(found) and found.game.deal == deal }
 
@@ -49,14 +48,16 @@ pub fn standing(saves: [Save], deal: Deal) -> read Save? {
   saves[try best]
 }
 
-fn stands(saves: [Save], save: Save) -> Bool { standing(saves, save.game.deal)?.id == save.id }
+fn does_count(saves: [Save], save: Save) -> Bool {
+  save_that_counts(saves, save.game.deal)?.id == save.id
+}
 
 // `old_shelf` has the games that earlier versions saved, all under one key.
 pub fn assemble(old_shelf: Shelf, saves: [Save]) -> Shelf {
   claim never panics
 
-  unplayed = old_shelf.games.filter(game => standing(saves, game.deal) is none)
-  played = saves.filter(save => stands(saves, save)).sorted_by(save => (save.time, save.id[..]))
+  unplayed = old_shelf.games.filter(game => save_that_counts(saves, game.deal) is none)
+  played = saves.filter(save => does_count(saves, save)).sorted_by(save => (save.time, save.id[..]))
   Shelf(games: unplayed + played.map(save => save.game))
 }
 
@@ -69,7 +70,7 @@ pub fn next_save(saves: [Save], id: Str, game: Game, now: Moment, is_link: Bool)
 
   claim never panics
 
-  last = standing(saves, game.deal)
+  last = save_that_counts(saves, game.deal)
   time = max(Size.of(now.ms()) else 0, after(saves.map(save => save.time).max() else 0))
   Save {
     id,
@@ -89,7 +90,7 @@ pub fn still_needed(saves: [Save], latest: Save, games: Shelf) -> List<Save> {
 
   // Saving one handful never costs another that's on the shelf the save that counts for it.
   claim every game in games.games {
-    if game.deal != latest.game.deal and standing(saves, game.deal) is some(save) {
+    if game.deal != latest.game.deal and save_that_counts(saves, game.deal) is some(save) {
       result.has(save)
     }
   }
@@ -97,6 +98,8 @@ pub fn still_needed(saves: [Save], latest: Save, games: Shelf) -> List<Save> {
   claim never panics
 
   saves.filter(save => {
-    save.game.deal != latest.game.deal and stands(saves, save) and games.has_game(save.game.deal)
+    save.game.deal != latest.game.deal
+      and does_count(saves, save)
+      and games.has_game(save.game.deal)
   }) + [latest]
 }

@@ -29,7 +29,7 @@ test "the saves make the shelf that was played, one to a game, whatever the cloc
     latest = next_save(saves, "{step}", game, at(rng.below(2000) - 500), rng.below(4) == 0)
 
     // Another tab may look before the save that it replaces has gone.
-    expect standing(saves + [latest], game.deal) == latest
+    expect save_that_counts(saves + [latest], game.deal) == latest
     saves = still_needed(saves, latest, games)
     rng.shuffle(edit saves)
     expect assemble(Shelf(), saves) == games and saves.size == games.games.size

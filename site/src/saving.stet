@@ -3,7 +3,7 @@ import json
 import page
 import storage
 import widgets/toasts
-import ./saves { Save, assemble, next_save, standing, still_needed }
+import ./saves { Save, assemble, next_save, save_that_counts, still_needed }
 import ./shelf { Deal, Shelf }
 
 const prefix = "game/"
@@ -37,7 +37,7 @@ fn in_storage(known: [Save]) -> List<Save> {
 }
 
 // When a link's tray was last laid out in a saved game, which is 0 if none has been.
-pub fn link_time(deal: Deal) -> Size? { standing(@all, deal)?.link_time }
+pub fn link_time(deal: Deal) -> Size? { save_that_counts(@all, deal)?.link_time }
 
 // Saves the game that `play` puts last on the shelf, if it changes anything.
 pub fn change(play: fn(edit Shelf), is_link: Bool = false) {
@@ -73,6 +73,6 @@ fn tidy_up(needed: [Save], games: Shelf) {
 
   gone = @old_games.value.games
     .map(game => game.deal)
-    .filter(deal => standing(needed, deal) is not none or not games.has_game(deal))
+    .filter(deal => save_that_counts(needed, deal) is not none or not games.has_game(deal))
   if not gone.is_empty() { @old_games.change(it => it.drop(gone)) }
 }

@@ -16,7 +16,7 @@ type Move =
   | place_the_right_one(at: Size)
   | put_back(at: Size)
   | press_on_the_pad(at: Size, trait: Trait)
-  | cross_out(at: Size, trait: Trait)
+  | toggle_no(at: Size, trait: Trait)
   | cross_a_button(button: Size, at: Size)
   | try_an_idea
   | keep
@@ -142,7 +142,7 @@ fn place(tab: BrowserTab, edit model: Model, at: Size, button: Button) {
 
 fn make(tab: BrowserTab, edit model: Model, move: Move) {
   // A solved tray's compartments can't be chosen.
-  if model.is_won() and move is :put_back(_) | :press_on_the_pad(_, _) | :cross_out(_, _) { return }
+  if model.is_won() and move is :put_back(_) | :press_on_the_pad(_, _) | :toggle_no(_, _) { return }
   match move {
     :place(button, at) => place(tab, edit model, at, model.answer[button])
     :place_the_right_one(at) => place(tab, edit model, at, model.answer[at])
@@ -160,7 +160,7 @@ fn make(tab: BrowserTab, edit model: Model, move: Move) {
         some(false) => none
       })
     }
-    :cross_out(at, trait) => {
+    :toggle_no(at, trait) => {
       choose(tab, at)
       if tab.is_enabled(trait.label) { tab.right_click(trait.label) }
       model.note(at, trait, if model.noted(at, trait) == false { none } else { false })
@@ -374,7 +374,7 @@ fn any_move(edit rng: Rng) -> Move {
     4..=5 => :place_the_right_one(at)
     6..=7 => :put_back(at)
     8..=11 => :press_on_the_pad(at, trait)
-    12..=13 => :cross_out(at, trait)
+    12..=13 => :toggle_no(at, trait)
     14..=16 => :undo
     17..=18 => :redo
     19 => :elsewhere(:play_another_handful)
@@ -426,8 +426,8 @@ test "it also agrees when links with the tray are copied, and opened later" {
 test "it also agrees through a win, and through notes that replace one another" {
   set_time_limit(2m)
   notes: List<Move> = [
-    :press_on_the_pad(4, :red), :cross_out(4, :green), :press_on_the_pad(1, :blue),
-    :press_on_the_pad(4, :blue), :press_on_the_pad(4, :blue), :cross_out(4, :blue),
+    :press_on_the_pad(4, :red), :toggle_no(4, :green), :press_on_the_pad(1, :blue),
+    :press_on_the_pad(4, :blue), :press_on_the_pad(4, :blue), :toggle_no(4, :blue),
     :press_on_the_pad(4, :green), :place(3, 4), :put_back(4),
   ]
   play(

@@ -61,7 +61,7 @@ fn draft(level: Level, edit rng: Rng) -> Puzzle {
   claim has_its_shape(result, level)
 
   answer = arrange(level, edit rng)
-  (handful, dividers) = lay_out(level, answer, edit rng)
+  (handful, dividers) = spill_and_number(level, answer, edit rng)
   var puzzle = Puzzle { columns: level.columns, handful, dividers, anchors: [] }
   anchor_until_solvable(edit puzzle, answer, level.reach, edit rng)
   drop_spare_anchors(edit puzzle, level.reach)
@@ -69,7 +69,11 @@ fn draft(level: Level, edit rng: Rng) -> Puzzle {
 }
 
 // Spills the buttons, and chooses the dividers that get a number.
-fn lay_out(level: Level, answer: [Button], edit rng: Rng) -> (List<Button>, List<Divider>) {
+fn spill_and_number(
+  level: Level,
+  answer: [Button],
+  edit rng: Rng,
+) -> (List<Button>, List<Divider>) {
   proved require answer.size == level.size() and has_no_repeats(answer)
   claim result.0.size == level.size() and can_be_drawn(level.columns, result.0, result.1)
 
