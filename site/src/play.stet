@@ -8,7 +8,7 @@ import ./checking
 import ./deals
 import ./fitting
 import ./hint { Hint }
-import ./saving
+import ./save_storage
 import ./setter
 import ./shelf { Deal }
 import ./trial { Position }
@@ -24,7 +24,7 @@ pub type Choice =
 // What can be chosen, or put back as it was. Only `toggle_crossing` turns on Cross out.
 pub type Pick = Choice where it is not :crossing(_)
 
-pub live shelf = saving.shelf
+pub live shelf = save_storage.shelf
 
 // An address that names no handful goes on from the last visit.
 var opening_deal = @shelf.resume(@shelf.latest_level(), deals.today)
@@ -216,7 +216,7 @@ fn set_note(at: Size, trait: Trait, answer: Bool?) {
 
 pub fn count_hint() {
   (current, clues, seen) = (@deal, @puzzle, @board)
-  saving.change(it => it.record_hint(current, clues, seen))
+  save_storage.change(it => it.record_hint(current, clues, seen))
 }
 
 pub fn follow(hint: Hint) {
@@ -280,5 +280,5 @@ fn make_move(make_change: fn(edit Position), is_link: Bool = false) {
 fn set_position(changed: Position, steps: History<Position>, is_link: Bool = false) {
   @trails[@deal] = Trail { position: changed, history: steps }
   (current, solution, seen) = (@deal, @solved, @position)
-  saving.change(it => it.record_move(current, solution, seen, changed), is_link: is_link)
+  save_storage.change(it => it.record_move(current, solution, seen, changed), is_link: is_link)
 }

@@ -6,7 +6,7 @@ import widgets/toasts
 import ./deals
 import ./parcel { are_alike, can_send, pack, unpack }
 import ./play
-import ./saving
+import ./save_storage
 
 live is_on_offer = can_send(play.solved, play.board)
 
@@ -53,9 +53,9 @@ action open_again_if_it_gives_way(parcel: Text) {
   restart if running
 
   deal = play.deal
-  laid_out = saving.link_time(deal) else return
-  await until play.deal != deal or saving.link_time(deal) != laid_out
-  if play.deal == deal and saving.link_time(deal) is some(time) and time < laid_out {
+  laid_out = save_storage.link_time(deal) else return
+  await until play.deal != deal or save_storage.link_time(deal) != laid_out
+  if play.deal == deal and save_storage.link_time(deal) is some(time) and time < laid_out {
     router.replace(deals.link_with(deal, parcel))
   }
 }

@@ -39,20 +39,8 @@ spec fn is_left_unfinished(game: Game) -> Bool {
 
 // The game that was played last is at the end.
 pub type Shelf { pub readonly games: List<Game> = [] }
-pub Shelf is Json
 
 pub fn Shelf.new(take games: List<Game> = []) -> Shelf { Shelf { games } }
-
-data UnreadShelf { games: List<json.RawJson> }
-UnreadShelf is Json
-
-pub fn Shelf.from_text(text: Str) -> Shelf? {
-  if json.try_decode<Shelf>(text) is some(whole) { return whole }
-
-  // One game that's damaged mustn't cost the player the rest.
-  unread = try json.try_decode<UnreadShelf>(text)
-  Shelf { games: unread.games.filter_map(game => json.try_decode<Game>(game.text())) }
-}
 
 // Unfinished games are one kind, and solved or blank ones are the other.
 const most_of_a_kind = 100
@@ -222,8 +210,6 @@ pub fn Shelf.unfinished(self) -> List<Game> {
 
   loaded.filter(game => game.is_unfinished()).reversed()
 }
-
-pub fn Shelf.drop(edit self, deals: [Deal]) { @games.retain(game => not deals.has(game.deal)) }
 
 pub fn Shelf.has_game(self, deal: Deal) -> Bool { @games.any(game => game.deal == deal) }
 

@@ -2,12 +2,13 @@ import json
 import test_tabs { BoundingBox, BrowserTab, css, open_tab, role, wait }
 import ./board { Board, Note }
 import ./boxes { are_apart, encloses }
+import ./old_key { OldShelf }
 import ./planting { Form, plant }
 import ./player {
   answer, blue_square, compartment, handfuls_listed, nearly_solve, occupant, open_game, put,
   red_flower, red_square, set_storage, storage_of, type_keys,
 }
-import ./saves { Save, assemble }
+import ./save_rules { Save, assemble }
 import ./setter { Level }
 import ./shelf { Deal, Seed, Shelf }
 import ./trial { Position }
@@ -197,8 +198,8 @@ fn saved_shelf(tab: BrowserTab) -> Shelf {
     if key.starts_with("game/") { saves.push(json.decode<Save>(text)) }
   }
 
-  old_shelf = Shelf.from_text(tab.stored(:local, "games") else "\{}")
-  assemble(old_shelf else panic("the shelf can be read"), saves)
+  old_shelf = OldShelf.from_text(tab.stored(:local, "games") else "\{}")
+  assemble(old_shelf?.games else panic("the shelf can be read"), saves)
 }
 
 // Playing a hundred games on the page takes a minute. This adds them to the saved games, each

@@ -1,6 +1,8 @@
-// How the shelf is kept in the browser. Tabs share that storage with no lock, and a busy tab sees
-// an old copy of it. So nothing there is ever overwritten. Each move adds a save of its one game,
-// and every tab works out the same shelf from whichever saves there are.
+// What a save is, and which saves count. save_storage.stet does the reading and writing.
+//
+// Tabs share the browser's storage with no lock, and a busy tab sees an old copy of it. So no save
+// is ever overwritten. Each move adds a save of its one game, and every tab works out the same
+// shelf from whichever saves there are.
 import json { Json }
 import ./shelf { Deal, Game, Shelf }
 
@@ -52,11 +54,11 @@ fn does_count(saves: [Save], save: Save) -> Bool {
   save_that_counts(saves, save.game.deal)?.id == save.id
 }
 
-// `old_shelf` has the games that earlier versions saved, all under one key.
-pub fn assemble(old_shelf: Shelf, saves: [Save]) -> Shelf {
+// `old_games` are those that are still under the old key.
+pub fn assemble(old_games: [Game], saves: [Save]) -> Shelf {
   claim never panics
 
-  unplayed = old_shelf.games.filter(game => save_that_counts(saves, game.deal) is none)
+  unplayed = old_games.filter(game => save_that_counts(saves, game.deal) is none)
   played = saves.filter(save => does_count(saves, save)).sorted_by(save => (save.time, save.id[..]))
   Shelf(games: unplayed + played.map(save => save.game))
 }

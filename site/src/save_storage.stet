@@ -1,18 +1,15 @@
-// The saved games, as this tab last heard of them. saves.stet says how they're kept.
+// Reads and writes saves in the browser's storage. save_rules.stet says which of them count.
 import json
 import page
 import storage
 import widgets/toasts
-import ./saves { Save, assemble, next_save, save_that_counts, still_needed }
+import ./old_key
+import ./save_rules { Save, assemble, next_save, save_that_counts, still_needed }
 import ./shelf { Deal, Shelf }
 
 const prefix = "game/"
 
 fn key_of(save: Save) -> Text { prefix + save.id }
-
-// Earlier versions saved every game here. A game is taken out once it has a save of its own or has
-// had to make room, and none is put in, so a tab that's behind can lose nothing by rewriting this.
-live old_games = storage.slot("games", Shelf(), from_text: Shelf.from_text)
 
 var heard = in_storage([])
 
@@ -20,7 +17,7 @@ var heard = in_storage([])
 var refused = List<Save>()
 
 live all = @heard + @refused
-pub live shelf = assemble(@old_games.value, @all)
+pub live shelf = assemble(old_key.games, @all)
 
 live other_tabs = storage.watch(prefix, on.outside_change: read_again())
 
@@ -42,7 +39,7 @@ pub fn link_time(deal: Deal) -> Size? { save_that_counts(@all, deal)?.link_time 
 // Saves the game that `play` puts last on the shelf, if it changes anything.
 pub fn change(play: fn(edit Shelf), is_link: Bool = false) {
   read_again()
-  @old_games.read_again()
+  old_key.read_again()
   var changed = copy @shelf
   play(edit changed)
   if changed == @shelf { return }
@@ -71,8 +68,8 @@ fn tidy_up(needed: [Save], games: Shelf) {
     if not is_among(needed, save) { _ = Storage.set(:local, key_of(save), none) }
   }
 
-  gone = @old_games.value.games
+  gone = old_key.games
     .map(game => game.deal)
     .filter(deal => save_that_counts(needed, deal) is not none or not games.has_game(deal))
-  if not gone.is_empty() { @old_games.change(it => it.drop(gone)) }
+  old_key.take_out(gone)
 }

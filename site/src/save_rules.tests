@@ -32,7 +32,7 @@ test "the saves make the shelf that was played, one to a game, whatever the cloc
     expect save_that_counts(saves + [latest], game.deal) == latest
     saves = still_needed(saves, latest, games)
     rng.shuffle(edit saves)
-    expect assemble(Shelf(), saves) == games and saves.size == games.games.size
+    expect assemble([], saves) == games and saves.size == games.games.size
     if saves.size == 200 { has_filled = true }
   }
 
@@ -52,8 +52,8 @@ test "tabs agree on the shelf in whatever order they hear of saves" (
     saves.push(save(id, Int(seed), Int(turn), Int(time), Int(link_time)))
   }
 
-  games = assemble(Shelf(), saves)
-  expect assemble(Shelf(), saves.reversed()) == games
+  games = assemble([], saves)
+  expect assemble([], saves.reversed()) == games
   expect games.games.size == Set.of(saves.map(it => it.game.deal)).size
 }
 
