@@ -21,8 +21,14 @@ import ./trial { Position }
 // These cover every handler, action and task, including those that are added later.
 
 // A game is saved only by a move, or to count a hint.
-claim never uses Storage.set except [play.set_position, play.count_hint, play.set_counts_for_me]
-claim never uses Shelf.record_move except [play.set_position]
+claim never uses Storage.set except [
+  play.save,
+  play.lay_out,
+  play.count_hint,
+  play.set_counts_for_me,
+]
+
+claim never uses Shelf.record_move except [play.save, play.lay_out]
 claim never uses Shelf.record_hint except [play.count_hint]
 
 // Every move is one that Undo can take back, or is itself an Undo or a Redo.

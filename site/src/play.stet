@@ -214,10 +214,7 @@ fn set_note(at: Size, trait: Trait, answer: Bool?) {
   }
 }
 
-pub fn count_hint() {
-  (current, clues, seen) = (@deal, @puzzle, @board)
-  save_storage.change(it => it.record_hint(current, clues, seen))
-}
+pub fn count_hint() { save_storage.save_hint(@deal, @puzzle, @board) }
 
 pub fn follow(hint: Hint) {
   change(it => hint.apply(edit it))
@@ -251,18 +248,21 @@ pub fn start_over() {
 }
 
 pub fn lay_out(sent: Board) {
-  make_move(it => it.lay_out(sent), is_link: true)
+  if record(it => it.lay_out(sent)) is some(next) {
+    save_storage.save_link(@deal, @solved, @position, next)
+  }
+
   choose(:nothing)
 }
 
 pub fn undo() {
   var earlier = copy @position, steps = copy @history
-  if steps.undo(edit earlier) { set_position(earlier, steps) }
+  if steps.undo(edit earlier) { save(arrive_at(earlier, steps)) }
 }
 
 pub fn redo() {
   var later = copy @position, steps = copy @history
-  if steps.redo(edit later) { set_position(later, steps) }
+  if steps.redo(edit later) { save(arrive_at(later, steps)) }
 }
 
 fn change(make_change: fn(edit Board)) {
@@ -271,14 +271,19 @@ fn change(make_change: fn(edit Board)) {
   make_move(it => it.move_to(@solved, changed))
 }
 
-fn make_move(make_change: fn(edit Position), is_link: Bool = false) {
-  var changed = copy @position, steps = copy @history
-  steps.change(edit changed, make_change)
-  if changed != @position { set_position(changed, steps, is_link: is_link) }
+fn make_move(make_change: fn(edit Position)) {
+  if record(make_change) is some(next) { save(next) }
 }
 
-fn set_position(changed: Position, steps: History<Position>, is_link: Bool = false) {
-  @trails[@deal] = Trail { position: changed, history: steps }
-  (current, solution, seen) = (@deal, @solved, @position)
-  save_storage.change(it => it.record_move(current, solution, seen, changed), is_link: is_link)
+fn save(next: Position) { save_storage.save_move(@deal, @solved, @position, next) }
+
+fn record(make_change: fn(edit Position)) -> Position? {
+  var changed = copy @position, steps = copy @history
+  steps.change(edit changed, make_change)
+  if changed != @position { arrive_at(changed, steps) } else { none }
+}
+
+fn arrive_at(position: Position, history: History<Position>) -> Position {
+  @trails[@deal] = Trail { position, history }
+  position
 }

@@ -13,11 +13,14 @@ pub data Save {
   turn: Size,
   // In milliseconds. It's later than any that its tab had seen, even if the clock was put back.
   time: Size,
-  // The time at which a link's tray was last laid out in this game, or 0.
+  // The time at which a link's tray was last laid out in this game.
   link_time: Size,
 }
 
 pub Save is Json { is_saved = true }
+
+// The link time of a game that has never had a link's tray, which is earlier than any other.
+const never_linked = 0
 
 // Two saves of a game have the same turn only if neither tab had heard of the other's. Then a link
 // gives way to a player's own move, and otherwise the later move to the earlier.
@@ -64,7 +67,7 @@ pub fn assemble(old_games: [Game], saves: [Save]) -> Shelf {
 }
 
 // The save to add when a game has been played.
-pub fn next_save(saves: [Save], id: Str, game: Game, now: Moment, is_link: Bool) -> Save {
+pub fn next_save(saves: [Save], id: Str, game: Game, now: Moment) -> Save {
   // A move counts over all that its tab had seen, unless a save was edited to have the last turn.
   claim every save in saves {
     if save.game.deal == game.deal and save.turn < 1 << 56 { save.turn < result.turn }
@@ -79,12 +82,32 @@ pub fn next_save(saves: [Save], id: Str, game: Game, now: Moment, is_link: Bool)
     game,
     turn: after(last?.turn else 0),
     time,
-    link_time: if is_link { time } else { last?.link_time else 0 },
+    link_time: last?.link_time else never_linked,
   }
 }
 
 // A save that was edited by hand may already have the largest number.
 fn after(number: Size) -> Size { Size.of(number + 1) else number }
+
+// A link gives way to a move that another tab made at the same time. This marks the save that lays
+// out its tray. Later saves carry the mark on, and `outranks` puts them behind a rival that lacks
+// it.
+pub fn Save.as_link(self) -> Save {
+  // It counts over just as much of what came before.
+  claim result.turn == @turn and result.game == @game
+  claim never panics
+
+  Save { ..self, link_time: @time }
+}
+
+// What has become of a link's tray. It's gone if the game was dropped, or another link came after.
+pub type LinkFate = holds | gave_way | gone
+
+pub fn fate_of_link(saves: [Save], laid_out: Save) -> LinkFate {
+  now = save_that_counts(saves, laid_out.game.deal) else return :gone
+  if now.link_time == laid_out.link_time { return :holds }
+  if now.link_time < laid_out.link_time { :gave_way } else { :gone }
+}
 
 // The saves that have to stay in storage, once playing has added `latest` and left these games.
 pub fn still_needed(saves: [Save], latest: Save, games: Shelf) -> List<Save> {

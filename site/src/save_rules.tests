@@ -26,7 +26,8 @@ test "the saves make the shelf that was played, one to a game, whatever the cloc
       if rng.below(2) == 0 { Trait.all[rng.below(12)] } else { none },
     )
     game = games.games.last() else panic("a game was played")
-    latest = next_save(saves, "{step}", game, at(rng.below(2000) - 500), rng.below(4) == 0)
+    moved = next_save(saves, "{step}", game, at(rng.below(2000) - 500))
+    latest = if rng.below(4) == 0 { moved.as_link() } else { moved }
 
     // Another tab may look before the save that it replaces has gone.
     expect save_that_counts(saves + [latest], game.deal) == latest
@@ -59,6 +60,15 @@ test "tabs agree on the shelf in whatever order they hear of saves" (
 
 test "a game can be saved whatever numbers were saved before" {
   edited = save(0, 1, 1 << 56, 1 << 56, 1 << 56)
-  next = next_save([edited], "next", Game { ..edited.game, hints_taken: 9 }, at(5), false)
+  next = next_save([edited], "next", Game { ..edited.game, hints_taken: 9 }, at(5))
   expect still_needed([edited], next, Shelf(games: [next.game])) == [next]
+}
+
+test "a link's tray holds while it's played on, and gives way only to a move that it raced with" {
+  game = Game { deal: deal(1), board: Board(4) }
+  link = next_save([], "link", game, at(5)).as_link()
+  expect fate_of_link([link, next_save([link], "move", game, at(9))], link) == :holds
+  expect fate_of_link([link, next_save([], "rival", game, at(each(1, 9)))], link) == :gave_way
+  expect fate_of_link([link, next_save([link], "link 2", game, at(9)).as_link()], link) == :gone
+  expect fate_of_link([], link) == :gone
 }

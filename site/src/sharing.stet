@@ -6,6 +6,7 @@ import widgets/toasts
 import ./deals
 import ./parcel { are_alike, can_send, pack, unpack }
 import ./play
+import ./save_rules { fate_of_link, save_that_counts }
 import ./save_storage
 
 live is_on_offer = can_send(play.solved, play.board)
@@ -53,9 +54,9 @@ action open_again_if_it_gives_way(parcel: Text) {
   restart if running
 
   deal = play.deal
-  laid_out = save_storage.link_time(deal) else return
-  await until play.deal != deal or save_storage.link_time(deal) != laid_out
-  if play.deal == deal and save_storage.link_time(deal) is some(time) and time < laid_out {
+  laid_out = copy save_that_counts(save_storage.all, deal) else return
+  await until play.deal != deal or fate_of_link(save_storage.all, laid_out) != :holds
+  if play.deal == deal and fate_of_link(save_storage.all, laid_out) == :gave_way {
     router.replace(deals.link_with(deal, parcel))
   }
 }
