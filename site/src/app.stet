@@ -3,6 +3,8 @@ import widgets/dialog { ConfirmDialog }
 import widgets/toasts { ToastList }
 import widgets/tooltips { Tooltips }
 import ./advice
+import ./deals
+import ./dimming
 import ./hint
 import ./guide { Guide }
 import ./hand { Carried }
@@ -25,7 +27,7 @@ claim never uses Storage.set except [
   play.save,
   play.lay_out,
   play.count_hint,
-  play.set_counts_for_me,
+  dimming.set_counts_for_me,
 ]
 
 claim never uses Shelf.record_move except [play.save, play.lay_out]
@@ -54,7 +56,7 @@ view Page() {
   <div class="page light" on.keydown={keys.press(event)}>
     <Paints/>
     <Masthead/>
-    <main key={play.deal}>
+    <main key={deals.current}>
       <div class="tray-area"><Tray/></div>
       <div class="tin-area"><Tin/></div>
       <div class="notepad-area"><Notepad/></div>

@@ -3,6 +3,7 @@ import browser
 import locale
 import router
 import widgets/toasts
+import ./save_storage
 import ./setter { Level }
 import ./shelf { Deal, Seed }
 
@@ -22,7 +23,20 @@ task watch_the_date {
   }
 }
 
-pub fn in_address() -> Deal? {
+// An address that names no handful goes on from the last visit.
+var opening = save_storage.shelf.resume(save_storage.shelf.latest_level(), @today)
+
+pub live current = in_address() else @opening
+
+// Otherwise a reload, Back or a friend could find another handful at this address. A link that has
+// a parcel is left for sharing.stet to open.
+task put_the_deal_in_the_address {
+  run while in_address() is none and parcel_in_address() is none
+
+  router.replace(link(@current))
+}
+
+fn in_address() -> Deal? {
   level = try Level.from_name(try router.query("tray"))
   seed = try Seed.of(try (try router.query("handful")).to_int())
   Deal { level, seed }
@@ -77,9 +91,9 @@ fn copy_address(query: Text, contents: Text) {
 const random_seeds = 100_000
 
 // Goes to another handful at the same level.
-pub fn deal_again(current: Deal) {
-  seed = (current.seed + 1 + Random.below(random_seeds - 1)) % random_seeds
-  router.push(link(Deal { ..current, seed }))
+pub fn deal_again() {
+  seed = (@current.seed + 1 + Random.below(random_seeds - 1)) % random_seeds
+  router.push(link(Deal { ..@current, seed }))
 }
 
 pub fn name(deal: Deal) -> Text {

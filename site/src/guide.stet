@@ -3,7 +3,9 @@ import icons { Icon }
 import page
 import ./advice
 import ./board { Board }
+import ./dimming
 import ./explaining { explain, nudge }
+import ./history
 import ./play
 import ./words { button_name, complaints, place_name }
 
@@ -52,8 +54,8 @@ pub view Guide() {
       } else if play.chosen_compartment is some(at) and play.board.placed[at] is not none {
         <button class="aside" on.click={play.put_back(at)}>"Put back"</button>
       }
-      <Tool name="Undo" icon={icons.undo_2} disabled={not play.can_undo} on.click={play.undo()}/>
-      <Tool name="Redo" icon={icons.redo_2} disabled={not play.can_redo} on.click={play.redo()}/>
+      <Tool name="Undo" icon={icons.undo_2} disabled={not history.can_undo} on.click={play.undo()}/>
+      <Tool name="Redo" icon={icons.redo_2} disabled={not history.can_redo} on.click={play.redo()}/>
       <Tool
         name="Start over"
         icon={icons.eraser}
@@ -132,7 +134,7 @@ fn prompt() -> Text {
     :crossing(at) =>
       "{how_many_fit(at)}. Choose any button to cross it out, or to take its cross off."
     :button(button) => {
-      homes = play.homes_for(button).size
+      homes = dimming.homes_for(button).size
       places = if homes == 0 {
         "no compartment"
       } else {
@@ -148,7 +150,7 @@ fn about_compartment(at: Size) -> Text {
   place = place_name(play.puzzle, at)
   if play.board.placed[at] is some(button) { return "{place} holds the {button_name(button)}." }
   suspects = if play.board.crosses.any(it => it.at == at) { "a note, a cross" } else { "a note" }
-  match play.buttons_for(at).size {
+  match dimming.buttons_for(at).size {
     0 => "{how_many_fit(at)}, so {suspects} or a button must be wrong."
     1 => "{how_many_fit(at)}. Choose it from the tin."
     else => "{how_many_fit(at)}. Choose one, or note a feature."
@@ -157,7 +159,7 @@ fn about_compartment(at: Size) -> Text {
 
 fn how_many_fit(at: Size) -> Text {
   place = place_name(play.puzzle, at)
-  match play.buttons_for(at).size {
+  match dimming.buttons_for(at).size {
     0 => "Nothing in the tin fits {place}"
     1 => "Just one button fits {place}"
     count => "{count} buttons fit {place}"

@@ -2,6 +2,7 @@
 import page
 import extra/sortable/dragging { Point }
 import ./button { Button }
+import ./deals
 import ./pictures { ButtonPicture }
 import ./play
 
@@ -66,7 +67,7 @@ pub fn cancel() {
 
 // Back, or a key, can change the handful in the middle of a drag.
 task cancel_with_the_deal {
-  restart on play.deal
+  restart on deals.current
 
   @choice_before = some(:nothing)
   cancel()

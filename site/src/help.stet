@@ -2,9 +2,9 @@
 import widgets/dialog { Dialog }
 import widgets/shortcuts { KeyCaps }
 import ./button { Button, Feature, Trait, shared_count }
+import ./dimming
 import ./keys
 import ./pictures { ButtonPicture, TraitPicture }
-import ./play
 
 pub view Help(on.close) {
   <Dialog class="help" aria-label="How to play" on.close={on.close()}>
@@ -52,8 +52,8 @@ pub view Help(on.close) {
       <input
         type="checkbox"
         role="switch"
-        checked={play.counts_for_me}
-        on.change={play.set_counts_for_me(checked)}
+        checked={dimming.counts_for_me}
+        on.change={dimming.set_counts_for_me(checked)}
       />
       "Also dim buttons that would break a number"
     </label>

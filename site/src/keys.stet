@@ -2,6 +2,7 @@
 import widgets/shortcuts { Command, Listener }
 import ./advice
 import ./button { Trait }
+import ./dimming
 import ./hand
 import ./play
 import ./puzzle { Divider }
@@ -128,7 +129,7 @@ fn step_from(at: Size, across: Int, down: Int) -> Size {
 
 fn place_only_fit() {
   at = play.chosen_compartment else return
-  if play.board.placed[at] is none and play.buttons_for(at) is [only] { play.place(at, only) }
+  if play.board.placed[at] is none and dimming.buttons_for(at) is [only] { play.place(at, only) }
 }
 
 // A number shows its tooltip while it has the focus. This goes through the chosen compartment's

@@ -2,7 +2,7 @@
 import icons { Icon }
 import ./deals
 import ./help { Help }
-import ./play
+import ./save_storage
 import ./setter { Level }
 import ./shelf { Deal }
 import ./unfinished { Unfinished }
@@ -17,17 +17,17 @@ pub view Masthead() {
       for level in Level.all { <LevelLink level={level}/> }
     </nav>
     <div class="tools">
-      if play.deal.seed != deals.today {
+      if deals.current.seed != deals.today {
         <a
           class="button ghost"
-          href={deals.link(Deal { ..play.deal, seed: deals.today })}
+          href={deals.link(Deal { ..deals.current, seed: deals.today })}
           aria-label="Today"
           data-tip="Today's handful"
         >
           <Icon name={icons.calendar}/>
         </a>
       }
-      <button aria-label="New handful" on.click={deals.deal_again(play.deal)}>
+      <button aria-label="New handful" on.click={deals.deal_again()}>
         <Icon name={icons.shuffle}/>
         <span class="roomy">"New handful"</span>
       </button>
@@ -39,7 +39,7 @@ pub view Masthead() {
         class="ghost"
         aria-label="Copy link"
         data-tip="Copy a link to this handful"
-        on.click={deals.copy_link(play.deal)}
+        on.click={deals.copy_link(deals.current)}
       >
         <Icon name={icons.link}/>
       </button>
@@ -58,9 +58,9 @@ pub view Masthead() {
 }
 
 view LevelLink(level: Level) {
-  is_current = level == play.deal.level
-  deal = if is_current { play.deal } else { play.shelf.resume(level, deals.today) }
-  is_done = play.shelf.has_won(Deal { level, seed: deals.today })
+  is_current = level == deals.current.level
+  deal = if is_current { deals.current } else { save_storage.shelf.resume(level, deals.today) }
+  is_done = save_storage.shelf.has_won(Deal { level, seed: deals.today })
 
   <a
     id="level-{level.name}"

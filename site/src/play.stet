@@ -1,13 +1,11 @@
 // The game that's being played, and the moves that can be made in it.
-import router
-import storage
-import extra/undo { History }
 import ./board { Board, Cross, Note }
 import ./button { Button, Feature, Trait }
 import ./checking
 import ./deals
 import ./fitting
 import ./hint { Hint }
+import ./history
 import ./save_storage
 import ./setter
 import ./shelf { Deal }
@@ -24,51 +22,15 @@ pub type Choice =
 // What can be chosen, or put back as it was. Only `toggle_crossing` turns on Cross out.
 pub type Pick = Choice where it is not :crossing(_)
 
-pub live shelf = save_storage.shelf
-
-// An address that names no handful goes on from the last visit.
-var opening_deal = @shelf.resume(@shelf.latest_level(), deals.today)
-
-pub live deal = deals.in_address() else @opening_deal
-pub live solved = setter.set(@deal.level, @deal.seed)
-live game = @shelf.game(@deal, @puzzle)
-
-// Otherwise a reload, Back or a friend could find another handful at this address. A link that has
-// a parcel is left for sharing.stet to open.
-task put_the_deal_in_the_address {
-  run while deals.in_address() is none and deals.parcel_in_address() is none
-
-  router.replace(deals.link(@deal))
-}
-
-// A history leads back from one position. If another tab has changed that, Undo would erase its
-// move.
-data Trail { position: Position, history: History<Position> }
-
-var trails = Map<Deal, Trail>()
-
-live history: History<Position> = if @trails.get(@deal) is some(trail)
-    and trail.position == @position {
-  trail.history
-} else {
-  History<Position>.new()
-}
-
-pub live can_undo = @history.can_undo()
-pub live can_redo = @history.can_redo()
-
-// Some players would rather check a button against its neighbors for themselves.
-live counting = storage.slot("counts-for-me", true)
-pub live counts_for_me = @counting.value
-
-pub fn set_counts_for_me(is_on: Bool) { @counting.set(is_on) }
+pub live solved = setter.set(deals.current.level, deals.current.seed)
+live game = save_storage.shelf.game(deals.current, @puzzle)
 
 // The choice is kept with its deal, since it means nothing in another tray.
 var latest_choice: (Deal, Choice)? = none
 
 // A choice doesn't count while its button is placed or the tray is solved, whichever tab did that.
 pub live choice: Choice = match @latest_choice {
-  some((deal, _)) if deal != @deal or @is_won => :nothing
+  some((deal, _)) if deal != deals.current or @is_won => :nothing
   some((_, :button(button))) if @board.home_of(button) is not none => :nothing
   some((_, :crossing(at))) if @board.placed[at] is not none => :compartment(at)
   some((_, choice)) => choice
@@ -81,7 +43,8 @@ task give_up_what_no_longer_counts {
 
   match @latest_choice {
     some((deal, :crossing(at))) if not @is_crossing => @latest_choice = (deal, :compartment(at))
-    some((deal, :button(_))) if deal == @deal and @choice == :nothing => @latest_choice = none
+    some((deal, :button(_))) if deal == deals.current and @choice == :nothing =>
+      @latest_choice = none
     else => {}
   }
 }
@@ -117,27 +80,8 @@ tested claim match @choice {
 // No Cross out and no button in hand lies hidden, where it could come back by itself.
 tested claim match @latest_choice {
   some((_, :crossing(_))) => @is_crossing
-  some((deal, :button(button))) => deal != @deal or @choice == :button(button)
+  some((deal, :button(button))) => deal != deals.current or @choice == :button(button)
   else => true
-}
-
-// Whether a button is shown as fitting a compartment.
-pub fn fits(at: Size, button: Button) -> Bool {
-  if @counts_for_me {
-    fitting.fits(@puzzle, @board, at, button)
-  } else {
-    fitting.suits_marks(@puzzle, @board, at, button)
-  }
-}
-
-// The buttons in the spill that fit a compartment.
-pub fn buttons_for(at: Size) -> List<Button> {
-  fitting.spill(@puzzle, @board).filter(button => fits(at, button))
-}
-
-// The empty compartments that a button fits.
-pub fn homes_for(button: Button) -> List<Size> {
-  @puzzle.compartments().filter(at => @board.placed[at] is none and fits(at, button))
 }
 
 pub fn choose_compartment(at: Size) {
@@ -156,11 +100,15 @@ pub fn choose_button(button: Button) {
 
 pub fn go_to(at: Size) { choose(:compartment(at)) }
 
-pub fn choose(wanted: Pick) { @latest_choice = (@deal, wanted) }
+pub fn choose(wanted: Pick) { @latest_choice = (deals.current, wanted) }
 
 pub fn toggle_crossing() {
   at = @chosen_compartment else return
-  if @can_cross and not @is_crossing { @latest_choice = (@deal, :crossing(at)) } else { go_to(at) }
+  if @can_cross and not @is_crossing {
+    @latest_choice = (deals.current, :crossing(at))
+  } else {
+    go_to(at)
+  }
 }
 
 pub fn place(at: Size, button: Button) {
@@ -214,7 +162,7 @@ fn set_note(at: Size, trait: Trait, answer: Bool?) {
   }
 }
 
-pub fn count_hint() { save_storage.save_hint(@deal, @puzzle, @board) }
+pub fn count_hint() { save_storage.save_hint(deals.current, @puzzle, @board) }
 
 pub fn follow(hint: Hint) {
   change(it => hint.apply(edit it))
@@ -248,21 +196,19 @@ pub fn start_over() {
 }
 
 pub fn lay_out(sent: Board) {
-  if record(it => it.lay_out(sent)) is some(next) {
-    save_storage.save_link(@deal, @solved, @position, next)
+  if history.record(it => it.lay_out(sent)) is some(next) {
+    save_storage.save_link(deals.current, @solved, @position, next)
   }
 
   choose(:nothing)
 }
 
 pub fn undo() {
-  var earlier = copy @position, steps = copy @history
-  if steps.undo(edit earlier) { save(arrive_at(earlier, steps)) }
+  if history.step_back() is some(earlier) { save(earlier) }
 }
 
 pub fn redo() {
-  var later = copy @position, steps = copy @history
-  if steps.redo(edit later) { save(arrive_at(later, steps)) }
+  if history.step_forward() is some(later) { save(later) }
 }
 
 fn change(make_change: fn(edit Board)) {
@@ -272,18 +218,9 @@ fn change(make_change: fn(edit Board)) {
 }
 
 fn make_move(make_change: fn(edit Position)) {
-  if record(make_change) is some(next) { save(next) }
+  if history.record(make_change) is some(next) { save(next) }
 }
 
-fn save(next: Position) { save_storage.save_move(@deal, @solved, @position, next) }
-
-fn record(make_change: fn(edit Position)) -> Position? {
-  var changed = copy @position, steps = copy @history
-  steps.change(edit changed, make_change)
-  if changed != @position { arrive_at(changed, steps) } else { none }
-}
-
-fn arrive_at(position: Position, history: History<Position>) -> Position {
-  @trails[@deal] = Trail { position, history }
-  position
+fn save(next: Position) {
+  save_storage.save_move(deals.current, @solved, @position, next)
 }

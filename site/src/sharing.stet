@@ -20,17 +20,17 @@ pub view Sharing() {
 
 pub fn copy_with_tray() {
   if @is_on_offer {
-    deals.copy_link_with(play.deal, pack(play.deal, play.puzzle, play.board))
+    deals.copy_link_with(deals.current, pack(deals.current, play.puzzle, play.board))
   }
 }
 
 // The parcel stays in the address until it's been dealt with, so a reload asks again. If another
 // tab changes the tray first, this starts again from that tray.
 task open_the_parcel {
-  restart on deals.parcel_in_address(), play.deal, play.position
+  restart on deals.parcel_in_address(), deals.current, play.position
 
   parcel = deals.parcel_in_address() else return
-  sent = unpack(play.deal, play.solved, parcel) else {
+  sent = unpack(deals.current, play.solved, parcel) else {
     toasts.show(
       "The tray in this link couldn't be read. The link may have been cut short.",
       kind: :warning,
@@ -53,15 +53,15 @@ task open_the_parcel {
 action open_again_if_it_gives_way(parcel: Text) {
   restart if running
 
-  deal = play.deal
+  deal = deals.current
   laid_out = copy save_that_counts(save_storage.all, deal) else return
-  await until play.deal != deal or fate_of_link(save_storage.all, laid_out) != :holds
-  if play.deal == deal and fate_of_link(save_storage.all, laid_out) == :gave_way {
+  await until deals.current != deal or fate_of_link(save_storage.all, laid_out) != :holds
+  if deals.current == deal and fate_of_link(save_storage.all, laid_out) == :gave_way {
     router.replace(deals.link_with(deal, parcel))
   }
 }
 
-fn drop_the_parcel() { router.replace(deals.link(play.deal)) }
+fn drop_the_parcel() { router.replace(deals.link(deals.current)) }
 
 fn may_replace() -> Bool {
   await dialog.confirm(

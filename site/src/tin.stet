@@ -2,6 +2,7 @@
 import ./advice
 import ./board { Cross }
 import ./button { Button }
+import ./dimming
 import ./hand
 import ./keys
 import ./lid { Lid }
@@ -100,7 +101,7 @@ fn is_ruled_out(button: Button) -> Bool {
   if is_explaining {
     advice.tags.all(tag => tag.button != button)
   } else {
-    not play.fits(at, button)
+    not dimming.fits(at, button)
   }
 }
 

@@ -2,6 +2,7 @@
 import ./advice
 import ./checking { standing }
 import ./deals
+import ./dimming
 import ./hand
 import ./keys
 import ./marks { Marks }
@@ -28,7 +29,7 @@ pub view Tray() {
       for row in 1..=puzzle.rows() { <span>"{row}"</span> }
     </div>
     <div class="labels">
-      <p class="plate">{deals.name(play.deal)}</p>
+      <p class="plate">{deals.name(deals.current)}</p>
       <div aria-live="polite">
         if play.is_trying { <p class="ribbon">"Trying an idea"</p> }
       </div>
@@ -48,7 +49,7 @@ view Compartment(at: Size) {
   <button
     class="compartment plain"
     class.filled={occupant is not none}
-    class.welcoming={hand.held is some(button) and play.homes_for(button).has(at)}
+    class.welcoming={hand.held is some(button) and dimming.homes_for(button).has(at)}
     class.hinted={advice.hint?.at() == at or advice.divider?.across_from(at) is not none}
     class.target={hand.target == at}
     id="compartment-{at}"

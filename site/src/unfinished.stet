@@ -1,11 +1,11 @@
 // The list of games that have been begun and not solved.
 import widgets/dialog { Dialog }
 import ./deals
-import ./play
+import ./save_storage
 import ./shelf { Game }
 
 pub view Unfinished(on.close) {
-  live games = play.shelf.unfinished()
+  live games = save_storage.shelf.unfinished()
 
   <Dialog class="unfinished" aria-label="Unfinished trays" on.close={on.close()}>
     <header>
@@ -26,7 +26,7 @@ pub view Unfinished(on.close) {
 }
 
 view Entry(game: Game, ...a) {
-  is_on_the_table = game.deal == play.deal
+  is_on_the_table = game.deal == deals.current
   placed = game.board.placed.count(it => it is not none)
 
   <a class="entry" href={deals.link(game.deal)} aria-current={if is_on_the_table { "page" }} ...>
