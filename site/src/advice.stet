@@ -1,7 +1,9 @@
 // The hint that's showing. It's worked out for one board, and goes as soon as that changes.
 import ./board { Board }
+import ./choice
 import ./explaining
 import ./hint { Hint, next_hint }
+import ./moves
 import ./play
 import ./puzzle { Divider, Puzzle }
 import ./route { follows }
@@ -52,7 +54,7 @@ pub fn go_on() {
   match given.stage {
     :hidden => show(given, :nudged)
     :nudged => show(given, :explained)
-    :explained => play.follow(given.hint)
+    :explained => moves.follow(given.hint)
   }
 }
 
@@ -61,12 +63,12 @@ fn begin() {
   show(Given { puzzle: play.puzzle, board: play.board, hint: next, stage: :hidden }, :nudged)
 
   // This comes last, since saving can bring in another tab's board.
-  play.count_hint()
+  moves.count_hint()
 }
 
 fn show(given: Given, stage: Stage) {
   @latest = Given { ..given, stage }
-  play.go_to(given.hint.at())
+  choice.go_to(given.hint.at())
 }
 
 // The hint is kept, so that asking for it again doesn't count twice.

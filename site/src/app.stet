@@ -10,10 +10,10 @@ import ./guide { Guide }
 import ./hand { Carried }
 import ./keys
 import ./masthead { Masthead }
+import ./moves
 import ./notepad { Notepad }
 import ./parcel
 import ./pictures { Paints }
-import ./play
 import ./sharing { Sharing }
 import ./shelf { Shelf }
 import ./tin { Tin }
@@ -22,16 +22,16 @@ import ./trial { Position }
 
 // These cover every handler, action and task, including those that are added later.
 
-// A game is saved only by a move, or to count a hint.
+// A game is saved only by a move, which laying out a link's tray is too, or to count a hint.
 claim never uses Storage.set except [
-  play.save,
-  play.lay_out,
-  play.count_hint,
+  moves.save,
+  moves.lay_out,
+  moves.count_hint,
   dimming.set_counts_for_me,
 ]
 
-claim never uses Shelf.record_move except [play.save, play.lay_out]
-claim never uses Shelf.record_hint except [play.count_hint]
+claim never uses Shelf.record_move except [moves.save, moves.lay_out]
+claim never uses Shelf.record_hint except [moves.count_hint]
 
 // Every move is one that Undo can take back, or is itself an Undo or a Redo.
 claim before Shelf.record_move(_, _, _, _, changed) {
@@ -42,13 +42,13 @@ claim before Shelf.record_move(_, _, _, _, changed) {
 
 // Hints are worked out in one place, and only one that was found is counted.
 claim never uses hint.next_hint except [advice.begin]
-claim before play.count_hint() { hint.next_hint returned some(_) }
+claim before moves.count_hint() { hint.next_hint returned some(_) }
 
 // A link lays out only a tray that was unpacked, and only over a blank one or after a yes.
-claim never uses Position.lay_out except [play.lay_out]
-claim before play.lay_out(sent) { parcel.unpack returned some(sent) }
+claim never uses Position.lay_out except [moves.lay_out]
+claim before moves.lay_out(sent) { parcel.unpack returned some(sent) }
 
-claim before play.lay_out(_) {
+claim before moves.lay_out(_) {
   Position.is_blank returned true or dialog.confirm returned true
 }
 

@@ -3,9 +3,11 @@ import icons { Icon }
 import page
 import ./advice
 import ./board { Board }
+import ./choice
 import ./dimming
 import ./explaining { explain, nudge }
 import ./history
+import ./moves
 import ./play
 import ./words { button_name, complaints, place_name }
 
@@ -51,16 +53,26 @@ pub view Guide() {
       </button>
       if advice.hint is not none {
         <button class="aside ghost" on.click={advice.dismiss()}>"Hide hint"</button>
-      } else if play.chosen_compartment is some(at) and play.board.placed[at] is not none {
-        <button class="aside" on.click={play.put_back(at)}>"Put back"</button>
+      } else if choice.compartment is some(at) and play.board.placed[at] is not none {
+        <button class="aside" on.click={moves.put_back(at)}>"Put back"</button>
       }
-      <Tool name="Undo" icon={icons.undo_2} disabled={not history.can_undo} on.click={play.undo()}/>
-      <Tool name="Redo" icon={icons.redo_2} disabled={not history.can_redo} on.click={play.redo()}/>
+      <Tool
+        name="Undo"
+        icon={icons.undo_2}
+        disabled={not history.can_undo}
+        on.click={moves.undo()}
+      />
+      <Tool
+        name="Redo"
+        icon={icons.redo_2}
+        disabled={not history.can_redo}
+        on.click={moves.redo()}
+      />
       <Tool
         name="Start over"
         icon={icons.eraser}
         disabled={play.position.is_blank()}
-        on.click={play.start_over()}
+        on.click={moves.start_over()}
       />
     </div>
     <Idea/>
@@ -71,18 +83,18 @@ pub view Guide() {
 view Idea() {
   <div class="idea" class.trying={play.is_trying} role="group" aria-label="Trial" tabindex="-1">
     if play.is_trying {
-      <button on.click={play.keep()}><Icon name={icons.check}/>"Keep"</button>
-      <button on.click={play.unpick()}><Icon name={icons.scissors}/>"Unpick"</button>
+      <button on.click={moves.keep()}><Icon name={icons.check}/>"Keep"</button>
+      <button on.click={moves.unpick()}><Icon name={icons.scissors}/>"Unpick"</button>
       if play.position.guess() is some(guess) {
         <button
           data-tip="Crosses out the {button_name(guess.button)} for {place_name(play.puzzle, guess.at)}"
-          on.click={play.unpick_and_cross_out()}
+          on.click={moves.unpick_and_cross_out()}
         >
           "Unpick and cross out"
         </button>
       }
     } else {
-      <button disabled={play.is_won} on.click={play.try_an_idea()}>
+      <button disabled={play.is_won} on.click={moves.try_an_idea()}>
         <Icon name={icons.spline}/>
         "Try an idea"
       </button>
@@ -114,10 +126,10 @@ view Situation() {
       if problems.size > 1 { <small>" ({problems.size - 1} more to mend)"</small> }
     </p>
   }
-  if problems.is_empty() or play.choice != :nothing { <p class="prompt">{prompt()}</p> }
+  if problems.is_empty() or choice.current != :nothing { <p class="prompt">{prompt()}</p> }
 
   // Crossing out a button that was already dimmed changes nothing else that's read aloud.
-  if play.choice is :crossing(at) {
+  if choice.current is :crossing(at) {
     <p class="sr-only">"{play.board.crosses.count(it => it.at == at)} crossed out."</p>
   }
 }
@@ -127,7 +139,7 @@ fn prompt() -> Text {
     return "Every number adds up, and no other arrangement would do."
   }
 
-  match play.choice {
+  match choice.current {
     :nothing if play.is_trying => "You're trying an idea, so all that you add is only tacked in. Keep it, or unpick it to get back the tray that you began with."
     :nothing => "Each number counts what two buttons share, out of color, shape, size and holes. A pinned tag gives one feature away. Choose a compartment to see what fits."
     :compartment(at) => about_compartment(at)

@@ -2,7 +2,9 @@
 import page
 import extra/sortable/dragging { Point }
 import ./button { Button }
+import ./choice
 import ./deals
+import ./moves
 import ./pictures { ButtonPicture }
 import ./play
 
@@ -14,15 +16,11 @@ pub var target: Size? = none
 // The button from the tin that's being dragged, or else the one that's been chosen.
 pub live held: Button? = if @carried is some(button) and play.board.home_of(button) is none {
   button
-} else if play.choice is :button(button) {
+} else if choice.current is :button(button) {
   button
 } else {
   none
 }
-
-// What to choose again if the drag comes to nothing. That's none if Cross out was on, since a drag
-// leaves it on.
-var choice_before: play.Pick? = none
 
 live drag = dragging.drag<Button>(
   on.lift: lift(value),
@@ -37,9 +35,7 @@ pub fn press(button: Button, event: PointerEvent) {
 
 fn lift(button: Button) {
   @carried = button
-  @choice_before = play.Pick.of(play.choice)
-  if play.is_crossing { return }
-  play.choose(if play.board.home_of(button) is none { :button(button) } else { :nothing })
+  choice.after(:drag_begun(button))
 }
 
 fn aim() { @target = compartment_under(@drag.pointer) }
@@ -52,12 +48,12 @@ fn drop() {
 
   // A click that wobbled ends here, and then counts as a click.
   if from == to { return }
-  if to is some(at) { play.place(at, button) } else if from is some(home) { play.put_back(home) }
+  if to is some(at) { moves.place(at, button) } else if from is some(home) { moves.put_back(home) }
 }
 
 fn let_go() {
   (@carried, @target) = (none, none)
-  if @choice_before is some(it) { play.choose(it) }
+  choice.after(:drag_ended)
 }
 
 pub fn cancel() {
@@ -69,7 +65,6 @@ pub fn cancel() {
 task cancel_with_the_deal {
   restart on deals.current
 
-  @choice_before = some(:nothing)
   cancel()
 }
 

@@ -2,8 +2,10 @@
 import widgets/shortcuts { Command, Listener }
 import ./advice
 import ./button { Trait }
+import ./choice
 import ./dimming
 import ./hand
+import ./moves
 import ./play
 import ./puzzle { Divider }
 import ./sharing
@@ -81,8 +83,7 @@ var last_focused: Size? = none
 var last_number: Divider? = none
 
 // The compartment that the arrows move from, and that Tab stops at.
-pub live cursor: Size =
-  play.chosen_compartment else min(@last_focused else 0, play.puzzle.size() - 1)
+pub live cursor: Size = choice.compartment else min(@last_focused else 0, play.puzzle.size() - 1)
 
 pub fn note_focus(at: Size) { (@last_focused, @last_number) = (at, none) }
 
@@ -93,19 +94,19 @@ pub fn press(event: KeyEvent) {
   if event.repeat and wanted is not (:move(_, _) | :undo | :redo) { return }
   match wanted {
     :move(across, down) => move(across, down)
-    :note(trait) => play.cycle_note(trait)
+    :note(trait) => moves.cycle_note(trait)
     :place_only_fit => place_only_fit()
-    :put_back => if play.chosen_compartment is some(at) { play.put_back(at) }
-    :toggle_crossing => play.toggle_crossing()
+    :put_back => if choice.compartment is some(at) { moves.put_back(at) }
+    :toggle_crossing => choice.toggle_crossing()
     :next_number => focus_next_number()
     :hint => advice.go_on()
-    :try_an_idea => play.try_an_idea()
-    :keep => play.keep()
-    :unpick => play.unpick()
-    :unpick_and_cross_out => play.unpick_and_cross_out()
+    :try_an_idea => moves.try_an_idea()
+    :keep => moves.keep()
+    :unpick => moves.unpick()
+    :unpick_and_cross_out => moves.unpick_and_cross_out()
     :copy_with_tray => sharing.copy_with_tray()
-    :undo => play.undo()
-    :redo => play.redo()
+    :undo => moves.undo()
+    :redo => moves.redo()
     :let_go => let_go()
   }
 }
@@ -113,9 +114,9 @@ pub fn press(event: KeyEvent) {
 // With a button in hand, the arrows only move the focus, and Enter puts the button down.
 fn move(across: Int, down: Int) {
   if play.is_won { return }
-  is_first_press = play.choice == :nothing and @last_focused is none
+  is_first_press = choice.current == :nothing and @last_focused is none
   at = if is_first_press { 0 } else { step_from(@cursor, across, down) }
-  if play.choice is not :button(_) { play.go_to(at) }
+  if choice.current is not :button(_) { choice.go_to(at) }
   @last_focused = at
   focus_tray()
 }
@@ -128,15 +129,15 @@ fn step_from(at: Size, across: Int, down: Int) -> Size {
 }
 
 fn place_only_fit() {
-  at = play.chosen_compartment else return
-  if play.board.placed[at] is none and dimming.buttons_for(at) is [only] { play.place(at, only) }
+  at = choice.compartment else return
+  if play.board.placed[at] is none and dimming.buttons_for(at) is [only] { moves.place(at, only) }
 }
 
 // A number shows its tooltip while it has the focus. This goes through the chosen compartment's
 // numbers, or all of them if none is chosen, and then back to the tray.
 fn focus_next_number() {
   numbers = play.puzzle.dividers.filter(divider => {
-    play.chosen_compartment.map(at => divider.across_from(at) is not none) else true
+    choice.compartment.map(at => divider.across_from(at) is not none) else true
   })
 
   position = numbers.find_where(it => it == @last_number)
@@ -151,5 +152,5 @@ fn focus_next_number() {
 fn let_go() {
   if hand.carried is not none { return hand.cancel() }
   advice.dismiss()
-  play.choose(:nothing)
+  choice.after(:escape_pressed)
 }

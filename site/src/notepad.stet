@@ -2,6 +2,8 @@
 import icons { Icon }
 import ./board { Note }
 import ./button { Feature, Trait }
+import ./choice
+import ./moves
 import ./pictures { TraitPicture }
 import ./play
 import ./words { place_name, with_tacking }
@@ -9,7 +11,7 @@ import ./words { place_name, with_tacking }
 pub view Notepad() {
   <section class="notepad slip" aria-label="Notes">
     <header>
-      if play.chosen_compartment is some(at) {
+      if choice.compartment is some(at) {
         <h2>"Notes for {place_name(play.puzzle, at)}"</h2>
         <small>"Once for yes, twice for no"</small>
       } else {
@@ -18,9 +20,9 @@ pub view Notepad() {
       }
       <button
         class="crosser plain"
-        aria-pressed={play.is_crossing}
-        disabled={not play.can_cross}
-        on.click={play.toggle_crossing()}
+        aria-pressed={choice.is_crossing}
+        disabled={not choice.can_cross}
+        on.click={choice.toggle_crossing()}
       >
         <Icon name={icons.x}/>
         "Cross out"
@@ -40,10 +42,10 @@ view Chip(trait: Trait) {
   <button
     class="chip plain chip-{state_of(trait).name}"
     class.tacked={is_tacked(trait)}
-    disabled={not play.can_note(trait.feature)}
+    disabled={not moves.can_note(trait.feature)}
     aria-description={state_of(trait).label.map(it => with_tacking(it, is_tacked(trait)))}
-    on.click={play.cycle_note(trait)}
-    on.contextmenu.prevent={play.toggle_no(trait)}
+    on.click={moves.cycle_note(trait)}
+    on.contextmenu.prevent={moves.toggle_no(trait)}
   >
     <span class="glyph"><TraitPicture trait={trait}/></span>
     {trait.label}
@@ -58,14 +60,14 @@ table ChipState | label: Str? {
 }
 
 fn state_of(trait: Trait) -> ChipState {
-  at = play.chosen_compartment else return :blank
+  at = choice.compartment else return :blank
   if play.puzzle.anchored(at, trait.feature) == trait { return :pinned }
   is_present = play.board.noted(at, trait) else return :blank
   if is_present { :yes } else { :no }
 }
 
 fn is_tacked(trait: Trait) -> Bool {
-  at = play.chosen_compartment else return false
+  at = choice.compartment else return false
   is_present = play.board.noted(at, trait) else return false
   play.position.has_tacked_note(Note { at, trait, is_present })
 }

@@ -4,6 +4,7 @@ import router
 import widgets/dialog
 import widgets/toasts
 import ./deals
+import ./moves
 import ./parcel { are_alike, can_send, pack, unpack }
 import ./play
 import ./save_rules { fate_of_link, save_that_counts }
@@ -42,7 +43,7 @@ task open_the_parcel {
 
   if are_alike(play.puzzle, sent, play.board) { return drop_the_parcel() }
   if not play.position.is_blank() and not await may_replace() { return drop_the_parcel() }
-  play.lay_out(sent)
+  moves.lay_out(sent)
   if play.board != sent { return }
   drop_the_parcel()
   open_again_if_it_gives_way(parcel)

@@ -2,10 +2,12 @@
 import ./advice
 import ./board { Cross }
 import ./button { Button }
+import ./choice
 import ./dimming
 import ./hand
 import ./keys
 import ./lid { Lid }
+import ./moves
 import ./pictures { ButtonPicture, CrossPicture }
 import ./play
 import ./words { button_name, place_name, with_tacking }
@@ -15,7 +17,7 @@ pub view Tin() {
 
   <div
     class="tin"
-    class.crossing={play.is_crossing}
+    class.crossing={choice.is_crossing}
     role="group"
     aria-label="Spill"
     style.--piece={piece_width(handful.size)}
@@ -39,7 +41,7 @@ view Piece(button: Button, index: Int) {
   >
     if play.board.home_of(button) is none {
       is_dimmed = is_ruled_out(button)
-      cross = play.cross_on(button)
+      cross = moves.cross_on(button)
       <button
         class="piece plain"
         class.dimmed={is_dimmed}
@@ -49,9 +51,9 @@ view Piece(button: Button, index: Int) {
         aria-description={
           if cross is some(it) { about_cross(it) } else if is_dimmed { "doesn't fit" }
         }
-        aria-pressed={play.choice == :button(button)}
+        aria-pressed={choice.current == :button(button)}
         on.pointerdown={hand.press(button, event)}
-        tabindex={if is_dimmed and not play.is_crossing { -1 }}
+        tabindex={if is_dimmed and not choice.is_crossing { -1 }}
         on.click={pick(button, event)}
         on.contextmenu={cross_at_once(button, event)}
       >
@@ -79,15 +81,15 @@ view Piece(button: Button, index: Int) {
 
 fn pick(button: Button, event: PointerEvent) {
   // A click that has no count came from the keyboard, whose next move is in the tray.
-  if event.click_count == 0 and not play.is_crossing { keys.focus_tray() }
-  play.choose_button(button)
+  if event.click_count == 0 and not choice.is_crossing { keys.focus_tray() }
+  moves.press_button(button)
 }
 
 fn cross_at_once(button: Button, event: PointerEvent) {
   // A finger that rests on a button counts as a right click, but may be about to drag it.
-  if event.touch or not play.can_cross { return }
+  if event.touch or not choice.can_cross { return }
   event.prevent_default()
-  play.toggle_cross(button)
+  moves.toggle_cross(button)
 }
 
 fn about_cross(cross: Cross) -> Text {
@@ -96,7 +98,7 @@ fn about_cross(cross: Cross) -> Text {
 }
 
 fn is_ruled_out(button: Button) -> Bool {
-  at = play.chosen_compartment else return false
+  at = choice.compartment else return false
   is_explaining = not advice.tags.is_empty() and advice.hint?.at() == at
   if is_explaining {
     advice.tags.all(tag => tag.button != button)

@@ -1,11 +1,13 @@
 // The tray, with its compartments and its numbered dividers.
 import ./advice
 import ./checking { standing }
+import ./choice
 import ./deals
 import ./dimming
 import ./hand
 import ./keys
 import ./marks { Marks }
+import ./moves
 import ./pictures { ButtonPicture }
 import ./play
 import ./puzzle { Divider }
@@ -54,12 +56,12 @@ view Compartment(at: Size) {
     class.target={hand.target == at}
     id="compartment-{at}"
     aria-label={describe(at)}
-    aria-pressed={play.chosen_compartment == at}
+    aria-pressed={choice.compartment == at}
     disabled={play.is_won}
     on.pointerdown={if occupant is some(button) { hand.press(button, event) }}
     tabindex={if keys.cursor == at { 0 } else { -1 }}
     on.focus={keys.note_focus(at)}
-    on.click={play.choose_compartment(at)}
+    on.click={moves.press_compartment(at)}
   >
     if occupant is some(button) {
       <span class="occupant" class.lifted={hand.carried == button} key={button} style.--index={at}>
