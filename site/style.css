@@ -6,6 +6,7 @@
   --font-heading: "Iowan Old Style", "Palatino Linotype", Palatino, Georgia, "Liberation Serif", serif;
   --radius: 10px;
   --ink: #33241a;
+  --navy: #1b3275;
   --pencil: #5b5560;
   --paper: #fffcf3;
   --lining: #f3e7cc;
@@ -51,7 +52,7 @@ html {
 
 /* A question is set like the other dialogs. */
 dialog.confirm { background: var(--paper); color: var(--ink); }
-dialog.confirm h2 { color: #1b3275; font: 700 1.6rem / 1.1 var(--font-heading); }
+dialog.confirm h2 { color: var(--navy); font: 700 1.6rem / 1.1 var(--font-heading); }
 dialog.confirm p { color: inherit; font: 1.08rem / 1.3 var(--font-heading); }
 
 /* A link that the browser won't copy is shown whole, however long it is. */

@@ -28,10 +28,6 @@ main {
 @media (width < 840px) {
   .page { gap: 10px; grid-template-columns: var(--stage); padding: 8px 0 12px; }
   main { grid-template: "tray" "tin" "notepad" "guide" "sharing" / 100%; gap: 14px; }
-  .guide-area { --idea-height: calc(2.125rem + 8px); min-height: 0; margin-top: -6px; }
+  .guide-area { min-height: 0; margin-top: -6px; }
   .sharing-area { margin: -14px 10px 0; }
-
-  /* A hint has to be read with the tray in sight, so a trial's buttons hang below the screen.
-     They must stay there, or they could rise to where Hint was tapped. */
-  .guide-area:has(:global(.hinting)) { position: sticky; bottom: calc(-10px - var(--idea-height)); z-index: 5; }
 }

@@ -60,7 +60,7 @@ view Page() {
       <div class="tray-area"><Tray/></div>
       <div class="tin-area"><Tin/></div>
       <div class="notepad-area"><Notepad/></div>
-      <div class="guide-area"><Guide/></div>
+      <Guide class="guide-area"/>
       <div class="sharing-area"><Sharing/></div>
     </main>
     <Carried/>

@@ -11,18 +11,17 @@ import ./moves
 import ./play
 import ./words { button_name, complaints, place_name }
 
-// A message that got shorter would lift Hint from under the finger, and bring another control
-// there. So pressing Hint holds the message's height, until the player's own next move.
+// The least height of the message, for as long as this board is showing. It's part of what keeps
+// Hint under the finger, all of which guide.css explains.
 data Hold { height: F64, board: Board }
 
-pub view Guide() {
+pub view Guide(...div) {
   var hold: Hold? = none
   live held_height = if @hold is some(it) and it.board == play.board { it.height } else { 0.0 }
 
   fn press_hint() {
-    // An explanation can be so tall that holding it would push the next Hint off the screen.
-    is_over = advice.stage == :explained
-    height = if not is_over and page.rect("#message") is some(it) {
+    is_explanation_showing = advice.stage == :explained
+    height = if not is_explanation_showing and page.rect("#message") is some(it) {
       it.height
     } else {
       @held_height
@@ -32,51 +31,53 @@ pub view Guide() {
     @hold = Hold { height, board: play.board }
   }
 
-  <section class="guide slip" class.hinting={advice.hint is not none} aria-label="Guide">
-    <div class="message" id="message" role="status" style.--held="{@held_height}px">
-      if advice.hint is some(hint) {
-        <p class="hint">
-          if advice.stage == :nudged {
-            {nudge(play.puzzle, hint)}
-          } else {
-            {explain(play.puzzle, play.board, hint)}
-          }
-        </p>
-      } else {
-        <Situation/>
-      }
-    </div>
-    <div class="actions">
-      <button class="primary" disabled={play.is_won} on.click={press_hint()}>
-        <Icon name={icons.lightbulb}/>
-        {hint_button_label()}
-      </button>
-      if advice.hint is not none {
-        <button class="aside ghost" on.click={advice.dismiss()}>"Hide hint"</button>
-      } else if choice.compartment is some(at) and play.board.placed[at] is not none {
-        <button class="aside" on.click={moves.put_back(at)}>"Put back"</button>
-      }
-      <Tool
-        name="Undo"
-        icon={icons.undo_2}
-        disabled={not history.can_undo}
-        on.click={moves.undo()}
-      />
-      <Tool
-        name="Redo"
-        icon={icons.redo_2}
-        disabled={not history.can_redo}
-        on.click={moves.redo()}
-      />
-      <Tool
-        name="Start over"
-        icon={icons.eraser}
-        disabled={play.position.is_blank()}
-        on.click={moves.start_over()}
-      />
-    </div>
-    <Idea/>
-  </section>
+  <div class="perch" ...>
+    <section class="guide slip" class.hinting={advice.hint is not none} aria-label="Guide">
+      <div class="message" id="message" role="status" style.--held="{@held_height}px">
+        if advice.hint is some(hint) {
+          <p class="hint">
+            if advice.stage == :nudged {
+              {nudge(play.puzzle, hint)}
+            } else {
+              {explain(play.puzzle, play.board, hint)}
+            }
+          </p>
+        } else {
+          <Situation/>
+        }
+      </div>
+      <div class="actions">
+        <button class="primary" disabled={play.is_won} on.click={press_hint()}>
+          <Icon name={icons.lightbulb}/>
+          {hint_button_label()}
+        </button>
+        if advice.hint is not none {
+          <button class="aside ghost" on.click={advice.dismiss()}>"Hide hint"</button>
+        } else if choice.compartment is some(at) and play.board.placed[at] is not none {
+          <button class="aside" on.click={moves.put_back(at)}>"Put back"</button>
+        }
+        <Tool
+          name="Undo"
+          icon={icons.undo_2}
+          disabled={not history.can_undo}
+          on.click={moves.undo()}
+        />
+        <Tool
+          name="Redo"
+          icon={icons.redo_2}
+          disabled={not history.can_redo}
+          on.click={moves.redo()}
+        />
+        <Tool
+          name="Start over"
+          icon={icons.eraser}
+          disabled={play.position.is_blank()}
+          on.click={moves.start_over()}
+        />
+      </div>
+      <Idea/>
+    </section>
+  </div>
 }
 
 // The row takes the focus when the button that had it goes.
@@ -87,6 +88,7 @@ view Idea() {
       <button on.click={moves.unpick()}><Icon name={icons.scissors}/>"Unpick"</button>
       if play.position.guess() is some(guess) {
         <button
+          class="unpick-and-cross-out"
           data-tip="Crosses out the {button_name(guess.button)} for {place_name(play.puzzle, guess.at)}"
           on.click={moves.unpick_and_cross_out()}
         >

@@ -1,6 +1,6 @@
 .help { width: min(36rem, 100vw - 20px); background: var(--paper); color: var(--ink); }
 header { display: flex; align-items: center; justify-content: space-between; }
-h2 { margin: 0; color: #1b3275; font: 700 1.6rem var(--font-heading); }
+h2 { margin: 0; color: var(--navy); font: 700 1.6rem var(--font-heading); }
 ul { display: grid; gap: 6px; padding-inline-start: 1.1em; }
 
 figure {

@@ -1,6 +1,6 @@
 header { display: grid; grid-template-columns: 1fr auto 1fr; align-items: center; gap: 8px 16px; }
 
-h1 { margin: 0; color: #1b3275; font: 700 2.1rem / 1 var(--font-heading); }
+h1 { margin: 0; color: var(--navy); font: 700 2.1rem / 1 var(--font-heading); }
 h1 small { color: var(--ink); font-size: 0.56em; font-style: italic; font-weight: 400; white-space: nowrap; }
 
 nav {
@@ -23,7 +23,7 @@ nav a {
   text-decoration: none;
 }
 nav a:hover { background: #f4edda; }
-nav a[aria-current] { background: #1b3275; color: #fbe9b7; }
+nav a[aria-current] { background: var(--navy); color: #fbe9b7; }
 nav small { color: inherit; font: 0.7rem / 1.2 var(--font-sans); opacity: 0.85; }
 
 .tools { display: flex; justify-content: end; gap: 2px; }

@@ -48,7 +48,7 @@ small { flex: 1; color: var(--pencil); font-size: 0.8rem; line-height: 1; }
 .chip:disabled { opacity: 0.5; }
 .glyph { position: relative; width: 24px; height: 24px; }
 
-.chip.chip-yes, .chip.chip-yes:enabled:hover { background: #e2ebff; box-shadow: inset 0 0 0 2px #1b3275; font-weight: 700; }
+.chip.chip-yes, .chip.chip-yes:enabled:hover { background: #e2ebff; box-shadow: inset 0 0 0 2px var(--navy); font-weight: 700; }
 .chip.chip-pinned { opacity: 1; background: white; box-shadow: 0 1px 3px rgb(60 30 0 / 0.55); font-weight: 700; }
 .chip.tacked, .chip.tacked:enabled:hover { --tacking-inset: 0; --tacking-radius: 7px; box-shadow: none; }
 .chip-no { text-decoration: line-through; }

@@ -65,7 +65,7 @@
 .dimmed .face { opacity: 0.2; filter: saturate(0.5); }
 .dimmed.crossed-out .face { opacity: 0.5; filter: saturate(0.8); }
 .dimmed:is(:hover, :focus-visible) .face { opacity: 0.55; }
-.piece[aria-pressed="true"] { background: #fff3b8; box-shadow: 0 0 0 3px #fff3b8, 0 0 0 6px #1b3275; }
+.piece[aria-pressed="true"] { background: #fff3b8; box-shadow: 0 0 0 3px #fff3b8, 0 0 0 6px var(--navy); }
 .piece.lifted { opacity: 0; }
 
 .crossing .piece { cursor: crosshair; }
@@ -78,7 +78,7 @@
 
 .tags { position: absolute; inset: auto 0 -7px; z-index: 3; display: flex; justify-content: center; gap: 2px; }
 .tags.tucked { bottom: calc(20% - 12px); }
-.tag { padding: 2px 5px; border-radius: 5px; background: #1b3275; color: white; font: 700 0.75rem / 1 var(--font-sans); box-shadow: 0 0 0 1.5px white; }
+.tag { padding: 2px 5px; border-radius: 5px; background: var(--navy); color: white; font: 700 0.75rem / 1 var(--font-sans); box-shadow: 0 0 0 1.5px white; }
 .tag.across { background: var(--gold); color: var(--ink); }
 
 /* A round tin would fill a phone's screen, so there it's a shortbread tin. */

@@ -61,10 +61,10 @@
 .compartment.welcoming { background: #fff3b8; box-shadow: inset 0 0 0 3px var(--gold); }
 .compartment.hinted { background: #ffeda3; }
 .compartment[aria-pressed="true"]:not(.hinted) { background: #fffaea; }
-.compartment[aria-pressed="true"] { box-shadow: 0 0 0 3px #1b3275, 0 0 0 5px #fffaea; }
-.compartment.target { background: #fffaea; box-shadow: 0 0 0 3px #1b3275; }
+.compartment[aria-pressed="true"] { box-shadow: 0 0 0 3px var(--navy), 0 0 0 5px #fffaea; }
+.compartment.target { background: #fffaea; box-shadow: 0 0 0 3px var(--navy); }
 .compartment.filled:enabled { cursor: grab; touch-action: none; }
-.compartment:focus-visible { outline: 3px dashed #1b3275; outline-offset: -8px; }
+.compartment:focus-visible { outline: 3px dashed var(--navy); outline-offset: -8px; }
 
 .occupant { position: absolute; inset: 11%; animation: land 0.24s ease-in; }
 .occupant.lifted { opacity: 0.15; }
@@ -93,7 +93,7 @@
 .count-broken { background: var(--wrong); border-radius: 2px; rotate: -12deg; box-shadow: 0 0 0 2.5px white, 0 2px 6px rgb(40 20 0 / 0.6); animation: shudder 0.35s; }
 @keyframes shudder { 25% { rotate: 14deg; scale: 1.25; } 60% { rotate: -22deg; } }
 .count.hinted { background: var(--gold); color: var(--ink); scale: 1.12; box-shadow: 0 0 0 2px var(--ink); }
-.count:focus-visible { outline: 3px solid #1b3275; outline-offset: 2px; }
+.count:focus-visible { outline: 3px solid var(--navy); outline-offset: 2px; }
 
 @media (forced-colors: active) {
   /* This lies on the player's own background. */

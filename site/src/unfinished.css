@@ -9,7 +9,7 @@
 }
 
 header { display: flex; align-items: center; justify-content: space-between; gap: 8px; }
-h2 { margin: 0; color: #1b3275; font: 700 1.6rem / 1.1 var(--font-heading); }
+h2 { margin: 0; color: var(--navy); font: 700 1.6rem / 1.1 var(--font-heading); }
 p { font: 1.08rem / 1.3 var(--font-heading); }
 
 /* The padding leaves room for an entry's focus ring. */
@@ -33,11 +33,11 @@ li { margin: 0; }
   box-shadow: inset 1px 2px 4px rgb(80 40 5 / 0.25);
 }
 .entry:hover { background: #faf1dc; }
-.entry[aria-current] { background: #fffaea; box-shadow: inset 0 0 0 2px #1b3275; }
+.entry[aria-current] { background: #fffaea; box-shadow: inset 0 0 0 2px var(--navy); }
 
 .entry b { grid-area: size; }
 .placed { grid-area: placed; justify-self: end; }
-.mark { grid-area: mark; color: #1b3275; font: 700 0.75rem var(--font-sans); }
+.mark { grid-area: mark; color: var(--navy); font: 700 0.75rem var(--font-sans); }
 
 .handful, .ribbon {
   justify-self: start;
